@@ -29,8 +29,11 @@ pub data Class {
 }
 
 pub spec fn matches(class: Class, ending: Ending, output: [u8]) -> Bool {
-  (class.endings.size == 0 or class.endings.has(ending))
-    and (class.phrases.size == 0 or any phrase in class.phrases { mentions(output, phrase) })
+  (class.endings.size == 0 or class.endings.has(ending)) and matches_output(class, output)
+}
+
+pub spec fn matches_output(class: Class, output: [u8]) -> Bool {
+  class.phrases.size == 0 or any phrase in class.phrases { mentions(output, phrase) }
 }
 
 // Whether the class at `index` is the first that matches this failure.

@@ -4,6 +4,7 @@
 import cli
 import io
 import system
+import ./hiding
 import ./policy
 
 // Retries a command according to the kind of failure that it had.
@@ -27,6 +28,8 @@ fn main() -> u8 {
 
   file = options.policy_file
   text = io.read_text(file.path()) catch e { return complain(e.unquoted()) }
-  _ = policy.parse(text) catch e { return complain("{file.text()}:{e.line}: {e.message}") }
-  0
+  rules = policy.parse(text) catch e { return complain("{file.text()}:{e.line}: {e.message}") }
+  warnings = hiding.warnings(rules.classes)
+  for warning in warnings { io.print_error("retry: warning: {warning}") }
+  if warnings.is_empty() { 0 } else { 1 }
 }

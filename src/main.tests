@@ -36,3 +36,15 @@ test "a mistake on the command line isn't taken for the command's exit code" wit
     expect run_command("--help").stdout.contains("usage")
   })
 }
+
+const hiding_policy = "class any\n retries 1\nclass usage\n exit 2\n permanent"
+
+const hiding_warning =
+  "retry: warning: class usage can never decide: it's completely hidden by any\n"
+
+test "a hidden class fails the check" with scenarios {
+  with_tool(() => {
+    write_file("policy", hiding_policy)
+    expect run_command("-p policy") == CommandResult { exit_code: 1, stderr: hiding_warning }
+  })
+}

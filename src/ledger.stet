@@ -1,0 +1,103 @@
+// Counts each class's retries, and decides whether to try again and when.
+import ./classes { Allowance, Class, Delay }
+
+pub type Decision =
+  | retry(wait: Delay)
+  | unmatched
+  | permanent
+  | allowance_spent
+  | too_late(wait: Delay)
+
+pub data Account { retries_used: Size, next_delay: Delay }
+
+pub spec fn allowed_retries(class: Class) -> Int {
+  match class.treatment {
+    :permanent => 0
+    :retry(allowance) => Int(allowance.retries)
+  }
+}
+
+// It has an account for each class, in the same order.
+pub type Ledger { pub readonly classes: List<Class>, pub readonly accounts: List<Account> }
+  claim @accounts.size == @classes.size
+  // No class exceeds its allowance.
+  claim every index in 0..@classes.size {
+    @accounts[index].retries_used <= allowed_retries(@classes[index])
+  }
+
+pub spec fn Ledger.retries_used(self) -> Int { @accounts.sum(account => account.retries_used) }
+
+pub fn Ledger.new(classes: [Class]) -> Ledger {
+  claim result.classes == classes and result.retries_used() == 0
+
+  accounts = classes.map(class => Account {
+    retries_used: 0,
+    next_delay: if class.treatment is :retry(allowance) { allowance.first_delay } else { 0s },
+  })
+
+  Ledger { classes, accounts }
+}
+
+// Decides about a failure in the class at `class_index`. `requested` is the wait that the command
+// asked for, and `time_left` is none if there's no deadline.
+pub fn Ledger.decide(
+  edit self,
+  class_index: Size?,
+  requested: Delay,
+  time_left: Duration?,
+) -> Decision {
+  require if class_index is some(index) { index < @classes.size }
+  claim @classes == old @classes
+  claim (result is :unmatched) == (class_index is none)
+  claim if class_index is some(index) {
+    account = (old @accounts)[index]
+    wait = max(account.next_delay, requested)
+    if @classes[index].treatment is :permanent {
+      result is :permanent
+    } else if account.retries_used == allowed_retries(@classes[index]) {
+      result is :allowance_spent
+    } else if time_left is some(left) and wait >= left {
+      result == :too_late(wait)
+    } else {
+      result == :retry(wait)
+    }
+  }
+
+  // Every retry is charged to the failure's own class, and nothing else changes an account.
+  claim every index in 0..@accounts.size {
+    if result is :retry(_) and class_index == index {
+      @accounts[index].retries_used == (old @accounts)[index].retries_used + 1
+    } else {
+      @accounts[index] == (old @accounts)[index]
+    }
+  }
+
+  claim @retries_used() == (old self).retries_used() + if result is :retry(_) { 1 } else { 0 }
+
+  // A service that asked for a rest gets all of it, and nobody waits for a retry that can't start.
+  claim if result is :retry(wait) { wait >= requested }
+  claim if result is :retry(wait) and time_left is some(left) { wait < left }
+
+  index = class_index else return :unmatched
+  :retry(allowance) = @classes[index].treatment else return :permanent
+  Account { retries_used, next_delay } = @accounts[index]
+  if retries_used >= allowance.retries { return :allowance_spent }
+
+  wait = max(next_delay, requested)
+  if time_left is some(left) and wait >= left { return :too_late(wait) }
+
+  @accounts[index] = Account {
+    retries_used: retries_used + 1,
+    next_delay: grow(next_delay, allowance),
+  }
+
+  :retry(wait)
+}
+
+// It rounds up, so that even a tiny delay grows.
+fn grow(delay: Delay, allowance: Allowance) -> Delay {
+  claim min(delay, allowance.max_delay) <= result <= allowance.max_delay
+
+  micros = (i128(delay.micros()) * i128(allowance.growth.units) + 99) / 100
+  if micros >= allowance.max_delay.micros() { allowance.max_delay } else { Int(micros) * 1us }
+}

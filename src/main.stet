@@ -1,35 +1,97 @@
-// retry --policy FILE
-//
-// Checks a policy file.
+// retry run --policy FILE PROGRAM [ARGUMENT...]
+// retry check --policy FILE
 import cli
+import exec
 import io
 import system
+import ./attempt { Trouble }
+import ./error_stream { ErrorStream }
 import ./hiding
-import ./policy
+import ./policy { Policy }
+import ./retries
 
 // Retries a command according to the kind of failure that it had.
-data Options {
-  policy_file: cli.File,  // the failure classes, in order
+type Action =
+  | run(program: cli.Setting, arguments: cli.Rest, RunOptions)  // run a command, and retry it
+  | check(CheckOptions)  // check a policy, and exit with 1 if a class is hidden
+
+data RunOptions {
+  policy: cli.File,  // the failure classes, in order
 }
 
-Options is cli.Cli { policy_file as "-p --policy FILE" }
+data CheckOptions {
+  policy: cli.File,  // the failure classes, in order
+}
 
-// As with env and timeout, this keeps the wrapper's own failures apart from the command's.
+Action is cli.Cli
+RunOptions is cli.Cli { policy as "-p --policy FILE" }
+CheckOptions is cli.Cli { policy as "-p --policy FILE" }
+
+// These are the codes that env and timeout use, to keep their own failures apart from a command's.
 const own_failure: u8 = 125
+const cannot_run: u8 = 126
+const not_found: u8 = 127
 
-fn complain(message: Str) -> u8 {
-  io.report(own_failure, "retry: {system.unquoted_line(message)}")
-}
+type BadPolicy { message: Text }
 
 fn main() -> u8 {
-  options = cli.read<Options>("retry") catch e {
+  action = cli.read<Action>("retry") catch e {
     return if cli.report(e) == 0 { 0 } else { own_failure }
   }
 
-  file = options.policy_file
-  text = io.read_text(file.path()) catch e { return complain(e.unquoted()) }
-  rules = policy.parse(text) catch e { return complain("{file.text()}:{e.line}: {e.message}") }
+  var errors = ErrorStream.new()
+  perform(action, edit errors) catch e {
+    errors.say(e.message)
+    own_failure
+  }
+}
+
+fn perform(action: Action, edit errors: ErrorStream) -> u8 {
+  match action {
+    :check(options) => {
+      if warn_about_hiding(load(options.policy.path()), edit errors) { 1 } else { 0 }
+    }
+    :run(program, arguments, options) => {
+      rules = load(options.policy.path())
+      _ = warn_about_hiding(rules, edit errors)
+      run(exec.any_program(program.setting(), arguments.texts()), rules, edit errors)
+    }
+  }
+}
+
+fn load(path: Path) -> Policy {
+  text = io.read_text(path) catch e { fail BadPolicy { message: e.unquoted() } }
+  policy.parse(text) catch e {
+    fail BadPolicy { message: "{path.display()}:{e.line}: {e.message}" }
+  }
+}
+
+// Returns whether there was anything to warn about.
+fn warn_about_hiding(rules: Policy, edit errors: ErrorStream) -> Bool {
   warnings = hiding.warnings(rules.classes)
-  for warning in warnings { io.print_error("retry: warning: {warning}") }
-  if warnings.is_empty() { 0 } else { 1 }
+  for warning in warnings { errors.say("warning: {warning}") }
+  not warnings.is_empty()
+}
+
+fn run(command: Command, rules: Policy, edit errors: ErrorStream) -> u8 {
+  outcome = retries.run(command, rules, edit errors) catch trouble {
+    (exit_code, message) = describe(trouble, command)
+    errors.say(message)
+    return exit_code
+  }
+
+  match outcome {
+    :succeeded => 0
+    :gave_up(ending) => ending.exit_code()
+  }
+}
+
+fn describe(trouble: Trouble, command: Command) -> (u8, Text) {
+  program = command.words().first() else "the command"
+  match trouble {
+    :not_runnable => (cannot_run, "can't run {program}: it isn't a program, and has no #! line")
+    :not_started(reason) => {
+      (if reason is :missing { not_found } else { cannot_run }, "can't run {program}: {reason}")
+    }
+  }
 }

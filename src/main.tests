@@ -1,5 +1,8 @@
 // These tests run the real main on a simulated machine.
+import exec { Script }
 import server/scenarios { CommandResult, run_command, write_file }
+
+with scenarios
 
 const usual_policy = """
   class usage
@@ -19,20 +22,22 @@ fn with_tool(scene: fn()) {
   scenarios.run(main, autostart: false, files: [("policy", usual_policy)], scene)
 }
 
-test "a policy is checked" with scenarios {
+test "a policy is checked" {
   with_tool(() => {
-    expect run_command("-p policy") == CommandResult {}
-    expect run_command("-p absent")
+    expect run_command("check -p policy") == CommandResult {}
+    expect run_command("check -p absent")
       == CommandResult { exit_code: 125, stderr: "retry: absent: no such file or folder\n" }
     write_file("bad", "class a\n  retrys 3")
-    expect run_command("-p bad")
+    expect run_command("check -p bad")
       == CommandResult { exit_code: 125, stderr: "retry: bad:2: `retrys` isn't a keyword\n" }
   })
 }
 
-test "a mistake on the command line isn't taken for the command's exit code" with scenarios {
+test "a mistake on the command line isn't taken for the command's exit code" {
   with_tool(() => {
-    expect run_command("--polcy policy").exit_code == 125
+    expect run_command("check --polcy policy").exit_code == 125
+    expect run_command("run -p policy").exit_code == 125
+    expect run_command("run -p policy --chek deploy").exit_code == 125
     expect run_command("--help").stdout.contains("usage")
   })
 }
@@ -42,9 +47,75 @@ const hiding_policy = "class any\n retries 1\nclass usage\n exit 2\n permanent"
 const hiding_warning =
   "retry: warning: class usage can never decide: it's completely hidden by any\n"
 
-test "a hidden class fails the check" with scenarios {
+test "a hidden class fails the check" {
   with_tool(() => {
     write_file("policy", hiding_policy)
-    expect run_command("-p policy") == CommandResult { exit_code: 1, stderr: hiding_warning }
+    expect run_command("check -p policy") == CommandResult { exit_code: 1, stderr: hiding_warning }
+  })
+}
+
+// Has the next runs of `deploy` play these scripts, and any later ones succeed.
+fn deploy_does(scripts: [Script]) {
+  Exec.register("deploy", Script {})
+  for script in scripts { Exec.register_once("deploy", script) }
+}
+
+fn fails_with(code: Int, errors: Str = "") -> Script { Script { code, steps: [:stderr(errors)] } }
+
+test "a command that succeeds runs once, with its own arguments, and nothing is added" {
+  with_tool(() => {
+    deploy_does([Script { steps: [:stderr("service unavailable")] }])
+    expect run_command("run -p policy deploy --check 'a b'")
+      == CommandResult { stderr: "service unavailable" }
+    expect Exec.calls == [["deploy", "--check", "a b"]]
+  })
+}
+
+test "each failure is treated by its class, and each decision is explained" {
+  with_tool(() => {
+    split = Script { code: 1, steps: [:stderr("Service Un"), :sleep(1s), :stderr("available")] }
+    deploy_does([split, fails_with(1, "oops\n"), split])
+    began = Clock.monotonic()
+    result = run_command("run -p policy deploy")
+    expect result.exit_code == 0
+      and result.stderr.lines() == [
+        "Service Unavailable",
+        `retry: attempt 1 exited with 1 and said "service unavailable", which is class busy: retry 1 of 3 in 10s`,
+        "oops",
+        "retry: attempt 2 exited with 1, which is class flaky: retry 1 of 2 in 1s",
+        "Service Unavailable",
+        `retry: attempt 3 exited with 1 and said "service unavailable", which is class busy: retry 2 of 3 in 20s`,
+        "retry: attempt 4 succeeded",
+      ]
+    expect (Clock.monotonic() - began).seconds() == 33
+  })
+}
+
+test "it stops with the command's exit code when a retry would be pointless" {
+  (code, attempts, verdict) = each(
+    (2, 1, "which is class usage: stopping, because it's permanent"),
+    (7, 1, "which matches no class: stopping"),
+    (1, 3, "which is class flaky: stopping, because its allowance of 2 retries is spent"),
+  )
+
+  with_tool(() => {
+    Exec.register("deploy", fails_with(code))
+    result = run_command("run -p policy deploy")
+    expect result.exit_code == code and Exec.calls.size == attempts
+    expect result.stderr.ends_with("retry: attempt {attempts} exited with {code}, {verdict}\n")
+  })
+}
+
+test "a command that can't start isn't retried, and a hidden class doesn't stop a run" {
+  with_tool(() => {
+    write_file("policy", hiding_policy)
+    Exec.only_scripts = true
+    expect run_command("run -p policy deplyo") == CommandResult {
+      exit_code: 127,
+      stderr: "{hiding_warning}retry: can't run deplyo: no such file or folder\n",
+    }
+
+    Exec.register("notes", Script { runnable: false })
+    expect run_command("run -p policy notes").exit_code == 126
   })
 }

@@ -1,0 +1,60 @@
+// Runs the command once.
+import exec
+import system
+import unix
+import ./classes { Ending, FailureCode }
+import ./error_stream { ErrorStream }
+import ./phrases { Phrase }
+import ./policy { Policy }
+import ./relay { Relay }
+
+// `phrase` is the one that put the failure in its class, if the class has phrases.
+pub data Failure { ending: Ending, class_index: Size?, phrase: Phrase? }
+
+// Something that no retry would mend.
+pub type Trouble = not_runnable | not_started(system.FsError)
+
+// Returns none if the command succeeded.
+pub fn run(command: Command, policy: Policy, edit errors: ErrorStream) -> Failure? {
+  child = start(command)
+  pipe = Exec.stream(child, :error) else panic("the error output is a pipe")
+  var relay = Relay.new(pipe, policy.classes)
+  relay.run(edit errors)
+
+  ending = try ending_of(exec.wait_for_end(child))
+  class_index = relay.classifier.classify(ending)
+  phrase = if class_index is some(index) {
+    relay.classifier.found_phrase(policy.classes[index])
+  } else {
+    none
+  }
+
+  Failure { ending, class_index, phrase }
+}
+
+fn start(command: Command) -> exec.Child {
+  // The command stays in this program's process group, so it can ask for a password on the
+  // terminal, and Ctrl-Z suspends both.
+  options = exec.Start {
+    input: :inherit,
+    output: :inherit,
+    error: :pipe,
+    group: :inherit,
+    passes_inherited_fds: true,
+  }
+
+  match exec.start(command, options) {
+    :started(child) => child
+    :not_runnable => fail Trouble.not_runnable
+    :failed(reason) => fail Trouble.not_started(reason)
+  }
+}
+
+fn ending_of(end: exec.StopResult) -> Ending? {
+  match end {
+    :exited(0) => none
+    :exited(code) => :exited(FailureCode.of(code) else panic("an exit code is one byte"))
+    :killed(number) => :killed(unix.SignalNumber.of(number) else panic("Linux has 64 signals"))
+    :gone | :timed_out => panic("the command is waited for once, and until it ends")
+  }
+}

@@ -2,14 +2,14 @@
 import exec
 import system
 import unix
-import ./classes { Ending, FailureCode }
+import ./classes { Delay, Ending, FailureCode }
 import ./error_stream { ErrorStream }
 import ./phrases { Phrase }
 import ./policy { Policy }
 import ./relay { Relay }
 
 // `phrase` is the one that put the failure in its class, if the class has phrases.
-pub data Failure { ending: Ending, class_index: Size?, phrase: Phrase? }
+pub data Failure { ending: Ending, class_index: Size?, phrase: Phrase?, requested_wait: Delay }
 
 // Something that no retry would mend.
 pub type Trouble = not_runnable | not_started(system.FsError)
@@ -18,7 +18,7 @@ pub type Trouble = not_runnable | not_started(system.FsError)
 pub fn run(command: Command, policy: Policy, edit errors: ErrorStream) -> Failure? {
   child = start(command)
   pipe = Exec.stream(child, :error) else panic("the error output is a pipe")
-  var relay = Relay.new(pipe, policy.classes)
+  var relay = Relay.new(pipe, policy)
   relay.run(edit errors)
 
   ending = try ending_of(exec.wait_for_end(child))
@@ -29,7 +29,7 @@ pub fn run(command: Command, policy: Policy, edit errors: ErrorStream) -> Failur
     none
   }
 
-  Failure { ending, class_index, phrase }
+  Failure { ending, class_index, phrase, requested_wait: relay.requested_wait() }
 }
 
 fn start(command: Command) -> exec.Child {

@@ -13,14 +13,23 @@ pub fn decision(number: Int, failure: Failure, decided: Decision, ledger: Ledger
   used = ledger.accounts[index].retries_used
   allowed = if class.treatment is :retry(allowance) { allowance.retries } else { 0 }
   verdict = match decided {
-    :retry(wait) => "retry {used} of {allowed} in {time.format_duration(wait)}"
+    :retry(wait) => "retry {used} of {allowed} in {describe_wait(wait, failure)}"
     :permanent => "stopping, because it's permanent"
     :allowance_spent =>
       "stopping, because its allowance of {allowed.with_noun("retry", "retries")} is spent"
     :too_late(wait) =>
-      "stopping, because a retry in {time.format_duration(wait)} would miss the deadline"
+      "stopping, because a retry in {describe_wait(wait, failure)} would miss the deadline"
     :unmatched => panic("this failure has a class")
   }
 
   "{facts}, which is class {class.name}: {verdict}"
+}
+
+fn describe_wait(wait: Duration, failure: Failure) -> Text {
+  length = time.format_duration(wait.round_up(1ms))
+  if wait > 0s and wait == failure.requested_wait {
+    "{length} (as the command asked)"
+  } else {
+    length
+  }
 }

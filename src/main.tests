@@ -5,6 +5,7 @@ import server/scenarios { CommandResult, run_command, write_file }
 with scenarios
 
 const usual_policy = """
+  wait-after "try again in"
   class usage
     exit 2
     permanent
@@ -117,5 +118,20 @@ test "a command that can't start isn't retried, and a hidden class doesn't stop 
 
     Exec.register("notes", Script { runnable: false })
     expect run_command("run -p policy notes").exit_code == 126
+  })
+}
+
+test "a requested wait is honored once, and doesn't make a permanent failure retryable" {
+  with_tool(() => {
+    deploy_does([
+      fails_with(1, "Try again in 5 minutes"),
+      fails_with(1),
+      fails_with(2, "Retry-After: 9"),
+    ])
+    began = Clock.monotonic()
+    result = run_command("run -p policy deploy")
+    expect result.exit_code == 2 and (Clock.monotonic() - began).seconds() == 302
+    expect result.stderr.contains("retry 1 of 2 in 5m0s (as the command asked)\n")
+    expect result.stderr.contains("retry 2 of 2 in 2s\n")
   })
 }

@@ -5,7 +5,8 @@ import unix
 import ./classes { Allowance, Class, Delay, Ending, Factor, FailureCode, Growth, Treatment }
 import ./phrases { Phrase }
 
-pub data Policy { classes: List<Class> }
+// `wait_markers` are the phrases, besides the standard one, after which a command names a wait.
+pub data Policy { classes: List<Class>, wait_markers: List<Phrase> }
 
 pub data Mistake { line: Int, message: Text }
 
@@ -25,7 +26,7 @@ type Draft {
 type Line { number: Int, keyword: Text, values: List<Text> }
 
 pub fn parse(text: Str) -> Policy {
-  var drafts = List<Draft>()
+  var drafts = List<Draft>(), wait_markers = List<Phrase>()
   for index, source in text.lines() {
     line = split_line(index + 1, source) else continue
     if line.keyword == "class" {
@@ -36,6 +37,12 @@ pub fn parse(text: Str) -> Policy {
       }
 
       drafts.push(Draft { name, line: line.number })
+    } else if line.keyword == "wait-after" {
+      if not drafts.is_empty() {
+        fail line.mistake("`wait-after` is for every class, so it goes before the first")
+      }
+
+      wait_markers.push(line.phrase())
     } else {
       edit draft = drafts.last() else fail line.mistake("expected `class NAME` first")
       draft.apply(line)
@@ -46,7 +53,7 @@ pub fn parse(text: Str) -> Policy {
     fail Mistake { line: 1, message: "the policy has no classes" }
   }
 
-  Policy { classes: drafts.map(draft => draft.finish()) }
+  Policy { classes: drafts.map(draft => draft.finish()), wait_markers }
 }
 
 // Returns none for a blank line or a comment.

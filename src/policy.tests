@@ -1,5 +1,7 @@
 test "every keyword is read" {
   text = """
+    wait-after "try again in"
+
     # The order matters.
     class usage
       exit 2 64-66  # from sysexits.h
@@ -16,6 +18,7 @@ test "every keyword is read" {
       max-delay 1m30s
     """
 
+  expect parse(text).wait_markers == ["try again in"]
   expect parse(text).classes == [
     Class {
       name: "usage",
@@ -59,6 +62,7 @@ test "a mistake in a class is reported at its first line" {
 test "a bad line is refused, and not skipped" {
   (line, message) = each(
     ("retrys 3", "`retrys` isn't a keyword"),
+    ("wait-after wait", "goes before the first"),
     ("exit", "needs at least one value"),
     ("exit 0", "isn't an exit code"),
     ("exit 1-256", "isn't an exit code"),

@@ -12,7 +12,7 @@ pub type Outcome = succeeded | gave_up(Ending)
 pub fn run(command: Command, policy: Policy, edit errors: ErrorStream) -> Outcome {
   var ledger = Ledger.new(policy.classes), number = 1
   while attempt.run(command, policy, edit errors) is some(failure) {
-    decision = ledger.decide(failure.class_index, 0s, none)
+    decision = ledger.decide(failure.class_index, failure.requested_wait, none)
     errors.say(explain.decision(number, failure, decision, ledger))
     :retry(wait) = decision else return :gave_up(failure.ending)
     _ = tasks.sleep(wait)

@@ -1,0 +1,110 @@
+// Finds the waits that a command asks for in its error output, as in "Retry-After: 30".
+import scan
+import time
+import ./classes { Delay }
+import ./phrases { Phrase }
+
+const standard_marker: Phrase = "Retry-After:"
+
+// How many bytes after a marker are read for its time. The longest form of date takes 33.
+const value_size = 128
+
+const lead_in = ascii_set(" \t:=\"'")
+const digits = ascii_set("0123456789")
+const letters = ascii_set_where(c => c is 'a'..='z')
+const between_parts = ascii_set(" ,")
+const in_timestamp = ascii_set("0123456789-:.+tz")
+
+type Request = length(Duration) | until(Moment)
+
+pub type Requests {
+  markers: List<List<u8>>,
+  // The end of the output, where a marker's time may not have arrived yet. Like the markers, it's
+  // in lower case.
+  unread: List<u8> = [],
+  began: Moment,  // settles the century of a two-digit year
+  longest: Duration = 0s,
+  latest: Moment? = none,
+}
+
+pub fn Requests.new(other_markers: [Phrase], now: Moment) -> Requests {
+  markers = (other_markers + [standard_marker]).map(marker => marker.bytes.lower_ascii())
+  Requests { markers, began: now }
+}
+
+pub fn Requests.add(edit self, piece: [u8]) {
+  @unread.append(piece.lower_ascii())
+  longest_marker = @markers.map(marker => marker.size).max() else panic("one marker is standard")
+  @read_markers_before(max(@unread.size - longest_marker - value_size, 0))
+}
+
+// Call this once the output has ended. Returns the shortest wait that honors every request.
+pub fn Requests.finish(edit self, now: Moment) -> Delay {
+  @read_markers_before(@unread.size)
+  max(@longest, if @latest is some(moment) { max(moment - now, 0s) } else { 0s })
+}
+
+fn Requests.read_markers_before(edit self, end: Size) {
+  for marker in copy @markers {
+    var from = 0
+    while @unread[from..].find_bytes(marker) is some(offset) and from + offset < end {
+      value = @unread[from + offset + marker.size..].first_items(value_size)
+      if parse_request(value, @began) is some(request) { @record(request) }
+      from += offset + 1
+    }
+  }
+
+  @unread.remove_range(0, end)
+}
+
+fn Requests.record(edit self, request: Request) {
+  match request {
+    :length(length) => @longest = max(@longest, length)
+    :until(moment) => @latest = max(@latest else moment, moment)
+  }
+}
+
+// Reads the time at the start of `value`, and ignores whatever follows it.
+fn parse_request(value: [u8], now: Moment) -> Request? {
+  (line, _) = value[value.skip(0, lead_in)..].cut('\n')
+  http_date = if line.find_bytes("gmt") is some(at) { line[..at + 3] } else { line.trim() }
+  if time.parse_http(http_date, now) is some(moment) { return :until(moment) }
+
+  timestamp = line[..line.skip(0, in_timestamp)].trim_chars(".")
+  if time.parse(timestamp) is some(moment) { return :until(moment) }
+
+  :length(try parse_length(line.utf8_lossy()))
+}
+
+// Reads "30", "1.5s", "1m30s" or "2 minutes and 5 seconds". A number by itself is in seconds.
+fn parse_length(text: Str) -> Duration? {
+  var scanner = scan.new(text)
+  first = try eat_number(edit scanner)
+  unit = eat_unit(edit scanner) else return scale(1s, first)
+
+  var total = scale(unit, first)
+  loop {
+    scanner.skip_while(between_parts)
+    _ = scanner.eat("and ")
+    count = eat_number(edit scanner) else return total
+    total += scale(eat_unit(edit scanner) else return total, count)
+  }
+}
+
+fn eat_number(edit scanner: scan.Scanner) -> F64? {
+  whole = scanner.eat_while(digits)
+  if whole.is_empty() { return none }
+  fraction = if scanner.eat(".") { scanner.eat_while(digits) } else { "" }
+  "{whole}.{fraction}0".to_float()
+}
+
+fn eat_unit(edit scanner: scan.Scanner) -> Duration? {
+  scanner.skip_while(" ")
+  word = scanner.eat_while(letters)
+  if word.is_empty() { none } else { time.parse_duration("1{word}") }
+}
+
+// A wait that's too long for a Duration is as good as forever.
+fn scale(unit: Duration, count: F64) -> Duration {
+  Duration.from_float_seconds(unit.float_seconds() * count) else forever
+}

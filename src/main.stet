@@ -1,10 +1,11 @@
-// retry run --policy FILE PROGRAM [ARGUMENT...]
+// retry run --policy FILE [--deadline TIME] PROGRAM [ARGUMENT...]
 // retry check --policy FILE
 import cli
 import exec
 import io
 import system
 import ./attempt { Trouble }
+import ./deadline { Deadline }
 import ./error_stream { ErrorStream }
 import ./hiding
 import ./policy { Policy }
@@ -16,15 +17,22 @@ type Action =
   | check(CheckOptions)  // check a policy, and exit with 1 if a class is hidden
 
 data RunOptions {
-  policy: cli.File,  // the failure classes, in order
+  policy: cli.File,      // the failure classes, in order
+  deadline: TimeLimit?,  // start no attempt once this much time has passed, as in 10m
 }
+
+type TimeLimit = Duration where it > 0s, "has to be above zero"
 
 data CheckOptions {
   policy: cli.File,  // the failure classes, in order
 }
 
 Action is cli.Cli
-RunOptions is cli.Cli { policy as "-p --policy FILE" }
+
+RunOptions is cli.Cli {
+  policy as "-p --policy FILE", deadline as "-d --deadline TIME"
+}
+
 CheckOptions is cli.Cli { policy as "-p --policy FILE" }
 
 // These are the codes that env and timeout use, to keep their own failures apart from a command's.
@@ -52,9 +60,10 @@ fn perform(action: Action, edit errors: ErrorStream) -> u8 {
       if warn_about_hiding(load(options.policy.path()), edit errors) { 1 } else { 0 }
     }
     :run(program, arguments, options) => {
+      deadline = Deadline.after(options.deadline)
       rules = load(options.policy.path())
       _ = warn_about_hiding(rules, edit errors)
-      run(exec.any_program(program.setting(), arguments.texts()), rules, edit errors)
+      run(exec.any_program(program.setting(), arguments.texts()), rules, deadline, edit errors)
     }
   }
 }
@@ -73,8 +82,8 @@ fn warn_about_hiding(rules: Policy, edit errors: ErrorStream) -> Bool {
   not warnings.is_empty()
 }
 
-fn run(command: Command, rules: Policy, edit errors: ErrorStream) -> u8 {
-  outcome = retries.run(command, rules, edit errors) catch trouble {
+fn run(command: Command, rules: Policy, deadline: Deadline, edit errors: ErrorStream) -> u8 {
+  outcome = retries.run(command, rules, deadline, edit errors) catch trouble {
     (exit_code, message) = describe(trouble, command)
     errors.say(message)
     return exit_code
@@ -83,6 +92,7 @@ fn run(command: Command, rules: Policy, edit errors: ErrorStream) -> u8 {
   match outcome {
     :succeeded => 0
     :gave_up(ending) => ending.exit_code()
+    :never_ran => own_failure
   }
 }
 

@@ -2,23 +2,37 @@
 import tasks
 import ./attempt
 import ./classes { Ending }
+import ./deadline { Deadline }
 import ./error_stream { ErrorStream }
 import ./explain
 import ./ledger { Ledger }
 import ./policy { Policy }
 
-pub type Outcome = succeeded | gave_up(Ending)
+pub type Outcome = succeeded | gave_up(Ending) | never_ran
 
-pub fn run(command: Command, policy: Policy, edit errors: ErrorStream) -> Outcome {
-  var ledger = Ledger.new(policy.classes), number = 1
-  while attempt.run(command, policy, edit errors) is some(failure) {
-    decision = ledger.decide(failure.class_index, failure.requested_wait, none)
+pub fn run(
+  command: Command,
+  policy: Policy,
+  deadline: Deadline,
+  edit errors: ErrorStream,
+) -> Outcome {
+  var ledger = Ledger.new(policy.classes), number = 1, outcome = Outcome.never_ran
+
+  // A wait can last longer than was planned, as when this program is suspended.
+  while not deadline.has_passed() {
+    failure = attempt.run(command, policy, edit errors) else {
+      if number > 1 { errors.say("attempt {number} succeeded") }
+      return :succeeded
+    }
+
+    outcome = :gave_up(failure.ending)
+    decision = ledger.decide(failure.class_index, failure.requested_wait, deadline.time_left())
     errors.say(explain.decision(number, failure, decision, ledger))
-    :retry(wait) = decision else return :gave_up(failure.ending)
+    :retry(wait) = decision else return outcome
     _ = tasks.sleep(wait)
     number += 1
   }
 
-  if number > 1 { errors.say("attempt {number} succeeded") }
-  :succeeded
+  errors.say("stopping, because the deadline passed before attempt {number} could start")
+  outcome
 }

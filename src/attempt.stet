@@ -1,9 +1,11 @@
 // Runs the command once.
 import exec
 import system
+import tasks
 import unix
 import ./classes { Delay, Ending, FailureCode }
 import ./error_stream { ErrorStream }
+import ./leftovers { Leftovers }
 import ./phrases { Phrase }
 import ./policy { Policy }
 import ./relay { Relay }
@@ -14,14 +16,36 @@ pub data Failure { ending: Ending, class_index: Size?, phrase: Phrase?, requeste
 // Something that no retry would mend.
 pub type Trouble = not_runnable | not_started(system.FsError)
 
-// Returns none if the command succeeded.
-pub fn run(command: Command, policy: Policy, edit errors: ErrorStream) -> Failure? {
+// Returns none if the command succeeded. If it failed, what it left running is stopped.
+pub fn run(
+  command: Command,
+  policy: Policy,
+  edit leftovers: Leftovers,
+  edit errors: ErrorStream,
+) -> Failure? {
   child = start(command)
   pipe = Exec.stream(child, :error) else panic("the error output is a pipe")
   var relay = Relay.new(pipe, policy)
-  relay.run(edit errors)
+  (_, end) = tasks.race(() => relay.run_until_canceled(edit errors), () => exec.wait_for_end(child))
+  relay.settle(edit errors)
 
-  ending = try ending_of(exec.wait_for_end(child))
+  ending = ending_of(end) else {
+    relay.hand_over(edit errors)
+    return none
+  }
+
+  if not leftovers.are_gone() {
+    errors.say("stopping what the failed attempt left running")
+
+    // If this fails, the check before the next attempt finds that they aren't gone.
+    tasks.cancel_when_with(
+      edit leftovers,
+      () => relay.run_until_canceled(edit errors),
+      (edit left) => left.stop() catch _ {},
+    )
+  }
+
+  relay.finish(edit errors)
   class_index = relay.classifier.classify(ending)
   phrase = if class_index is some(index) {
     relay.classifier.found_phrase(policy.classes[index])

@@ -1,13 +1,16 @@
-// retry run --policy FILE [--deadline TIME] PROGRAM [ARGUMENT...]
+// retry run --policy FILE [--deadline TIME] [--grace TIME] PROGRAM [ARGUMENT...]
 // retry check --policy FILE
 import cli
 import exec
 import io
 import system
+import system
 import ./attempt { Trouble }
+import ./classes { Delay }
 import ./deadline { Deadline }
 import ./error_stream { ErrorStream }
 import ./hiding
+import ./leftovers { Leftovers }
 import ./policy { Policy }
 import ./retries
 
@@ -19,6 +22,7 @@ type Action =
 data RunOptions {
   policy: cli.File,      // the failure classes, in order
   deadline: TimeLimit?,  // start no attempt once this much time has passed, as in 10m
+  grace: Delay = 5s,     // how long what a failed attempt left running has to obey SIGTERM
 }
 
 type TimeLimit = Duration where it > 0s, "has to be above zero"
@@ -30,7 +34,7 @@ data CheckOptions {
 Action is cli.Cli
 
 RunOptions is cli.Cli {
-  policy as "-p --policy FILE", deadline as "-d --deadline TIME"
+  policy as "-p --policy FILE", deadline as "-d --deadline TIME", grace as "--grace TIME"
 }
 
 CheckOptions is cli.Cli { policy as "-p --policy FILE" }
@@ -63,7 +67,13 @@ fn perform(action: Action, edit errors: ErrorStream) -> u8 {
       deadline = Deadline.after(options.deadline)
       rules = load(options.policy.path())
       _ = warn_about_hiding(rules, edit errors)
-      run(exec.any_program(program.setting(), arguments.texts()), rules, deadline, edit errors)
+      run(
+        exec.any_program(program.setting(), arguments.texts()),
+        rules,
+        deadline,
+        options.grace,
+        edit errors,
+      )
     }
   }
 }
@@ -82,9 +92,23 @@ fn warn_about_hiding(rules: Policy, edit errors: ErrorStream) -> Bool {
   not warnings.is_empty()
 }
 
-fn run(command: Command, rules: Policy, deadline: Deadline, edit errors: ErrorStream) -> u8 {
-  outcome = retries.run(command, rules, deadline, edit errors) catch trouble {
-    (exit_code, message) = describe(trouble, command)
+fn run(
+  command: Command,
+  rules: Policy,
+  deadline: Deadline,
+  grace: Delay,
+  edit errors: ErrorStream,
+) -> u8 {
+  outcome = {
+    var leftovers = Leftovers.track(grace)
+    retries.run(command, rules, deadline, edit leftovers, edit errors)
+  } catch e {
+    (exit_code, message) = match e {
+      Trouble(trouble) => describe(trouble, command)
+      system.FsError(reason) =>
+        (own_failure, "can't keep track of the command's processes: {reason}")
+    }
+
     errors.say(message)
     return exit_code
   }

@@ -1,5 +1,5 @@
 // These tests run the real main on a simulated machine.
-import exec { Script }
+import exec { Orphan, Script }
 import server/scenarios { CommandResult, main_host, run_command, start_command, wait, write_file }
 
 with scenarios
@@ -169,5 +169,40 @@ test "no attempt starts if the machine was paused past the deadline" {
     main_host().pause(2m)
     expect process.wait_for_exit(5m) == 1 and Exec.calls.size == 1
     expect process.stderr().ends_with("the deadline passed before attempt 2 could start\n")
+  })
+}
+
+// Starts a run whose first attempt leaves a process that ignores SIGTERM, and exits at 10 s.
+fn start_with_leftover(code: Int) -> scenarios.HostProcess {
+  deploy_does([Script { code, steps: [:sleep(10s)] }])
+  process = start_command("run -p policy --grace 1m deploy")
+  wait(5s)
+  Exec.orphans.push(Orphan { pid: 900, is_running: true, ignores_signals: true })
+  process
+}
+
+test "the next attempt waits until what the last one left running has been killed" {
+  with_tool(() => {
+    process = start_with_leftover(1)
+    wait(1m)
+    expect Exec.calls.size == 1
+    expect process.wait_for_exit(10s) == 0 and Exec.calls.size == 2 and Exec.orphans.is_empty()
+  })
+}
+
+test "there's no next attempt if a leftover can't be killed" {
+  with_tool(() => {
+    // It's sent one SIGTERM, and then SIGKILL every 10 ms for 5 s.
+    for _ in 0..501 { Exec.signal_adopted.answer_next(:failed(:denied)) }
+    process = start_with_leftover(1)
+    expect process.wait_for_exit(5m) == 1 and Exec.calls.size == 1
+    expect process.stderr().ends_with("because it left a process that can't be killed\n")
+  })
+}
+
+test "what a successful attempt left running is left alone" {
+  with_tool(() => {
+    expect start_with_leftover(0).wait_for_exit(10s) == 0
+    expect Exec.signal_adopted.calls.is_empty()
   })
 }

@@ -1,11 +1,19 @@
 // Passes one attempt's error output on, and reads it on the way.
+import exec
 import net
+import tasks
 import ./classes { Classifier, Delay }
 import ./error_stream { ErrorStream }
 import ./policy { Policy }
 import ./requests { Requests }
 
 const read_size = 64 << 10
+
+// The most that Linux lets an ordinary process make a pipe hold.
+const pipe_capacity = 1 << 20
+
+// How long output may go on arriving after the command has exited, as it does through a tee.
+const settle_time = 1s
 
 pub type Relay {
   pipe: net.ConnId?,  // none once it has ended
@@ -21,8 +29,40 @@ pub fn Relay.new(pipe: net.ConnId, policy: Policy) -> Relay {
   }
 }
 
+pub fn Relay.run_until_canceled(edit self, edit errors: ErrorStream) {
+  @run(edit errors)
+  _ = tasks.sleep(forever)
+}
+
+// Call this when the command has exited. Processes that it left running may keep the pipe open.
+pub fn Relay.settle(edit self, edit errors: ErrorStream) {
+  tasks.limit_waits(settle_time, () => @run(edit errors))
+}
+
+// Reads what's in the pipe already, and closes it.
+pub fn Relay.finish(edit self, edit errors: ErrorStream) {
+  var rest = List<u8>()
+  while @pipe is some(pipe) and rest.size < pipe_capacity {
+    if Net.read_some(pipe, edit rest, read_size) is not :ok(1..) { break }
+  }
+
+  @pass_on(rest, edit errors)
+  @close()
+}
+
+// If the pipe is still open, leaves a cat to copy it after this program ends. Otherwise a server
+// that the command started would die of SIGPIPE at its next message.
+pub fn Relay.hand_over(edit self, edit errors: ErrorStream) {
+  pipe = @pipe.take() else return
+  copier = exec.any_program("/bin/sh", ["-c", "exec cat >&2"])
+  options = exec.Start { input: :conn(pipe), error: :inherit, group: :new_session }
+  if exec.start_detached(copier, options) is not :started(_) {
+    errors.say("warning: what the command left running has lost its error output")
+  }
+}
+
 // Runs until the output ends or the task is canceled, and can be called again to go on.
-pub fn Relay.run(edit self, edit errors: ErrorStream) {
+fn Relay.run(edit self, edit errors: ErrorStream) {
   var piece = List<u8>()
   while @pipe is some(pipe) {
     piece.clear()

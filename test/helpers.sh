@@ -21,6 +21,15 @@ expect_text() { grep -qF -- "$2" "$1" || fail "expected '$2' in $1"; }
 # expect_file FILE CONTENTS
 expect_file() { [ "$(cat "$1")" = "$2" ] || fail "expected '$2' in $1, but got '$(cat "$1")'"; }
 
+# wait_for TEST...: waits up to twenty seconds for the test to pass.
+wait_for() {
+  for _ in $(seq 400); do
+    if "$@"; then return; fi
+    sleep 0.05
+  done
+  fail "still not true: $*"
+}
+
 cat > policy <<'END'
 class usage
   exit 2

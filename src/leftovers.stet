@@ -1,0 +1,74 @@
+// The processes that an attempt leaves running when its command exits.
+//
+// This program is a subreaper, so each of them becomes its child when its own parent ends, even if
+// it has started a session of its own.
+import exec
+import tasks
+
+const poll_interval = 10ms
+
+// One that outlasts SIGKILL for this long is another user's, or is stuck in the kernel.
+const kill_time = 5s
+
+pub type Leftovers {
+  grace: Duration,  // between SIGTERM and SIGKILL
+  // The children that this process had before it was this program, such as the tee in
+  // `retry … 2> >(tee log)`. They're no part of any attempt.
+  strangers: Set<Int>,
+}
+
+pub fn Leftovers.track(grace: Duration) -> Leftovers {
+  if Exec.adopt_orphans() is :failed(reason) { fail reason }
+  Leftovers { grace, strangers: Set.of(adopted()) }
+}
+
+// Collects those that have exited. Until then, they look alive to a script that polls with kill -0.
+pub fn Leftovers.reap(edit self) {
+  loop {
+    match Exec.reap() {
+      :exited(pid, _) | :killed(pid, _) => { _ = @strangers.swap_remove(pid) }
+      :none_exited | :busy => return
+      :failed(reason) => fail reason
+    }
+  }
+}
+
+pub fn Leftovers.are_gone(edit self) -> Bool {
+  loop {
+    @reap()
+    if not @running().is_empty() { return false }
+
+    // One that exited during the listing may have left a child that the listing missed.
+    exited = match Exec.unreaped() {
+      :ok(pids) => pids
+      :failed(reason) => fail reason
+    }
+
+    if exited.is_empty() { return true }
+  }
+}
+
+// Returns when they're all gone, or when some can't be killed. Each one's own children turn up once
+// it has ended, so this has to keep looking.
+pub fn Leftovers.stop(edit self) {
+  grace_end = Clock.monotonic() + @grace
+  var asked = Set<Int>()
+  while not @are_gone() and Clock.monotonic() < grace_end + kill_time {
+    for pid in @running() {
+      // A signal that's refused leaves the process in the list, where `are_gone` sees it.
+      if asked.add(pid) { _ = Exec.signal_adopted(pid, :term) }
+      if Clock.monotonic() >= grace_end { _ = Exec.signal_adopted(pid, :kill) }
+    }
+
+    if tasks.sleep(poll_interval) is not :woke { return }
+  }
+}
+
+fn Leftovers.running(self) -> List<Int> { adopted().filter(pid => not @strangers.has(pid)) }
+
+fn adopted() -> List<Int> {
+  match Exec.adopted() {
+    :ok(pids) => pids
+    :failed(reason) => fail reason
+  }
+}

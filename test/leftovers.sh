@@ -1,0 +1,49 @@
+#!/bin/bash
+# What happens to real processes that outlive the command.
+set -eu
+. "$(dirname "$0")/helpers.sh"
+
+# The first attempt leaves a daemon that has its own session, ignores SIGTERM and has a child. They
+# hold a lock, so the second attempt can only take it if they're gone.
+cat > stubborn <<'END'
+exec 9> lock
+flock -n 9 || exit 2
+if [ -e ready ]; then exit 0; fi
+setsid sh -c 'trap "" TERM; sleep 30 & touch ready; wait' &
+until [ -e ready ]; do sleep 0.01; done
+exit 1
+END
+expect_exit 0 "$PROGRAM" run -p policy --grace 200ms sh stubborn
+expect_text err 'stopping what the failed attempt left running'
+expect_text err 'attempt 2 succeeded'
+
+# One that obeys SIGTERM gets to clean up, and its last words are passed on.
+cat > polite <<'END'
+sh -c 'trap "echo cleaned up >&2; exit" TERM; sleep 30 & touch trapped; wait' &
+until [ -e trapped ]; do sleep 0.01; done
+exit 2
+END
+expect_exit 2 "$PROGRAM" run -p policy sh polite
+expect_text err 'cleaned up'
+
+# One that floods the error output doesn't hold up the end.
+code=0
+timeout 20 "$PROGRAM" run -p policy sh -c 'yes >&2 & exit 2' 2> /dev/null || code=$?
+[ $code = 2 ] || fail "a flood gave exit code $code"
+
+# Errors that come through a helper count, even just after the command has exited.
+expect_exit 3 "$PROGRAM" run -p policy sh -c '(sleep 0.1; echo service unavailable >&2) & exit 3'
+expect_text err 'attempt 3 exited with 3 and said "service unavailable"'
+
+# A server that a successful attempt started lives on, and can still write errors.
+cat > server <<'END'
+for _ in $(seq 400); do [ -e go ] || sleep 0.05; done
+echo still here >&2
+END
+expect_exit 0 "$PROGRAM" run -p policy sh -c 'sh server &'
+touch go
+wait_for grep -q 'still here' err
+
+# A child that the program inherited from the shell, here its own logger, isn't a leftover.
+"$PROGRAM" run -p policy sh -c 'exit 1' 2> >(cat > err) || true
+wait_for grep -q 'attempt 2 exited with 1' err

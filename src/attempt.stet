@@ -5,10 +5,10 @@ import tasks
 import unix
 import ./classes { Delay, Ending, FailureCode }
 import ./error_stream { ErrorStream }
-import ./leftovers { Leftovers }
 import ./phrases { Phrase }
 import ./policy { Policy }
 import ./relay { Relay }
+import ./supervisor { Supervisor }
 
 // `phrase` is the one that put the failure in its class, if the class has phrases.
 pub data Failure { ending: Ending, class_index: Size?, phrase: Phrase?, requested_wait: Delay }
@@ -20,13 +20,16 @@ pub type Trouble = not_runnable | not_started(system.FsError)
 pub fn run(
   command: Command,
   policy: Policy,
-  edit leftovers: Leftovers,
+  edit supervisor: Supervisor,
   edit errors: ErrorStream,
 ) -> Failure? {
   child = start(command)
   pipe = Exec.stream(child, :error) else panic("the error output is a pipe")
   var relay = Relay.new(pipe, policy)
-  (_, end) = tasks.race(() => relay.run_until_canceled(edit errors), () => exec.wait_for_end(child))
+  (_, end) = supervisor.attend(child.id(), () => {
+    tasks.race(() => relay.run_until_canceled(edit errors), () => exec.wait_for_end(child))
+  })
+
   relay.settle(edit errors)
 
   ending = ending_of(end) else {
@@ -34,12 +37,12 @@ pub fn run(
     return none
   }
 
-  if not leftovers.are_gone() {
+  if not supervisor.leftovers.are_gone() {
     errors.say("stopping what the failed attempt left running")
 
     // If this fails, the check before the next attempt finds that they aren't gone.
     tasks.cancel_when_with(
-      edit leftovers,
+      edit supervisor.leftovers,
       () => relay.run_until_canceled(edit errors),
       (edit left) => left.stop() catch _ {},
     )

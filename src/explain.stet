@@ -25,6 +25,10 @@ pub fn decision(number: Int, failure: Failure, decided: Decision, ledger: Ledger
   "{facts}, which is class {class.name}: {verdict}"
 }
 
+pub fn survivor(number: Int, failure: Failure) -> Text {
+  "attempt {number} {failure.ending.describe()}: stopping, because it left a process that can't be killed"
+}
+
 fn describe_wait(wait: Duration, failure: Failure) -> Text {
   length = time.format_duration(wait.round_up(1ms))
   if wait > 0s and wait == failure.requested_wait {

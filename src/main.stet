@@ -3,6 +3,7 @@
 import cli
 import exec
 import io
+import sockets
 import system
 import system
 import ./attempt { Trouble }
@@ -13,6 +14,7 @@ import ./hiding
 import ./leftovers { Leftovers }
 import ./policy { Policy }
 import ./retries
+import ./supervisor { Supervisor, handled_signals }
 
 // Retries a command according to the kind of failure that it had.
 type Action =
@@ -99,10 +101,11 @@ fn run(
   grace: Delay,
   edit errors: ErrorStream,
 ) -> u8 {
-  outcome = {
-    var leftovers = Leftovers.track(grace)
-    retries.run(command, rules, deadline, edit leftovers, edit errors)
-  } catch e {
+  (outcome, stop_signal) = sockets.receive_signals(handled_signals, signals => {
+    var supervisor = Supervisor.new(signals, Leftovers.track(grace))
+    ended = retries.run(command, rules, deadline, edit supervisor, edit errors)
+    (ended, supervisor.stop_signal)
+  }) catch e {
     (exit_code, message) = match e {
       Trouble(trouble) => describe(trouble, command)
       system.FsError(reason) =>
@@ -111,6 +114,14 @@ fn run(
 
     errors.say(message)
     return exit_code
+  }
+
+  if stop_signal is some(signal) and outcome is not :succeeded {
+    errors.say("stopping, because of SIG{signal.name.upper_ascii()}")
+
+    // A shell only gives up on its script if the program ends by the signal.
+    Signals.exit_with_signal(signal)
+    return signal.exit_code()
   }
 
   match outcome {

@@ -1,5 +1,6 @@
 // These tests run the real main on a simulated machine.
 import exec { Orphan, Script }
+import unix { SignalKind }
 import server/scenarios { CommandResult, main_host, run_command, start_command, wait, write_file }
 
 with scenarios
@@ -204,5 +205,41 @@ test "what a successful attempt left running is left alone" {
   with_tool(() => {
     expect start_with_leftover(0).wait_for_exit(10s) == 0
     expect Exec.signal_adopted.calls.is_empty()
+  })
+}
+
+test "a request to stop is passed on, and its failure isn't retried" {
+  signal = each(SignalKind.term, :int, :hup, :quit)
+  with_tool(() => {
+    write_file("policy", "class any\n retries 5\n delay 0s")
+    deploy_does([Script { steps: [:sleep(1h)] }])
+    process = start_command("run -p policy deploy")
+    wait(5s)
+    process.signal(signal)
+    expect process.wait_for_exit(1s) == signal.exit_code()
+    expect Exec.signals == [signal] and Exec.calls.size == 1
+  })
+}
+
+test "after a request to stop, the command takes as long as it needs, and may still succeed" {
+  (code, expected_code) = each((0, 0), (1, 143))
+  with_tool(() => {
+    deploy_does([Script { code, steps: [:sleep(1h)], ignores_signals: true }])
+    process = start_command("run -p policy deploy")
+    wait(5s)
+    process.signal(:term)
+    expect process.wait_for_exit(59m) is none
+    expect process.wait_for_exit(2m) == expected_code and Exec.calls.size == 1
+  })
+}
+
+test "a request to stop ends a wait" {
+  with_tool(() => {
+    deploy_does([fails_with(1, "Retry-After: 3600")])
+    process = start_command("run -p policy deploy")
+    wait(5s)
+    process.signal(:term)
+    expect process.wait_for_exit(1s) == 143 and Exec.calls.size == 1
+    expect process.stderr().ends_with("retry: stopping, because of SIGTERM\n")
   })
 }

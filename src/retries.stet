@@ -6,8 +6,8 @@ import ./deadline { Deadline }
 import ./error_stream { ErrorStream }
 import ./explain
 import ./ledger { Ledger }
-import ./leftovers { Leftovers }
 import ./policy { Policy }
+import ./supervisor { Supervisor }
 
 pub type Outcome = succeeded | gave_up(Ending) | never_ran
 
@@ -15,33 +15,35 @@ pub fn run(
   command: Command,
   policy: Policy,
   deadline: Deadline,
-  edit leftovers: Leftovers,
+  edit supervisor: Supervisor,
   edit errors: ErrorStream,
 ) -> Outcome {
   var ledger = Ledger.new(policy.classes), number = 1, outcome = Outcome.never_ran
+  while not supervisor.is_stopping() {
+    // A wait can last longer than was planned, as when this program is suspended.
+    if deadline.has_passed() {
+      errors.say("stopping, because the deadline passed before attempt {number} could start")
+      break
+    }
 
-  // A wait can last longer than was planned, as when this program is suspended.
-  while not deadline.has_passed() {
-    failure = attempt.run(command, policy, edit leftovers, edit errors) else {
+    failure = attempt.run(command, policy, edit supervisor, edit errors) else {
       if number > 1 { errors.say("attempt {number} succeeded") }
       return :succeeded
     }
 
     outcome = :gave_up(failure.ending)
-    if not leftovers.are_gone() {
-      errors.say(
-        "attempt {number} {failure.ending.describe()}: stopping, because it left a process that can't be killed"
-      )
-      return outcome
+    if not supervisor.leftovers.are_gone() {
+      errors.say(explain.survivor(number, failure))
+      break
     }
 
+    if supervisor.is_stopping() { break }
     decision = ledger.decide(failure.class_index, failure.requested_wait, deadline.time_left())
     errors.say(explain.decision(number, failure, decision, ledger))
-    :retry(wait) = decision else return outcome
-    _ = tasks.sleep(wait)
+    :retry(wait) = decision else break
+    if supervisor.until_stopped(() => tasks.sleep(wait)) is not :woke { break }
     number += 1
   }
 
-  errors.say("stopping, because the deadline passed before attempt {number} could start")
   outcome
 }

@@ -47,3 +47,15 @@ wait_for grep -q 'still here' err
 # A child that the program inherited from the shell, here its own logger, isn't a leftover.
 "$PROGRAM" run -p policy sh -c 'exit 1' 2> >(cat > err) || true
 wait_for grep -q 'attempt 2 exited with 1' err
+
+# An orphan that exits is reaped at once, or a script that waits for it would never end.
+cat > poll <<'END'
+(sleep 0.1 & echo $! > pid)
+while kill -0 "$(cat pid)" 2> /dev/null; do sleep 0.01; done
+END
+expect_exit 0 timeout 20 "$PROGRAM" run -p policy sh poll
+
+# Reaping orphans never takes the command's own exit code.
+printf 'class any\n exit 7\n retries 200\n delay 0s\n' > eager
+expect_exit 7 "$PROGRAM" run -p eager sh -c '(true &); (true &); exit 7'
+expect_text err 'attempt 201 exited with 7'

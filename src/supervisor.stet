@@ -1,0 +1,64 @@
+// Acts on signals while the rest of the program waits.
+import exec
+import sockets { SignalQueue }
+import tasks
+import unix { SignalKind }
+import ./leftovers { Leftovers }
+
+pub const handled_signals: List<SignalKind> = [:term, :int, :hup, :quit, :chld]
+
+pub type Supervisor {
+  signals: read SignalQueue,
+  pub leftovers: Leftovers,
+  // The first signal that asked this program to stop.
+  pub readonly stop_signal: SignalKind? = none,
+}
+
+pub fn Supervisor.new(signals: SignalQueue, take leftovers: Leftovers) -> Supervisor {
+  Supervisor { signals, leftovers }
+}
+
+pub fn Supervisor.is_stopping(edit self) -> Bool {
+  while @signals.next(wait: 0s) is some(signal) { @handle(signal) }
+  @stop_signal is not none
+}
+
+// Runs `work`, and meanwhile passes each request to stop on to the child.
+pub fn Supervisor.attend<R: Owned>(edit self, child: exec.ChildId, work: fn() -> R) -> R {
+  tasks.cancel_when_with(edit self, work, (edit supervisor) => {
+    while supervisor.signals.next() is some(signal) {
+      supervisor.handle(signal)
+
+      // This fails if the child has just ended or has become another user. Either way, all that
+      // can be done is to wait for it.
+      if signal is not :chld and not came_from_keyboard(signal) {
+        _ = Exec.signal(child, signal, false)
+      }
+    }
+  })
+}
+
+// Runs `work`, and cancels it if this program is asked to stop, or has been already.
+pub fn Supervisor.until_stopped<R: Owned>(edit self, work: fn() -> R) -> R {
+  tasks.cancel_when_with(edit self, work, (edit supervisor) => {
+    while supervisor.stop_signal is none and supervisor.signals.next() is some(signal) {
+      supervisor.handle(signal)
+    }
+  })
+}
+
+fn Supervisor.handle(edit self, signal: SignalKind) {
+  if signal is :chld {
+    @leftovers.reap() catch _ {}  // The check after the attempt reaps again, and reports a failure.
+  } else if @stop_signal is none {
+    @stop_signal = signal
+  }
+}
+
+// A terminal sends Ctrl-C and Ctrl-\ to its whole foreground group, so the child has had them too.
+// Many deployment tools take a second one as an order to quit without cleaning up.
+fn came_from_keyboard(signal: SignalKind) -> Bool {
+  if signal is not :int | :quit { return false }
+  :ok(terminal) = Exec.open_stream("/dev/tty", :reads) else return false
+  Exec.foreground(terminal) is :ok(group) and group == Process.identity().process_group
+}

@@ -1,0 +1,69 @@
+#!/usr/bin/env python3
+"""Sends the built program real signals, both directly and from a terminal."""
+import os
+import pty
+import signal
+import subprocess
+import sys
+
+PROGRAM = os.environ["PROGRAM"]
+signal.alarm(60)
+
+with open("policy", "w") as policy:
+    policy.write("class any\n retries 3\n delay 0s\n")
+
+# Prints a line for each signal that it gets, and fails half a second after the first.
+LISTENER = """
+import signal, sys
+stops = {signal.SIGINT, signal.SIGTERM, signal.SIGHUP}
+signal.pthread_sigmask(signal.SIG_BLOCK, stops)
+print("ready", *sys.stdin.readline().split(), flush=True)
+heard = signal.sigtimedwait(stops, 20)
+while heard:
+    print("got", heard.si_signo, flush=True)
+    heard = signal.sigtimedwait(stops, 0.5)
+sys.exit(1)
+"""
+COMMAND = [PROGRAM, "run", "-p", "policy", sys.executable, "-c", LISTENER]
+
+
+def test_a_signal_is_passed_on(number):
+    wrapper = subprocess.Popen(
+        COMMAND, stdin=subprocess.DEVNULL, stdout=subprocess.PIPE, start_new_session=True
+    )
+    assert wrapper.stdout.readline() == b"ready\n"
+    wrapper.send_signal(number)
+    assert wrapper.stdout.read() == b"got %d\n" % number
+    assert wrapper.wait() == -number
+
+
+def test_the_command_reads_the_terminal_and_gets_one_ctrl_c():
+    pid, terminal = pty.fork()
+    if pid == 0:
+        os.execv(PROGRAM, COMMAND)
+
+    os.write(terminal, b"secret\n")
+    shown = b""
+    while b"ready secret" not in shown:
+        shown += os.read(terminal, 1000)
+
+    os.write(terminal, b"\x03")
+    while b"because of SIGINT" not in shown:
+        shown += os.read(terminal, 1000)
+
+    assert shown.count(b"got") == 1 and shown.count(b"ready") == 1, shown
+    assert os.waitstatus_to_exitcode(os.waitpid(pid, 0)[1]) == -signal.SIGINT
+
+
+def test_the_command_dies_with_the_wrapper():
+    wrapper = subprocess.Popen(COMMAND, stdin=subprocess.DEVNULL, stdout=subprocess.PIPE)
+    assert wrapper.stdout.readline() == b"ready\n"
+    wrapper.kill()
+    assert wrapper.communicate(timeout=10)[0] == b""
+
+
+for stop in [signal.SIGTERM, signal.SIGINT, signal.SIGHUP]:
+    signal.signal(stop, signal.SIG_DFL)  # The test may have been started under nohup.
+    test_a_signal_is_passed_on(stop)
+test_the_command_reads_the_terminal_and_gets_one_ctrl_c()
+test_the_command_dies_with_the_wrapper()

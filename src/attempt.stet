@@ -5,6 +5,8 @@ import tasks
 import unix
 import ./classes { Delay, Ending, FailureCode }
 import ./error_stream { ErrorStream }
+import ./input { Input, InputLost }
+import ./leftovers { Leftovers }
 import ./phrases { Phrase }
 import ./policy { Policy }
 import ./relay { Relay }
@@ -20,15 +22,25 @@ pub type Trouble = not_runnable | not_started(system.FsError)
 pub fn run(
   command: Command,
   policy: Policy,
+  edit input: Input,
   edit supervisor: Supervisor,
   edit errors: ErrorStream,
 ) -> Failure? {
-  child = start(command)
+  child = input.connect(stream => start(command, stream))
   pipe = Exec.stream(child, :error) else panic("the error output is a pipe")
   var relay = Relay.new(pipe, policy)
   (_, end) = supervisor.attend(child.id(), () => {
-    tasks.race(() => relay.run_until_canceled(edit errors), () => exec.wait_for_end(child))
+    input.feed_during(child.id(), () => {
+      tasks.race(() => relay.run_until_canceled(edit errors), () => exec.wait_for_end(child))
+    })
   })
+
+  // Only an input that can't be read cuts that wait short.
+  if end is :timed_out {
+    _ = exec.stop(child, :term, supervisor.leftovers.grace)
+    clean_up(edit relay, edit supervisor.leftovers, edit errors)
+    fail InputLost {}
+  }
 
   relay.settle(edit errors)
 
@@ -37,18 +49,7 @@ pub fn run(
     return none
   }
 
-  if not supervisor.leftovers.are_gone() {
-    errors.say("stopping what the failed attempt left running")
-
-    // If this fails, the check before the next attempt finds that they aren't gone.
-    tasks.cancel_when_with(
-      edit supervisor.leftovers,
-      () => relay.run_until_canceled(edit errors),
-      (edit left) => left.stop() catch _ {},
-    )
-  }
-
-  relay.finish(edit errors)
+  clean_up(edit relay, edit supervisor.leftovers, edit errors)
   class_index = relay.classifier.classify(ending)
   phrase = if class_index is some(index) {
     relay.classifier.found_phrase(policy.classes[index])
@@ -59,11 +60,11 @@ pub fn run(
   Failure { ending, class_index, phrase, requested_wait: relay.requested_wait() }
 }
 
-fn start(command: Command) -> exec.Child {
+fn start(command: Command, input: exec.Stdio) -> exec.Child {
   // The command stays in this program's process group, so it can ask for a password on the
   // terminal, and Ctrl-Z suspends both.
   options = exec.Start {
-    input: :inherit,
+    input,
     output: :inherit,
     error: :pipe,
     group: :inherit,
@@ -75,6 +76,21 @@ fn start(command: Command) -> exec.Child {
     :not_runnable => fail Trouble.not_runnable
     :failed(reason) => fail Trouble.not_started(reason)
   }
+}
+
+fn clean_up(edit relay: Relay, edit leftovers: Leftovers, edit errors: ErrorStream) {
+  if not leftovers.are_gone() {
+    errors.say("stopping what the failed attempt left running")
+
+    // If this fails, the check before the next attempt finds that they aren't gone.
+    tasks.cancel_when_with(
+      edit leftovers,
+      () => relay.run_until_canceled(edit errors),
+      (edit left) => left.stop() catch _ {},
+    )
+  }
+
+  relay.finish(edit errors)
 }
 
 fn ending_of(end: exec.StopResult) -> Ending? {

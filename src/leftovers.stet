@@ -11,7 +11,7 @@ const poll_interval = 10ms
 const kill_time = 5s
 
 pub type Leftovers {
-  grace: Duration,  // between SIGTERM and SIGKILL
+  pub readonly grace: Duration,  // between SIGTERM and SIGKILL
   // The children that this process had before it was this program, such as the tee in
   // `retry … 2> >(tee log)`. They're no part of any attempt.
   strangers: Set<Int>,

@@ -11,6 +11,7 @@ import ./classes { Delay }
 import ./deadline { Deadline }
 import ./error_stream { ErrorStream }
 import ./hiding
+import ./input { InputLost }
 import ./leftovers { Leftovers }
 import ./policy { Policy }
 import ./retries
@@ -108,6 +109,7 @@ fn run(
   }) catch e {
     (exit_code, message) = match e {
       Trouble(trouble) => describe(trouble, command)
+      InputLost(_) => (own_failure, "stopping, because standard input can't be read")
       system.FsError(reason) =>
         (own_failure, "can't keep track of the command's processes: {reason}")
     }

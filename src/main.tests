@@ -243,3 +243,15 @@ test "a request to stop ends a wait" {
     expect process.stderr().ends_with("retry: stopping, because of SIGTERM\n")
   })
 }
+
+test "a retry gets all of the input, including what arrives late" {
+  with_tool(() => {
+    deploy_does([Script { code: 1, steps: [:read_until("one")] }, Script { steps: [:read_to_end] }])
+    process = start_command("run -p policy deploy")
+    process.type_text("one ")
+    wait(1m)
+    process.type_text("two")
+    process.close_input()
+    expect process.wait_for_exit(1s) == 0 and Exec.stdin_of(1) == "one two"
+  })
+}

@@ -5,6 +5,7 @@ import ./classes { Ending }
 import ./deadline { Deadline }
 import ./error_stream { ErrorStream }
 import ./explain
+import ./input { Input }
 import ./ledger { Ledger }
 import ./policy { Policy }
 import ./supervisor { Supervisor }
@@ -18,6 +19,7 @@ pub fn run(
   edit supervisor: Supervisor,
   edit errors: ErrorStream,
 ) -> Outcome {
+  var input = Input.open()
   var ledger = Ledger.new(policy.classes), number = 1, outcome = Outcome.never_ran
   while not supervisor.is_stopping() {
     // A wait can last longer than was planned, as when this program is suspended.
@@ -26,7 +28,7 @@ pub fn run(
       break
     }
 
-    failure = attempt.run(command, policy, edit supervisor, edit errors) else {
+    failure = attempt.run(command, policy, edit input, edit supervisor, edit errors) else {
       if number > 1 { errors.say("attempt {number} succeeded") }
       return :succeeded
     }

@@ -1,0 +1,67 @@
+#!/usr/bin/env python3
+"""Checks that each attempt gets the same standard input, whatever kind of file that is."""
+import os
+import signal
+import socket
+import struct
+import subprocess
+
+PROGRAM = os.environ["PROGRAM"]
+signal.alarm(60)
+
+with open("policy", "w") as policy:
+    policy.write("class any\n retries 1\n delay 0s\n")
+
+
+def command(script):
+    return [PROGRAM, "run", "-p", "policy", "sh", "-c", script]
+
+
+def output_of(script, **options):
+    return subprocess.run(command(script), capture_output=True, **options).stdout
+
+
+def test_a_pipe_is_played_again():
+    data = os.urandom(5_000_000)
+    script = "if mkdir first; then head -c 1000000 > /dev/null; exit 1; fi; cat"
+    assert output_of(script, input=data) == data
+
+
+def test_a_pipe_that_never_ends_holds_nothing_up():
+    silent, writer = os.pipe()
+    assert output_of("echo ran; exit 1", stdin=silent) == b"ran\nran\n"
+    os.close(writer)
+
+
+def test_a_file_is_read_from_where_the_caller_was_and_left_there():
+    with open("hosts", "w+b", buffering=0) as hosts:
+        hosts.write(b"a\nb\n")
+        hosts.seek(2)
+        assert output_of("cat; exit 1", stdin=hosts) == b"b\nb\n"
+        assert hosts.tell() == 2
+
+
+def test_dev_null_stays_a_device():
+    assert output_of("test -c /dev/stdin && echo device", stdin=subprocess.DEVNULL) == b"device\n"
+
+
+def test_input_that_breaks_off_is_not_taken_for_the_whole():
+    listener = socket.create_server(("127.0.0.1", 0))
+    sender = socket.create_connection(listener.getsockname())
+    wrapper = subprocess.Popen(
+        command("while read -r line; do echo $line; done; echo deployed"),
+        stdin=listener.accept()[0],
+        stdout=subprocess.PIPE,
+    )
+    sender.send(b"half\n")
+    assert wrapper.stdout.readline() == b"half\n"
+    sender.setsockopt(socket.SOL_SOCKET, socket.SO_LINGER, struct.pack("ii", 1, 0))
+    sender.close()  # This resets the connection.
+    assert wrapper.stdout.read() == b"" and wrapper.wait() == 125
+
+
+test_a_pipe_is_played_again()
+test_a_pipe_that_never_ends_holds_nothing_up()
+test_a_file_is_read_from_where_the_caller_was_and_left_there()
+test_dev_null_stays_a_device()
+test_input_that_breaks_off_is_not_taken_for_the_whole()

@@ -45,6 +45,7 @@ pub fn run(
   relay.settle(edit errors)
 
   ending = ending_of(end) else {
+    _ = supervisor.until_stopped(() => errors.flush())
     relay.hand_over(edit errors)
     return none
   }

@@ -5,7 +5,6 @@ import exec
 import io
 import sockets
 import system
-import system
 import ./attempt { Trouble }
 import ./classes { Delay }
 import ./deadline { Deadline }
@@ -37,7 +36,9 @@ data CheckOptions {
 Action is cli.Cli
 
 RunOptions is cli.Cli {
-  policy as "-p --policy FILE", deadline as "-d --deadline TIME", grace as "--grace TIME"
+  policy as "-p --policy FILE"
+  deadline as "-d --deadline TIME"
+  grace as "--grace TIME"
 }
 
 CheckOptions is cli.Cli { policy as "-p --policy FILE" }
@@ -55,10 +56,13 @@ fn main() -> u8 {
   }
 
   var errors = ErrorStream.new()
-  perform(action, edit errors) catch e {
+  exit_code = perform(action, edit errors) catch e {
     errors.say(e.message)
     own_failure
   }
+
+  _ = errors.flush()
+  exit_code
 }
 
 fn perform(action: Action, edit errors: ErrorStream) -> u8 {
@@ -92,6 +96,7 @@ fn load(path: Path) -> Policy {
 fn warn_about_hiding(rules: Policy, edit errors: ErrorStream) -> Bool {
   warnings = hiding.warnings(rules.classes)
   for warning in warnings { errors.say("warning: {warning}") }
+  _ = errors.flush()
   not warnings.is_empty()
 }
 
@@ -121,7 +126,8 @@ fn run(
   if stop_signal is some(signal) and outcome is not :succeeded {
     errors.say("stopping, because of SIG{signal.name.upper_ascii()}")
 
-    // A shell only gives up on its script if the program ends by the signal.
+    // A shell only gives up on its script if the program ends by the signal. This also limits the
+    // last flush to a few seconds.
     Signals.exit_with_signal(signal)
     return signal.exit_code()
   }

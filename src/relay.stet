@@ -30,13 +30,14 @@ pub fn Relay.new(pipe: net.ConnId, policy: Policy) -> Relay {
 }
 
 pub fn Relay.run_until_canceled(edit self, edit errors: ErrorStream) {
-  @run(edit errors)
+  @run(edit errors, max_backlog: 0)
   _ = tasks.sleep(forever)
 }
 
 // Call this when the command has exited. Processes that it left running may keep the pipe open.
+// It reads ahead of a slow reader, so that the last words aren't stuck in a tee when time is up.
 pub fn Relay.settle(edit self, edit errors: ErrorStream) {
-  tasks.limit_waits(settle_time, () => @run(edit errors))
+  tasks.limit_waits(settle_time, () => @run(edit errors, max_backlog: 4 * pipe_capacity))
 }
 
 // Reads what's in the pipe already, and closes it.
@@ -62,9 +63,9 @@ pub fn Relay.hand_over(edit self, edit errors: ErrorStream) {
 }
 
 // Runs until the output ends or the task is canceled, and can be called again to go on.
-fn Relay.run(edit self, edit errors: ErrorStream) {
+fn Relay.run(edit self, edit errors: ErrorStream, max_backlog: Size) {
   var piece = List<u8>()
-  while @pipe is some(pipe) {
+  while errors.flush(max_backlog) and @pipe is some(pipe) {
     piece.clear()
     match Net.read(pipe, edit piece, read_size) {
       :ok(_) => @pass_on(piece, edit errors)

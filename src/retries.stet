@@ -43,6 +43,7 @@ pub fn run(
     decision = ledger.decide(failure.class_index, failure.requested_wait, deadline.time_left())
     errors.say(explain.decision(number, failure, decision, ledger))
     :retry(wait) = decision else break
+    if not supervisor.until_stopped(() => errors.flush()) { break }
     if supervisor.until_stopped(() => tasks.sleep(wait)) is not :woke { break }
     number += 1
   }

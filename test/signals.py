@@ -5,6 +5,7 @@ import pty
 import signal
 import subprocess
 import sys
+import time
 
 PROGRAM = os.environ["PROGRAM"]
 signal.alarm(60)
@@ -55,6 +56,20 @@ def test_the_command_reads_the_terminal_and_gets_one_ctrl_c():
     assert os.waitstatus_to_exitcode(os.waitpid(pid, 0)[1]) == -signal.SIGINT
 
 
+def test_a_stalled_reader_of_errors_does_not_block_a_signal():
+    script = "echo ready; exec yes >&2"
+    wrapper = subprocess.Popen(
+        [PROGRAM, "run", "-p", "policy", "sh", "-c", script],
+        stdin=subprocess.DEVNULL,
+        stdout=subprocess.PIPE,
+        stderr=subprocess.PIPE,
+    )
+    assert wrapper.stdout.readline() == b"ready\n"
+    time.sleep(0.3)  # The pipes fill up.
+    wrapper.terminate()
+    assert wrapper.wait(timeout=20) == -signal.SIGTERM
+
+
 def test_the_command_dies_with_the_wrapper():
     wrapper = subprocess.Popen(COMMAND, stdin=subprocess.DEVNULL, stdout=subprocess.PIPE)
     assert wrapper.stdout.readline() == b"ready\n"
@@ -66,4 +81,5 @@ for stop in [signal.SIGTERM, signal.SIGINT, signal.SIGHUP]:
     signal.signal(stop, signal.SIG_DFL)  # The test may have been started under nohup.
     test_a_signal_is_passed_on(stop)
 test_the_command_reads_the_terminal_and_gets_one_ctrl_c()
+test_a_stalled_reader_of_errors_does_not_block_a_signal()
 test_the_command_dies_with_the_wrapper()

@@ -1,0 +1,25 @@
+#!/bin/bash
+# The command's error output, when there's a lot of it or its reader is slow.
+set -eu
+. "$(dirname "$0")/helpers.sh"
+
+# A gigabyte with no line break, and the phrase at its very end.
+printf 'class busy\n phrase "service unavailable"\n permanent\n' > once
+"$PROGRAM" run -p once sh -c 'head -c 1G /dev/zero >&2; printf "service unavailable" >&2; exit 1' \
+  2>&1 | tail -n 1 > err
+expect_text err 'which is class busy'
+
+# A reader that's slower than the time to settle loses nothing, even through a helper.
+{ seq 35000; echo service unavailable; } > expected
+"$PROGRAM" run -p once bash -c 'cat expected > >(cat >&2); exit 1' 2>&1 | { sleep 2; cat > err; }
+grep -v '^retry: ' err | cmp - expected
+expect_text err 'which is class busy'
+
+# A reader that goes away doesn't stop the retries.
+"$PROGRAM" run -p policy sh -c 'seq 100000 >&2; echo ran >> runs; exit 1' 2>&1 | true
+expect_file runs "ran
+ran"
+
+# Output and errors can share one file.
+"$PROGRAM" run -p policy sh -c 'echo out; echo error >&2; exit 1' > both 2>&1 || true
+[ "$(cut -c 1-5 both | tr "\n" " ")" = "out error retry out error retry " ] || fail "$(cat both)"

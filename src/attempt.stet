@@ -26,6 +26,10 @@ pub fn run(
   edit supervisor: Supervisor,
   edit errors: ErrorStream,
 ) -> Failure? {
+  // The only other process is the cat that may follow a success.
+  claim start.calls.size <= 1
+  claim never uses exec.start except [start, Relay.hand_over]
+
   child = input.connect(stream => start(command, stream))
   pipe = Exec.stream(child, :error) else panic("the error output is a pipe")
   var relay = Relay.new(pipe, policy)

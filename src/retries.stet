@@ -1,12 +1,13 @@
 // The loop that runs attempts until one succeeds, or another would be pointless.
-import tasks
+import exec
 import ./attempt
 import ./classes { Ending }
 import ./deadline { Deadline }
 import ./error_stream { ErrorStream }
 import ./explain
 import ./input { Input }
-import ./ledger { Ledger }
+import ./ledger { Ledger, allowed_retries }
+import ./leftovers { Leftovers }
 import ./policy { Policy }
 import ./supervisor { Supervisor }
 
@@ -19,6 +20,46 @@ pub fn run(
   edit supervisor: Supervisor,
   edit errors: ErrorStream,
 ) -> Outcome {
+  claim never uses exec.start except [attempt.run]
+
+  // Each failure is put to the ledger as it was classified, under the user's own policy.
+  claim before Ledger.decide(ledger, class_index, requested, _) {
+    ledger.classes == policy.classes
+      and last attempt.run returned some(failure)
+      and class_index == failure.class_index
+      and requested == failure.requested_wait
+  }
+
+  // Every attempt but the first was granted by a decision of its own, and follows the whole wait.
+  claim before attempt.run(_, _, _, _, _) {
+    Ledger.decide.calls.size == attempt.run.calls.size
+      and Supervisor.sleep.calls.size == attempt.run.calls.size
+      and (attempt.run.calls.size == 0
+        or (last Ledger.decide returned :retry(wait)
+          and last Supervisor.sleep(_, wait) returned true))
+  }
+
+  // The ledger is never started afresh, so its counts cover the whole run.
+  claim before Ledger.decide(ledger, _, _, _) {
+    ledger.retries_used() == attempt.run.calls.size - 1
+  }
+
+  // Nothing of the previous attempt is left.
+  claim before attempt.run(_, _, _, _, _) {
+    attempt.run.calls.size == 0 or last Leftovers.are_gone returned true
+  }
+
+  // The deadline is checked for each attempt, after its wait.
+  claim before attempt.run(_, _, _, _, _) {
+    last Deadline.has_passed(deadline) returned false
+      and Deadline.has_passed.calls.size == attempt.run.calls.size + 1
+  }
+
+  claim before Supervisor.sleep(_, _) { Deadline.has_passed.calls.size == attempt.run.calls.size }
+
+  // A failure is never reported as a success.
+  claim if succeeds { (result is :succeeded) == last attempt.run returned none }
+
   var input = Input.open()
   var ledger = Ledger.new(policy.classes), number = 1, outcome = Outcome.never_ran
   while not supervisor.is_stopping() {
@@ -44,7 +85,7 @@ pub fn run(
     errors.say(explain.decision(number, failure, decision, ledger))
     :retry(wait) = decision else break
     if not supervisor.until_stopped(() => errors.flush()) { break }
-    if supervisor.until_stopped(() => tasks.sleep(wait)) is not :woke { break }
+    if not supervisor.sleep(wait) { break }
     number += 1
   }
 

@@ -47,6 +47,11 @@ pub fn Supervisor.until_stopped<R: Owned>(edit self, work: fn() -> R) -> R {
   })
 }
 
+// Returns whether it slept for the whole time.
+pub fn Supervisor.sleep(edit self, time: Duration) -> Bool {
+  @until_stopped(() => tasks.sleep(time)) is :woke
+}
+
 fn Supervisor.handle(edit self, signal: SignalKind) {
   if signal is :chld {
     @leftovers.reap() catch _ {}  // The check after the attempt reaps again, and reports a failure.

@@ -6,6 +6,7 @@
 - **How does a command request a wait?** Taken as writing `Retry-After:` and a time to its error output. A policy can add other wordings.
 - **What about a failure that no class matches?** It isn't retried. A last class with no conditions catches everything.
 - **Does a class need all of its conditions?** It needs one of its exit codes or signals, if it lists any, and one of its phrases, if it lists any.
+- **What does a retry read, if standard input is a pipe?** The same bytes again, since one that got only the unread rest could succeed at half a job. The price is that retry reads the pipe even if the command wouldn't have.
 
 ## Rules that must always hold
 1. The first class that matches my command's failure decides what happens, however its error output was split across reads.
@@ -17,3 +18,16 @@
 7. I'm warned about a class exactly when earlier ones leave it no failure to decide.
 
 ## Other rules
+- Standard output isn't read or held back, so a failed attempt's is passed on too. The command's standard error is a pipe, even on a terminal.
+- An attempt that exits with 0 has succeeded, whatever it wrote, and even after a request to stop. Nothing is printed if the first one succeeds.
+- A command that can't be started isn't retried, and no class applies.
+- Of several requested waits, the longest counts. A length runs from the end of the attempt, may exceed `max-delay` and doesn't change later delays. A time that can't be read is ignored. A request never earns a retry that the class doesn't allow.
+- The deadline runs from the program's start, and counts time that the machine is suspended. If it passes before the first attempt, the exit code is 125.
+- If leftovers keep the error output open after the command exits, it's read for up to a second before they're stopped, and until they're gone. All of that counts toward the class. After a success, a `cat` stays behind to copy it.
+- A failed attempt's leftovers are stopped even if no retry follows. Children that this process already had, such as the tee in `2> >(tee log)`, are spared, but orphans of theirs can't be told from the command's. Work that the command hands to a daemon isn't followed.
+- After a request to stop, the command gets as long as it needs. Unless it succeeds, retry then ends by that signal. If retry is killed with SIGKILL, so is the command, but not its children.
+- While retry is in a terminal's foreground, SIGINT and SIGQUIT are taken to come from the keyboard, which has signaled the command too, so they aren't sent again.
+- A file on standard input is given to each attempt from the caller's position, which doesn't move. If a pipe or a socket there fails, the attempt is stopped and the exit code is 125.
+- If standard error is closed or full, messages are dropped and the retries go on.
+- The command gets retry's environment, apart from variables whose names begin with STET_.
+- It needs /proc to find leftovers, and exits with 125 without it.

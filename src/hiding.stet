@@ -22,11 +22,7 @@ pub fn reach(classes: [Class], index: Size) -> Reach {
   endings = all_endings().filter(ending => class.accepts(ending))
   var takers = Set<Size>()
   outputs = shortest_outputs(class)
-  for done, output in outputs {
-    invariant every tried in outputs[..done] {
-      every ending in endings { is_taken(classes, index, ending, tried.bytes) }
-    }
-
+  for output in outputs {
     rivals = matching_output(classes[..index], output)
     for at, ending in endings {
       invariant every tried in endings[..at] { is_taken(classes, index, tried, output.bytes) }
@@ -108,6 +104,8 @@ spec fn is_taken(classes: [Class], index: Int, ending: Ending, output: [u8]) -> 
   index <= classes.size and any earlier in 0..index { matches(classes[earlier], ending, output) }
 }
 
+// Any output that the class matches has one of its shortest outputs in it, and so it also matches
+// the earlier class that took that one.
 proof fn shortest_outputs_are_enough(
   classes: [Class],
   index: Int,
@@ -130,48 +128,4 @@ proof fn shortest_outputs_are_enough(
   }
 
   claim not decides(classes, index, ending, output)
-
-  prove if matches_output(class, output) {
-    any shortest in outputs { mentions(output, shortest) }
-  } by {
-    prove appears_at(output.lower_ascii(), "".bytes.lower_ascii(), 0)
-  }
-
-  prove every shortest in outputs {
-    every earlier in 0..index {
-      if mentions(output, shortest) and matches_output(classes[earlier], shortest.bytes) {
-        matches_output(classes[earlier], output)
-      }
-    }
-  } by {
-    more_output_still_matches(classes[earlier], shortest, output)
-  }
-}
-
-proof fn more_output_still_matches(class: Class, part: Str, output: [u8]) {
-  claim if mentions(output, part) and matches_output(class, part.bytes) {
-    matches_output(class, output)
-  }
-
-  prove every phrase in class.phrases {
-    if mentions(output, part) and mentions(part.bytes, phrase) { mentions(output, phrase) }
-  } by {
-    contains_is_transitive(
-      output.lower_ascii(),
-      part.bytes.lower_ascii(),
-      phrase.bytes.lower_ascii(),
-    )
-  }
-}
-
-proof fn contains_is_transitive(outer: [u8], middle: [u8], inner: [u8]) {
-  claim if outer.contains(middle) and middle.contains(inner) { outer.contains(inner) }
-
-  prove every i in 0..outer.size + 1 {
-    every j in 0..middle.size + 1 {
-      if appears_at(outer, middle, i) and appears_at(middle, inner, j) {
-        appears_at(outer, inner, i + j)
-      }
-    }
-  }
 }

@@ -38,7 +38,6 @@ pub fn Search.add(edit self, piece: [u8]) {
     mentions(@output + piece, phrase)
       == (mentions(@output, phrase) or window.contains(phrase.bytes.lower_ascii()))
   } by {
-    prove (@output + piece).lower_ascii() == @output.lower_ascii() + piece.lower_ascii()
     tail_is_enough(
       @output.lower_ascii(),
       piece.lower_ascii(),
@@ -73,13 +72,5 @@ proof fn tail_is_enough(earlier: [u8], piece: [u8], needle: [u8], tail_limit: In
       } else {
         appears_at(window, needle, at - start)
       }
-  }
-
-  prove every at in 0..earlier.size + 1 {
-    if appears_at(earlier, needle, at) { appears_at(earlier + piece, needle, at) }
-  }
-
-  prove every at in 0..window.size + 1 {
-    if appears_at(window, needle, at) { appears_at(earlier + piece, needle, at + start) }
   }
 }

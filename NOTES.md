@@ -28,6 +28,6 @@
 - After a request to stop, the command gets as long as it needs. Unless it succeeds, retry then ends by that signal. If retry is killed with SIGKILL, so is the command, but not its children.
 - While retry is in a terminal's foreground, SIGINT and SIGQUIT are taken to come from the keyboard, which has signaled the command too, so they aren't sent again.
 - A file on standard input is given to each attempt from the caller's position, which doesn't move. If a pipe or a socket there fails, the attempt is stopped and the exit code is 125.
-- If standard error is closed or full, messages are dropped and the retries go on.
+- If standard error is closed or its disk is full, messages are dropped and the retries go on.
 - The command gets retry's environment, apart from variables whose names begin with STET_.
 - It needs /proc to find leftovers, and exits with 125 without it.

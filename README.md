@@ -54,9 +54,9 @@ A command requests a wait by writing `Retry-After:` and a time to its error outp
 - **The exit code** is the last attempt's, or 128 plus its signal. It's 125 if retry itself failed, 126 if the command can't be run and 127 if it wasn't found.
 
 ## What's proved
-- A failure's class is the first that matches its ending and the error output that was read, however that was split across reads.
+- A failure's class is the first that matches its ending and error output, however that output is split into pieces. Getting those two from the command to the classifier is only tested.
 - A permanent or unmatched failure is never granted a retry, and no class is granted more than its allowance. Any other failure is granted one, unless its wait would reach the deadline.
-- Every attempt but the first was granted for the failure before it, and follows a completed sleep no shorter than the requested wait that was found. Finding requests, and the length of each growing delay, are only tested.
+- Every attempt but the first was granted for the failure before it, and follows an uninterrupted call to sleep for at least the requested wait that was found. Finding requests, the sleep itself and the length of each growing delay are only tested.
 - Each attempt follows a check of the deadline, made after its wait, and each retry follows a check that nothing of the last attempt is running. Those checks are made at run time, and that they answer correctly is only tested.
 - A class is found to be hidden exactly when there's no failure that it would decide, even if it takes several earlier classes to hide it.
 

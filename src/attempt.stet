@@ -30,6 +30,10 @@ pub fn run(
   claim start.calls.size <= 1
   claim never uses exec.start except [start, Relay.hand_over]
 
+  // The latest look for leftovers is never one from before this attempt.
+  claim if succeeds and result is not none { Leftovers.are_gone called }
+  claim before Leftovers.are_gone(_) { exec.wait_for_end called }
+
   child = input.connect(stream => start(command, stream))
   pipe = Exec.stream(child, :error) else panic("the error output is a pipe")
   var relay = Relay.new(pipe, policy)

@@ -6,7 +6,7 @@ import ./deadline { Deadline }
 import ./error_stream { ErrorStream }
 import ./explain
 import ./input { Input }
-import ./ledger { Ledger, allowed_retries }
+import ./ledger { Ledger }
 import ./leftovers { Leftovers }
 import ./policy { Policy }
 import ./supervisor { Supervisor }

@@ -1,12 +1,7 @@
 # Notes
 
 ## Open questions about the spec
-- **Does the deadline stop an attempt that's running?** The spec only says that none starts after it. A deployment that's cut off halfway can do more harm than a late one, so a running attempt is left to finish.
-- **Is an attempt alive while something that it started is?** Taken as yes. What a failed attempt leaves running is stopped. What a successful one leaves running, such as a server, is left alone.
-- **How does a command request a wait?** Taken as writing `Retry-After:` and a time to its error output. A policy can add other wordings.
-- **What about a failure that no class matches?** It isn't retried. A last class with no conditions catches everything.
-- **Does a class need all of its conditions?** It needs one of its exit codes or signals, if it lists any, and one of its phrases, if it lists any.
-- **What does a retry read, if standard input is a pipe?** The same bytes again, since one that got only the unread rest could succeed at half a job. The price is that retry reads the pipe even if the command wouldn't have.
+None.
 
 ## Rules that must always hold
 1. The first class that matches my command's failure decides what happens, however its error output was split across reads.
@@ -16,8 +11,16 @@
 5. No attempt starts after my deadline.
 6. A retry never comes sooner than the command asked, or than its class's delay.
 7. I'm warned about a class exactly when earlier ones leave it no failure to decide.
+8. A wait in a form that README.md gives is read as written, wherever the output is split across reads.
+9. A part of a date or of a time of day, joined to the rest by `-`, `:` or `/`, is never taken for a number of seconds.
 
 ## Other rules
+- The deadline doesn't stop an attempt that's running, since a deployment that's cut off halfway can do more harm than a late one.
+- An attempt is alive while something that it started is. What a failed attempt leaves running is stopped. What a successful one leaves running, such as a server, is left alone.
+- A command requests a wait by writing `Retry-After:` and a time to its error output. A policy can add other wordings.
+- A failure that no class matches isn't retried. A last class with no conditions catches everything.
+- A class needs one of its exit codes or signals, if it lists any, and one of its phrases, if it lists any.
+- If standard input is a pipe, a retry reads the same bytes again, since one that got only the unread rest could succeed at half a job. So retry reads the pipe even if the command wouldn't have.
 - Standard output isn't read or held back, so a failed attempt's is passed on too. The command's standard error is a pipe, even on a terminal.
 - An attempt that exits with 0 has succeeded, whatever it wrote, and even after a request to stop. Nothing is printed if the first one succeeds.
 - A command that can't be started isn't retried, and no class applies.

@@ -138,6 +138,32 @@ test "a requested wait is honored once, and doesn't make a permanent failure ret
   })
 }
 
+const wordings_policy = """
+  wait-after "try again in"
+  wait-after "retry after"
+  wait-after "retry_after"
+  class busy
+    exit 1
+    retries 1
+    delay 10ms
+  """
+
+test "the retry follows the wait that was written" {
+  (errors, deadline, attempts, verdict) = each(
+    ("try again in 500 milliseconds", "5m", 2, "retry 1 of 1 in 500ms (as the command asked)"),
+    ("try again in 1 second 250 millis", "5m", 2, "retry 1 of 1 in 1.25s (as the command asked)"),
+    ("retry_after=12 limit=5", "5s", 1, "in 12s (as the command asked) would miss the deadline"),
+  )
+
+  with_tool(() => {
+    write_file("policy", wordings_policy)
+    Exec.register("deploy", fails_with(1, "{errors}\n"))
+    result = run_command("run -p policy --deadline {deadline} deploy")
+    expect result.stderr.contains("{verdict}\n")
+    expect result.exit_code == 1 and Exec.calls.size == attempts
+  })
+}
+
 test "it stops at once if the next retry would miss the deadline" {
   (errors, attempts, seconds, wait_text) = each(
     ("service unavailable", 2, 10, "20s"),

@@ -44,7 +44,24 @@ The first class that matches a failure decides, and a failure that matches none 
 | `delay 1s`, `growth 2`, `max-delay 1m` | The first delay, what each next one is multiplied by, and their ceiling. The defaults are 1s, 2 and none. |
 | `wait-after "text"` | Before the first class: another way for the command to say `Retry-After:` |
 
-A command requests a wait by writing `Retry-After:` and a time to its error output: `30` for seconds, `1m30s`, `2 minutes`, an HTTP date or an RFC 3339 timestamp. The retry comes after that wait or the class's delay, whichever is longer.
+## Requested waits
+A command requests a wait by writing `Retry-After:`, or one of the policy's wordings, and then a time to its error output. The retry comes after that wait or the class's delay, whichever is longer. The time is on the same line, and spaces, tabs, `:`, `=` and quotes may come before it. The case of letters is ignored.
+
+| Form | Examples |
+|-|-|
+| A number of seconds | `30`, `0.25` |
+| A length, in parts that may have spaces, commas or `and` between them | `1.5s`, `1m30s`, `2 minutes`, `1 second 250 millis`, `1 hour, 2 minutes and 5 seconds` |
+| An RFC 3339 timestamp | `2027-01-06T09:00:00Z`, `2027-01-06T10:00:00.5+01:00` |
+| An HTTP date | `Wed, 06 Jan 2027 09:00:00 GMT`, `Wednesday, 06-Jan-27 09:00:00 GMT`, `Wed Jan  6 09:00:00 2027` |
+
+The units are:
+- `ns`
+- `us`, `usec`, `microsecond`, `microseconds`
+- `ms`, `msec`, `msecs`, `millis`, `millisecond`, `milliseconds`
+- `s`, `sec`, `secs`, `second`, `seconds`
+- `m`, `min`, `mins`, `minute`, `minutes`
+- `h`, `hr`, `hrs`, `hour`, `hours`
+- `d`, `day`, `days`, `w`, `week`, `weeks`, and `y` for 365 days
 
 ## Running
 - **The deadline.** No attempt starts after `--deadline`, and if a wait would reach it, retry stops at once. A running attempt may finish. To limit one, run it under `timeout`, and give exit code 124 a class.

@@ -80,31 +80,38 @@ fn parse_request(value: [u8], now: Moment) -> Request? {
 fn parse_length(text: Str) -> Duration? {
   var scanner = scan.new(text)
   first = try eat_number(edit scanner)
-  unit = eat_unit(edit scanner) else return scale(1s, first)
+  unit = eat_unit(edit scanner) else return from_seconds(first)
 
-  var total = scale(unit, first)
+  var total = from_seconds(first * unit)
   loop {
     scanner.skip_while(between_parts)
     _ = scanner.eat("and ")
     count = eat_number(edit scanner) else return total
-    total += scale(eat_unit(edit scanner) else return total, count)
+    total += from_seconds(count * (eat_unit(edit scanner) else return total))
   }
 }
 
+// A point with no digit after it ends the sentence, and isn't part of the number.
 fn eat_number(edit scanner: scan.Scanner) -> F64? {
-  whole = scanner.eat_while(digits)
-  if whole.is_empty() { return none }
-  fraction = if scanner.eat(".") { scanner.eat_while(digits) } else { "" }
-  "{whole}.{fraction}0".to_float()
+  start = scanner.offset()
+  if scanner.eat_while(digits).is_empty() { return none }
+  if has_digit_at(scanner.rest, 1) and scanner.eat(".") { scanner.skip_while(digits) }
+  scanner.text_since(start).to_float()
 }
 
-fn eat_unit(edit scanner: scan.Scanner) -> Duration? {
+// Returns the unit's length in seconds, since a Duration can't hold a nanosecond.
+fn eat_unit(edit scanner: scan.Scanner) -> F64? {
   scanner.skip_while(" ")
-  word = scanner.eat_while(letters)
-  if word.is_empty() { none } else { time.parse_duration("1{word}") }
+  match scanner.eat_while(letters) {
+    "" => none
+    "millisecond" | "milliseconds" | "millis" | "msecs" => 1e-3
+    "microsecond" | "microseconds" => 1e-6
+    "ns" => 1e-9
+    word => time.parse_duration("1{word}")?.float_seconds()
+  }
 }
 
 // A wait that's too long for a Duration is as good as forever.
-fn scale(unit: Duration, count: F64) -> Duration {
-  Duration.from_float_seconds(unit.float_seconds() * count) else forever
-}
+fn from_seconds(seconds: F64) -> Duration { Duration.from_float_seconds(seconds) else forever }
+
+fn has_digit_at(text: [u8], at: Size) -> Bool { text.get(at) is some('0'..='9') }

@@ -28,7 +28,9 @@ test "each form of time is read" {
     ("Retry-After:0.25", 250ms),
     (`{"retry_after": 12, "limit": 5}`, 12s),
     ("Please try again in 7.", 7s),
+    ("Please try again in 7. Hours vary.", 7s),
     ("try again in 250ms", 250ms),
+    ("try again in 1500000000ns", 1.5s),
     ("try again in 1m30s (2 tries left)", 90s),
     ("try again in 30s, 2 tries left", 30s),
     ("try again in 1 hour, 2 Minutes and 1 second.", 1h + 121s),

@@ -152,6 +152,13 @@ test "the retry follows the wait that was written" {
   (errors, deadline, attempts, verdict) = each(
     ("try again in 500 milliseconds", "5m", 2, "retry 1 of 1 in 500ms (as the command asked)"),
     ("try again in 1 second 250 millis", "5m", 2, "retry 1 of 1 in 1.25s (as the command asked)"),
+    ("retry after 2020-01-06T09:00:00Z: see the docs", "5m", 2, "retry 1 of 1 in 10ms"),
+    ("retry after 2020-01-06 09:00:00 UTC: see the docs", "5m", 2, "retry 1 of 1 in 10ms"),
+    ("retry after 2099-01-06T09:00:00Z: see the docs", "1h", 1, "would miss the deadline"),
+    ("retry after 2099-01-06 09:00:00 UTC: see the docs", "1h", 1, "would miss the deadline"),
+    ("Retry-After: 2099-01-06", "5m", 2, "retry 1 of 1 in 10ms"),
+    ("try again in 14:30", "5s", 2, "retry 1 of 1 in 10ms"),
+    ("try again in 1,500 ms", "5s", 2, "retry 1 of 1 in 10ms"),
     ("retry_after=12 limit=5", "5s", 1, "in 12s (as the command asked) would miss the deadline"),
   )
 

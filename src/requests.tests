@@ -1,10 +1,11 @@
 import sim
 
+const attempt_end = time.parse("2027-01-06T12:00:00Z") else panic("it's a valid time")
+
 fn requested(pieces: [[u8]]) -> Duration {
-  now = time.parse("2027-01-06T12:00:00Z") else panic("it's a valid time")
-  var requests = Requests.new(["Try again in", "retry_after"], now - 1h)
+  var requests = Requests.new(["Try again in", "retry_after"], attempt_end - 1h)
   for piece in pieces { requests.add(piece) }
-  requests.finish(now)
+  requests.finish(attempt_end)
 }
 
 type Filler = Int where 0 <= it <= 300
@@ -92,6 +93,94 @@ test "a length is read as it's written" (parts: (Part, Part?, Part?, Part?), del
 test "a number with no known unit is in seconds" (count: u16, delivery: Delivery) {
   ending = sim.one_of(endings[..] + [" limit=5", `,"limit":5`, " moments", "-second pause", "/ 3"])
   expect requested_by("{count}{ending}", delivery) == Int(count) * 1s
+}
+
+const punctuation = "!\"#$%&'()*+,-./:;<=>?@[\\]^_`\{|}~"
+
+// Returns a punctuation mark and whatever follows it, or nothing.
+fn any_punctuated_ending() -> Text {
+  at = Sim.below(punctuation.size + 1)
+  if at == punctuation.size { return "" }
+  "{punctuation[at..at + 1]}{sim.one_of(["", "..", " see the docs", "see", " 12:00 GMT"])}"
+}
+
+// It stays within the 50 years that a two-digit year can reach.
+type SecondsAhead = Int where -1_000_000_000 <= it <= 1_500_000_000
+
+table Zone    | written: Str | minutes_east: Int {
+  z           | "Z"          | 0
+  utc         | " UTC"       | 0
+  east        | "+05:30"     | 330
+  west        | "-08:00"     | -480
+  no_colon    | "-0330"      | -210
+  whole_hours | "+01"        | 60
+}
+
+test "a timestamp is read as it's written, whatever punctuation follows it" (
+  ahead: SecondsAhead,
+  zone: Zone,
+  delivery: Delivery,
+) {
+  (fraction, extra) = sim.one_of([("", 0s), (".5", 500ms), (".000250000", 250us)])
+  local = time.format_ms(attempt_end + ahead * 1s + zone.minutes_east * 1m)
+  written = "{local[..10]}{sim.one_of(["T", " "])}{local[11..19]}{fraction}{zone.written}"
+  expect requested_by(written + any_punctuated_ending(), delivery) == max(ahead * 1s + extra, 0s)
+}
+
+test "an HTTP date is read as it's written, whatever punctuation follows it" (
+  ahead: SecondsAhead,
+  delivery: Delivery,
+) {
+  usual = time.format_http(attempt_end + ahead * 1s)
+  [_, day, month, year, clock, _] = usual.words().list() else panic("it has six words")
+
+  // The day of the week isn't compared with the date.
+  written = sim.one_of([
+    usual,
+    "Wednesday, {day}-{month}-{year[2..]} {clock} GMT",
+    "Wed {month} {day.trim_prefix("0").pad_start(2)} {clock} {year}",
+  ])
+
+  expect requested_by(written + any_punctuated_ending(), delivery) == max(ahead * 1s, 0s)
+}
+
+test "no part of a date or a time of day is taken for seconds" (
+  ahead: SecondsAhead,
+  delivery: Delivery,
+) {
+  moment = attempt_end + ahead * 1s
+  date = time.date(moment)
+  clock = time.time_of_day(moment)
+  year = "{date.year}"
+  day = date.day.zero_pad(sim.one_of([1, 2]))
+  name = time.month_names[date.month - 1]
+  month = sim.one_of(["{date.month}", date.month.zero_pad(2), name, name[..3], name.first_bytes(4)])
+  minute = clock.minute.zero_pad(2)
+  fields = sim.one_of<List<Text>>([
+    [year, month, day],
+    [day, month, year],
+    [month, day, year],
+    [year, month],
+    [day, month],
+    [year, "W{date.day.zero_pad(2)}", "{date.weekday()}"],
+    ["{clock.hour}", minute],
+    ["{clock.hour}", minute, clock.second.zero_pad(2)],
+  ])
+
+  // None of these makes a timestamp with a zone that can be read.
+  ending = sim.one_of(endings[..] + ["T09:00:00", " 09:00:00 PST", "T25:00:00Z", ":09:00", " pm"])
+  expect requested_by(fields.join(sim.one_of(["-", ":", "/"])) + ending, delivery) == 0s
+}
+
+test "a number that's joined to more digits is no request" (
+  first: u16,
+  second: u16,
+  delivery: Delivery,
+) {
+  joined = "{first}{sim.one_of(["", ".5"])}{sim.one_of(["-", ":", ",", "/"])}{second}"
+  written = joined + sim.one_of(endings[..] + ["s", " ms", " minutes"])
+  expect requested_by(written, delivery) == 0s
+  expect requested_by("1 minute {written}", delivery) == 1m
 }
 
 test "what isn't a time in the future asks for no wait" {

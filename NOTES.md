@@ -1,7 +1,8 @@
 # Notes
 
 ## Open questions about the spec
-None.
+- **Is `06-Jan-2027` six seconds?** Its number is joined to letters and not to more digits, but it's part of a date. Rule 9 is taken to decide, so it's ignored.
+- **Is `2027-01-06 09:00:00 UTC-05:00` in UTC?** Taken as yes, since a timestamp is read whatever punctuation follows it. If the command meant an offset, the wait is wrong by that much.
 
 ## Rules that must always hold
 1. The first class that matches my command's failure decides what happens, however its error output was split across reads.
@@ -24,7 +25,7 @@ None.
 - Standard output isn't read or held back, so a failed attempt's is passed on too. The command's standard error is a pipe, even on a terminal.
 - An attempt that exits with 0 has succeeded, whatever it wrote, and even after a request to stop. Nothing is printed if the first one succeeds.
 - A command that can't be started isn't retried, and no class applies.
-- Of several requested waits, the longest counts. A length runs from the end of the attempt, may exceed `max-delay` and doesn't change later delays. A time that can't be read is ignored. A request never earns a retry that the class doesn't allow.
+- Of several requested waits, the longest counts. A length runs from the end of the attempt, may exceed `max-delay` and doesn't change later delays. A request never earns a retry that the class doesn't allow.
 - The deadline runs from the program's start, and counts time that the machine is suspended. If it passes before the first attempt, the exit code is 125.
 - If leftovers keep the error output open after the command exits, it's read for up to a second before they're stopped, and until they're gone. All of that counts toward the class. After a success, a `cat` stays behind to copy it.
 - A failed attempt's leftovers are stopped even if no retry follows. Children that this process already had, such as the tee in `2> >(tee log)`, are spared, but orphans of theirs can't be told from the command's. Work that the command hands to a daemon isn't followed.

@@ -51,7 +51,7 @@ A command requests a wait by writing `Retry-After:`, or one of the policy's word
 |-|-|
 | A number of seconds | `30`, `0.25` |
 | A length, in parts that may have spaces, commas or `and` between them | `1.5s`, `1m30s`, `2 minutes`, `1 second 250 millis`, `1 hour, 2 minutes and 5 seconds` |
-| An RFC 3339 timestamp | `2027-01-06T09:00:00Z`, `2027-01-06T10:00:00.5+01:00` |
+| An RFC 3339 timestamp. A space may stand for its `T`, and ` UTC` for its `Z`. | `2027-01-06T09:00:00Z`, `2027-01-06T10:00:00.5+01:00`, `2027-01-06 09:00:00 UTC` |
 | An HTTP date | `Wed, 06 Jan 2027 09:00:00 GMT`, `Wednesday, 06-Jan-27 09:00:00 GMT`, `Wed Jan  6 09:00:00 2027` |
 
 The units are:
@@ -62,6 +62,14 @@ The units are:
 - `m`, `min`, `mins`, `minute`, `minutes`
 - `h`, `hr`, `hrs`, `hour`, `hours`
 - `d`, `day`, `days`, `w`, `week`, `weeks`, and `y` for 365 days
+
+A timestamp or an HTTP date is read whatever punctuation follows it. Other text can't always be settled, so there are limits:
+- A time that can't be read is ignored.
+- A number that's joined straight to more digits by `-`, `:`, `,` or `/`, and doesn't begin a timestamp that can be read, is no request. So `2020-01-06`, a timestamp with no zone, `14:30`, `5-10 seconds` and `1,500 ms` are ignored.
+- Nor is a number that's joined by `-`, `:` or `/` to a month's English name or to an ISO week, as in `06-Jan-2027` and `2027-W01-3`.
+- Any other number with no known unit is seconds, as in `retry_after=12 limit=5`. That goes for `6 Jan 2027`, `5 pm`, `2 months` and `500µs` too.
+- A length ends before any later number that has no unit, so `30s, 2 tries left` is 30s.
+- The HTTP date that has no `GMT` is ignored if a word, a number or an offset comes next, since that may be another zone.
 
 ## Running
 - **The deadline.** No attempt starts after `--deadline`, and if a wait would reach it, retry stops at once. A running attempt may finish. To limit one, run it under `timeout`, and give exit code 124 a class.

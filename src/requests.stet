@@ -13,7 +13,9 @@ const lead_in = ascii_set(" \t:=\"'")
 const digits = ascii_set("0123456789")
 const letters = ascii_set_where(c => c is 'a'..='z')
 const between_parts = ascii_set(" ,")
-const in_timestamp = ascii_set("0123456789-:.+tz")
+
+const date_and_time_size = "2027-01-06t09:00:00".size
+const zoneless_http_date_size = "wed jan  6 09:00:00 2027".size
 
 type Request = length(Duration) | until(Moment)
 
@@ -67,19 +69,53 @@ fn Requests.record(edit self, request: Request) {
 // Reads the time at the start of `value`, and ignores whatever follows it.
 fn parse_request(value: [u8], now: Moment) -> Request? {
   (line, _) = value[value.skip(0, lead_in)..].cut('\n')
-  http_date = if line.find_bytes("gmt") is some(at) { line[..at + 3] } else { line.trim() }
-  if time.parse_http(http_date, now) is some(moment) { return :until(moment) }
-
-  timestamp = line[..line.skip(0, in_timestamp)].trim_chars(".")
-  if time.parse(timestamp) is some(moment) { return :until(moment) }
+  if (parse_http_date(line, now) else parse_timestamp(line)) is some(moment) {
+    return :until(moment)
+  }
 
   :length(try parse_length(line.utf8_lossy()))
+}
+
+fn parse_http_date(line: [u8], now: Moment) -> Moment? {
+  zoneless = line.first_items(zoneless_http_date_size)
+  if time.parse_http(zoneless, now) is some(moment) {
+    // This form means GMT, but git writes one like it that goes on to name another zone.
+    rest = line[zoneless.size..].trim_start()
+    may_name_zone = match rest.first() {
+      some('a'..='z' | '0'..='9') => true
+      some('+' | '-') => has_digit_at(rest, 1)
+      else => false
+    }
+
+    return if may_name_zone { none } else { moment }
+  }
+
+  zone_start = try line.find_bytes("gmt")
+  time.parse_http(line[..zone_start + 3], now)
+}
+
+// A timestamp's end is found by its shape, since the punctuation in it may also follow it.
+fn parse_timestamp(line: [u8]) -> Moment? {
+  has_fraction = (try line.get(date_and_time_size)) == '.'
+  end = if has_fraction { line.skip(date_and_time_size + 1, digits) } else { date_and_time_size }
+  time.parse(concat([line[..end], try leading_zone(line[end..])]))
+}
+
+// Returns the zone that `text` begins with, as RFC 3339 writes it.
+fn leading_zone(text: [u8]) -> [u8]? {
+  if text.starts_with("z") or text.starts_with(" utc") { return "z".bytes }
+  if text.first() is not some('+' | '-') { return none }
+
+  end = text.skip(1, digits)
+  has_minutes = end == "+01".size and text.get(end) == ':' and has_digit_at(text, end + 1)
+  text[..if has_minutes { text.skip(end + 1, digits) } else { end }]
 }
 
 // Reads "30", "1.5s", "1m30s" or "2 minutes and 5 seconds". A number by itself is in seconds.
 fn parse_length(text: Str) -> Duration? {
   var scanner = scan.new(text)
   first = try eat_number(edit scanner)
+  if is_joined_to_more(scanner.rest) { return none }
   unit = eat_unit(edit scanner) else return from_seconds(first)
 
   var total = from_seconds(first * unit)
@@ -89,6 +125,28 @@ fn parse_length(text: Str) -> Duration? {
     count = eat_number(edit scanner) else return total
     total += from_seconds(count * (eat_unit(edit scanner) else return total))
   }
+}
+
+// Whether the number before `rest` is only a part of something, such as 14:30, 1,500 or 06-Jan.
+fn is_joined_to_more(rest: Str) -> Bool {
+  match rest.get(0) {
+    some(',') => has_digit_at(rest, 1)
+    some('-' | ':' | '/') => has_digit_at(rest, 1) or begins_with_month_or_week(rest[1..])
+    else => false
+  }
+}
+
+// A week is written as in ISO 8601's 2027-W01, and a T may join a month to a time of day.
+fn begins_with_month_or_week(text: Str) -> Bool {
+  word = text[..text.skip(0, letters)]
+  is_month(word)
+    or (has_digit_at(text, word.size) and (word == "w" or is_month(word.trim_suffix("t"))))
+}
+
+// The name may be cut short, as in "sep" or "sept".
+fn is_month(word: Str) -> Bool {
+  word.size >= 3
+    and time.month_names.any(name => name.first_bytes(word.size).equals_no_case_ascii(word))
 }
 
 // A point with no digit after it ends the sentence, and isn't part of the number.

@@ -38,6 +38,10 @@ test "each form of time is read" {
     ("Retry-After: 5\nminutes matter", 5s),
     ("Retry-After: Wed, 06 Jan 2027 12:02:00 GMT (from the proxy)", 2m),
     ("Retry-After: Wed Jan  6 12:02:00 2027\r\n", 2m),
+    ("Retry-After: Wed Jan  6 12:02:00 2027 (it's 12:00 GMT)", 2m),
+    ("Retry-After: 2027-01-06T13:03:00+0100:429", 3m),
+    ("Retry-After: 2027-01-06T12:03:00Z-429", 3m),
+    ("Retry-After: 12/marketing", 12s),
     ("Retry-After: 2027-01-06T13:03:00+01:00.", 3m),
     ("Retry-After: 2027-01-06T12:00:01.5Z", 1.5s),
     ("Retry-After: 99999999999999999999999999", forever),
@@ -193,6 +197,13 @@ test "what isn't a time in the future asks for no wait" {
       "Retry-After: -5",
       "Retry-After:\n30",
       "Retry-After: Wed, 06 Jan 2027 11:30:00 GMT",
+      "Retry-After: Wed Jan 13 12:02:00 2027 +0100",
+      "Retry-After: Wed Jan 13 12:02:00 2027 PST",
+      "Retry-After: Wed Jan 13 12:02:00 20270",
+      "Retry-After: 2099-01-06T09:00:00+01:99",
+      "Retry-After: 2099-02-30T09:00:00Z",
+      "Retry-After: 06/Jan/2099:09:00:00 +0000",
+      "Retry-After: 2027-JanuaryT09:00:00",
     ),
   ]) == 0s
 }

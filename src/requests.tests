@@ -222,6 +222,12 @@ test "a request is read whole, wherever the output is cut" {
   expect requested(output.chunks(size).list()) == 1500ms
 }
 
+test "a long run of spaces doesn't cut a number or a word short" {
+  expect requested(["Retry-After:{" ".repeat(124)}2020-01-06"]) == 0s
+  expect requested(["Retry-After:{" ".repeat(123)}500 milliseconds"]) == 500ms
+  expect requested(["Retry-After: 30{" ".repeat(124)}more to come"]) == 30s
+}
+
 test "any bytes may follow a marker, and cutting them changes nothing" (
   first: List<u8>,
   second: List<u8>,

@@ -12,14 +12,15 @@ type Filler = Int where 0 <= it <= 300
 type PieceSize = Int where 1 <= it <= 400
 
 // Where a request is in the output, and how that output arrives.
-data Delivery { bytes_before: Filler, bytes_after: Filler, piece_size: PieceSize }
+data Delivery { bytes_before: Filler, padding: Filler, bytes_after: Filler, piece_size: PieceSize }
 
 // Returns the wait that's found when `written` follows one of the markers.
 fn requested_by(written: Str, delivery: Delivery) -> Duration {
   marker = sim.one_of(["Retry-After:", "try again in", `"retry_after":`])
   before = ".".repeat(delivery.bytes_before)
   after = "\n".repeat(delivery.bytes_after)
-  output = "{before}{marker} {written}{after}"
+  padding = sim.one_of([" ", "\t", "="]).repeat(delivery.padding)
+  output = "{before}{marker}{padding}{written}{after}"
   requested(output.bytes.chunks(delivery.piece_size).list())
 }
 
@@ -226,6 +227,13 @@ test "a long run of spaces doesn't cut a number or a word short" {
   expect requested(["Retry-After:{" ".repeat(124)}2020-01-06"]) == 0s
   expect requested(["Retry-After:{" ".repeat(123)}500 milliseconds"]) == 500ms
   expect requested(["Retry-After: 30{" ".repeat(124)}more to come"]) == 30s
+}
+
+test "no part of a word is taken for a unit, wherever the word is" (delivery: Delivery) {
+  word = sim.one_of(["more", "minutely", "however", "done", "yes"])
+  for gap in 1..150 {
+    expect requested_by("30{" ".repeat(gap)}{word}", delivery) == 30s
+  }
 }
 
 test "any bytes may follow a marker, and cutting them changes nothing" (

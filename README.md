@@ -70,6 +70,7 @@ A timestamp or an HTTP date is read whatever punctuation follows it. Other text 
 - Any other number with no known unit is seconds, as in `retry_after=12 limit=5`. That goes for `6 Jan 2027`, `5 pm`, `2 months` and `500µs` too.
 - A length ends before any later number that has no unit, so `30s, 2 tries left` is 30s.
 - The HTTP date that has no `GMT` is ignored if a word, a number or an offset comes next, since that may be another zone.
+- A time has to be shorter than 128 bytes, from its first digit or letter. The rest of a longer one isn't read.
 
 ## Running
 - **The deadline.** No attempt starts after `--deadline`, and if a wait would reach it, retry stops at once. A running attempt may finish. To limit one, run it under `timeout`, and give exit code 124 a class.

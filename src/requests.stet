@@ -6,7 +6,7 @@ import ./phrases { Phrase }
 
 const standard_marker: Phrase = "Retry-After:"
 
-// How many bytes after a marker are read for its time. The longest form of date takes 33.
+// How many bytes of a time are read, not counting its lead-in. The longest form of date takes 33.
 const value_size = 128
 
 const lead_in = ascii_set(" \t:=\"'")
@@ -24,6 +24,8 @@ pub type Requests {
   // The end of the output, where a marker's time may not have arrived yet. Like the markers, it's
   // in lower case.
   unread: List<u8> = [],
+  // Where to go on in `unread`, if a marker has been dropped before its time has all arrived.
+  resume_at: Size? = none,
   began: Moment,  // settles the century of a two-digit year
   longest: Duration = 0s,
   latest: Moment? = none,
@@ -37,26 +39,46 @@ pub fn Requests.new(other_markers: [Phrase], now: Moment) -> Requests {
 pub fn Requests.add(edit self, piece: [u8]) {
   @unread.append(piece.lower_ascii())
   longest_marker = @markers.map(marker => marker.size).max() else panic("one marker is standard")
-  @read_markers_before(max(@unread.size - longest_marker - value_size, 0))
+  @read_markers_before(max(@unread.size - longest_marker - value_size, 0), has_ended: false)
 }
 
 // Call this once the output has ended. Returns the shortest wait that honors every request.
 pub fn Requests.finish(edit self, now: Moment) -> Delay {
-  @read_markers_before(@unread.size)
+  @read_markers_before(@unread.size, has_ended: true)
   max(@longest, if @latest is some(moment) { max(moment - now, 0s) } else { 0s })
 }
 
-fn Requests.read_markers_before(edit self, end: Size) {
-  for marker in copy @markers {
+fn Requests.read_markers_before(edit self, end: Size, has_ended: Bool) {
+  var starts = List<Size>()
+  if @resume_at.take() is some(at) { starts.push(@unread.skip(at, lead_in)) }
+  for marker in @markers {
     var from = 0
     while @unread[from..].find_bytes(marker) is some(offset) and from + offset < end {
-      value = @unread[from + offset + marker.size..].first_items(value_size)
-      if parse_request(value, @began) is some(request) { @record(request) }
-      from += offset + 1
+      start = @unread.skip(from + offset + marker.size, lead_in)
+      starts.push(start)
+
+      // A marker that ends inside that lead-in would only lead to the same time.
+      from = start - marker.size + 1
+    }
+  }
+
+  for start in starts {
+    value = @unread[start..].first_items(value_size)
+    if value.size < value_size and not has_ended {
+      // Only a lead-in that runs into the last `value_size` bytes gets here, so there's just one.
+      @resume_at = start - end
+    } else if parse_request(without_cut_word(value), @began) is some(request) {
+      @record(request)
     }
   }
 
   @unread.remove_range(0, end)
+}
+
+// Drops a word that `value_size` may have cut short, since the "m" of "more" would be a unit.
+fn without_cut_word(value: [u8]) -> [u8] {
+  if value.size < value_size { return value }
+  value[..value.find_last_where(byte => not letters.has(byte)).map(at => at + 1) else 0]
 }
 
 fn Requests.record(edit self, request: Request) {
@@ -68,7 +90,7 @@ fn Requests.record(edit self, request: Request) {
 
 // Reads the time at the start of `value`, and ignores whatever follows it.
 fn parse_request(value: [u8], now: Moment) -> Request? {
-  (line, _) = value[value.skip(0, lead_in)..].cut('\n')
+  (line, _) = value.cut('\n')
   if (parse_http_date(line, now) else parse_timestamp(line)) is some(moment) {
     return :until(moment)
   }

@@ -236,6 +236,15 @@ test "no part of a word is taken for a unit, wherever the word is" (delivery: De
   }
 }
 
+test "each of several padded requests is read" (
+  requests: List<(Filler, u16)>,
+  piece_size: PieceSize,
+) {
+  output = requests.map(((padding, count)) => "Retry-After:{" ".repeat(padding)}{count};").join("")
+  longest = requests.map(((_, count)) => Int(count)).max() else 0
+  expect requested(output.bytes.chunks(piece_size).list()) == longest * 1s
+}
+
 test "any bytes may follow a marker, and cutting them changes nothing" (
   first: List<u8>,
   second: List<u8>,
@@ -247,5 +256,9 @@ test "any bytes may follow a marker, and cutting them changes nothing" (
 test "only the end of the output is kept" {
   var requests = Requests.new([], Moment.epoch())
   for _ in 0..100 { requests.add("Retry-After: 1 ") }
+  expect requests.unread.size <= 140
+
+  requests.add("Retry-After:")
+  for _ in 0..100 { requests.add(" ".repeat(100)) }
   expect requests.unread.size <= 140
 }

@@ -9,6 +9,12 @@ printf 'class busy\n phrase "service unavailable"\n permanent\n' > once
   2>&1 | tail -n 1 > err
 expect_text err 'which is class busy'
 
+# A gigabyte of spaces between a request's marker and its time.
+"$PROGRAM" run -p policy -d 1h sh -c \
+  '{ printf Retry-After:; head -c 1G /dev/zero | tr "\0" " "; echo 2 hours; } >&2; exit 1' \
+  2>&1 | tail -c 200 > err
+expect_text err 'a retry in 2h0m0s (as the command asked) would miss the deadline'
+
 # A reader that's slower than the time to settle loses nothing, even through a helper.
 { seq 35000; echo service unavailable; } > expected
 "$PROGRAM" run -p once bash -c 'cat expected > >(cat >&2); exit 1' 2>&1 | { sleep 2; cat > err; }

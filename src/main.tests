@@ -2,6 +2,7 @@
 import exec { Orphan, Script }
 import unix { SignalKind }
 import server/scenarios { CommandResult, main_host, run_command, start_command, wait, write_file }
+import ./model { Story }
 
 with scenarios
 
@@ -337,4 +338,37 @@ test "a whole run matches a simple model" (
     expect (Exec.calls.size, result.exit_code, (Clock.monotonic() - began).seconds())
       == expected_run(trials, deadline)
   })
+}
+
+// The simulated machine takes a little less than this to start a process.
+const process_start_time = 10ms
+
+test "a run under a drawn policy matches the model, attempt by attempt" (_round: u64) {
+  story = Story.draw()
+  scenarios.run(
+    main,
+    autostart: false,
+    files: [("policy", story.policy())],
+    other_programs: _ => {
+      Console.print("{Clock.now().micros()}")
+      story.act(Exec.calls.size - 1)
+    },
+    () => {
+      result = run_command("run -p policy {story.options()} deploy")
+      expected = story.expected_run()
+      expect result.exit_code == expected.exit_code
+      expect result.stderr.lines().filter_map(line => named_class(line)) == expected.classes
+
+      starts = result.stdout.lines().map(line => (line.to_int() else panic("it's a time")) * 1us)
+      expect starts.size == expected.starts.size
+      for at in 1..starts.size {
+        planned = expected.starts[at] - expected.starts[at - 1]
+        expect planned <= starts[at] - starts[at - 1] <= planned + process_start_time
+      }
+    },
+  )
+}
+
+fn named_class(explanation: Str) -> Text? {
+  (try explanation.cut_text("which is class ").1).cut(':').0
 }

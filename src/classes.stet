@@ -16,7 +16,7 @@ pub data Allowance {
   first_delay: Delay = 1s,
   growth: Growth = 2,
   max_delay: Delay = forever,
-}
+} where first_delay <= max_delay
 
 pub type Treatment = permanent | retry(Allowance)
 

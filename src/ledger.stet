@@ -17,12 +17,37 @@ pub spec fn allowed_retries(class: Class) -> Int {
   }
 }
 
+// A class's delay in microseconds, once it has had this many retries. The first is the policy's,
+// and each next one is the last times the growth, rounded up, as far as the ceiling.
+pub spec fn delay_after(allowance: Allowance, retries: Int) -> Int {
+  claim allowance.first_delay.micros() <= result <= allowance.max_delay.micros()
+
+  if retries <= 0 { return allowance.first_delay.micros() }
+  grown = (delay_after(allowance, retries - 1) * allowance.growth.units).ceil_div(100)
+  min(grown, allowance.max_delay.micros())
+}
+
+// A struggling service is never pressed harder, and rounding never stalls a delay that should grow.
+pub proof fn delays_back_off(allowance: Allowance, retries: Size) {
+  spec delay = delay_after(allowance, retries)
+  spec next = delay_after(allowance, retries + 1)
+  claim next >= delay
+  claim if allowance.growth > 1 and 0 < delay < allowance.max_delay.micros() { next > delay }
+}
+
 // It has an account for each class, in the same order.
 pub type Ledger { pub readonly classes: List<Class>, pub readonly accounts: List<Account> }
   claim @accounts.size == @classes.size
   // No class exceeds its allowance.
   claim every index in 0..@classes.size {
     @accounts[index].retries_used <= allowed_retries(@classes[index])
+  }
+  // A class's delay depends only on its own retries, and not on other classes or on requested
+  // waits.
+  claim every index in 0..@classes.size {
+    if @classes[index].treatment is :retry(allowance) {
+      @accounts[index].next_delay.micros() == delay_after(allowance, @accounts[index].retries_used)
+    }
   }
 
 pub spec fn Ledger.retries_used(self) -> Int { @accounts.sum(account => account.retries_used) }
@@ -97,6 +122,8 @@ pub fn Ledger.decide(
 // It rounds up, so that even a tiny delay grows.
 fn grow(delay: Delay, allowance: Allowance) -> Delay {
   claim min(delay, allowance.max_delay) <= result <= allowance.max_delay
+  claim result.micros()
+    == min((delay.micros() * allowance.growth.units).ceil_div(100), allowance.max_delay.micros())
 
   micros = (i128(delay.micros()) * i128(allowance.growth.units) + 99) / 100
   if micros >= allowance.max_delay.micros() { allowance.max_delay } else { Int(micros) * 1us }

@@ -6,12 +6,19 @@ import ./deadline { Deadline }
 import ./error_stream { ErrorStream }
 import ./explain
 import ./input { Input }
-import ./ledger { Ledger }
+import ./ledger { Ledger, delay_after }
 import ./leftovers { Leftovers }
 import ./policy { Policy }
 import ./supervisor { Supervisor }
 
 pub type Outcome = succeeded | gave_up(Ending) | never_ran
+
+// How many of the attempts so far have failed in the class at `index`.
+spec fn failures_in(index: Int) -> Int {
+  attempt.run.calls.count(call => {
+    call.result is some(some(failure)) and failure.class_index is some(own) and own == index
+  })
+}
 
 pub fn run(
   command: Command,
@@ -44,6 +51,17 @@ pub fn run(
     ledger.retries_used() == attempt.run.calls.size - 1
   }
 
+  // A retry is within the allowance of its failure's class. Its wait is the one that was requested,
+  // or the delay that's due after the class's earlier failures, whichever is longer.
+  claim before Supervisor.sleep(_, wait) {
+    last attempt.run returned some(failure)
+      and failure.class_index is some(index)
+      and policy.classes.get(index)?.treatment is some(:retry(allowance))
+      and failures_in(index) <= allowance.retries
+      and wait.micros()
+        == max(failure.requested_wait.micros(), delay_after(allowance, failures_in(index) - 1))
+  }
+
   // Nothing of the previous attempt is left.
   claim before attempt.run(_, _, _, _, _) {
     attempt.run.calls.size == 0 or last Leftovers.are_gone returned true
@@ -63,6 +81,8 @@ pub fn run(
   var input = Input.open()
   var ledger = Ledger.new(policy.classes), number = 1, outcome = Outcome.never_ran
   while not supervisor.is_stopping() {
+    invariant every index, account in ledger.accounts { account.retries_used == failures_in(index) }
+
     // A wait can last longer than was planned, as when this program is suspended.
     if deadline.has_passed() {
       errors.say("stopping, because the deadline passed before attempt {number} could start")

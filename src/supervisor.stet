@@ -49,7 +49,9 @@ pub fn Supervisor.until_stopped<R: Owned>(edit self, work: fn() -> R) -> R {
 
 // Returns whether it slept for the whole time.
 pub fn Supervisor.sleep(edit self, time: Duration) -> Bool {
-  @until_stopped(() => tasks.sleep(time)) is :woke
+  claim result == Timer.sleep(time) returned :woke
+
+  @until_stopped(() => Timer.sleep(time)) is :woke
 }
 
 fn Supervisor.handle(edit self, signal: SignalKind) {

@@ -9,37 +9,81 @@ pub type Reach =
   | decides(ending: Ending, output: Text)  // one failure that the class gets to decide
   | hidden(by: List<Size>)                 // the positions of the classes that take its failures
 
+pub spec fn is_hidden(classes: [Class], index: Int) -> Bool {
+  every ending: Ending {
+    every output: List<u8> { not decides(classes, index, ending, output) }
+  }
+}
+
+// Whether the classes at `takers` are the ones to blame for hiding the class at `index`. Between
+// them they match all of its failures, and each is the one that decides some.
+pub spec fn is_hidden_by(classes: [Class], index: Int, takers: [Size]) -> Bool {
+  (every taker in takers { takes_from(classes, taker, index) }) and every ending: Ending {
+    every output: List<u8> {
+      0 <= index < classes.size
+        and if matches(classes[index], ending, output) { is_taken(classes, takers, ending, output) }
+    }
+  }
+}
+
+spec fn takes_from(classes: [Class], taker: Int, index: Int) -> Bool {
+  0 <= taker < index < classes.size and any ending: Ending {
+    any output: Text {
+      matches(classes[index], ending, output.bytes)
+        and decides(classes, taker, ending, output.bytes)
+    }
+  }
+}
+
+spec fn is_taken(classes: [Class], takers: [Size], ending: Ending, output: [u8]) -> Bool {
+  any taker in takers {
+    taker < classes.size and matches(classes[taker], ending, output)
+  }
+}
+
 pub fn reach(classes: [Class], index: Size) -> Reach {
   require index < classes.size
   claim if result is :decides(ending, output) { decides(classes, index, ending, output.bytes) }
-  claim if result is :hidden(_) {
-    every ending: Ending {
-      every output: List<u8> { not decides(classes, index, ending, output) }
-    }
-  }
+  claim if result is :hidden(_) { is_hidden(classes, index) }
+  claim if result is :hidden(blamed) { is_hidden_by(classes, index, blamed) }
 
   class = classes[index]
   endings = all_endings().filter(ending => class.accepts(ending))
-  var takers = Set<Size>()
+  var takers = List<Size>()
   outputs = shortest_outputs(class)
-  for output in outputs {
+  for done, output in outputs {
+    invariant every taker in takers { takes_from(classes, taker, index) }
+    invariant every shortest in outputs[..done] {
+      every tried in endings { is_taken(classes, takers, tried, shortest.bytes) }
+    }
+
     rivals = matching_output(classes[..index], output)
     for at, ending in endings {
-      invariant every tried in endings[..at] { is_taken(classes, index, tried, output.bytes) }
+      invariant every taker in takers { takes_from(classes, taker, index) }
+      invariant every shortest in outputs[..done] {
+        every tried in endings { is_taken(classes, takers, tried, shortest.bytes) }
+      }
+
+      invariant every tried in endings[..at] { is_taken(classes, takers, tried, output.bytes) }
 
       taker = rivals.first_where(rival => classes[rival].accepts(ending))
         else return :decides(ending, output)
-      takers.add(taker)
+      prove decides(classes, taker, ending, output.bytes)
+      prove takes_from(classes, taker, index)
+      takers.push_unique(taker)
     }
   }
 
+  blamed = takers.sorted()
   prove every ending: Ending {
-    every output: List<u8> { not decides(classes, index, ending, output) }
+    every output: List<u8> {
+      if matches(class, ending, output) { is_taken(classes, blamed, ending, output) }
+    }
   } by {
-    shortest_outputs_are_enough(classes, index, outputs, ending, output)
+    shortest_outputs_are_enough(classes, class, blamed, outputs, ending, output)
   }
 
-  :hidden(takers.keys().sorted())
+  :hidden(blamed)
 }
 
 fn shortest_outputs(class: Class) -> List<Text> {
@@ -55,6 +99,7 @@ fn shortest_outputs(class: Class) -> List<Text> {
 
 // Returns the positions of the classes whose phrases, if they have any, are satisfied by `output`.
 fn matching_output(classes: [Class], output: Str) -> List<Size> {
+  claim result.is_sorted()
   claim every position in result { position < classes.size }
   claim every position, class in classes {
     result.has(position) == matches_output(class, output.bytes)
@@ -100,23 +145,16 @@ pub fn warnings(classes: [Class]) -> List<Text> {
   sentences
 }
 
-spec fn is_taken(classes: [Class], index: Int, ending: Ending, output: [u8]) -> Bool {
-  index <= classes.size and any earlier in 0..index { matches(classes[earlier], ending, output) }
-}
-
 // Any output that the class matches has one of its shortest outputs in it, and so it also matches
 // the earlier class that took that one.
 proof fn shortest_outputs_are_enough(
   classes: [Class],
-  index: Int,
+  class: Class,
+  takers: [Size],
   outputs: [Text],
   ending: Ending,
   output: [u8],
 ) {
-  require 0 <= index < classes.size
-
-  spec class = classes[index]
-
   require if class.phrases.size == 0 {
     outputs == [""]
   } else {
@@ -124,8 +162,8 @@ proof fn shortest_outputs_are_enough(
   }
 
   require if class.endings.size == 0 or class.endings.has(ending) {
-    every shortest in outputs { is_taken(classes, index, ending, shortest.bytes) }
+    every shortest in outputs { is_taken(classes, takers, ending, shortest.bytes) }
   }
 
-  claim not decides(classes, index, ending, output)
+  claim if matches(class, ending, output) { is_taken(classes, takers, ending, output) }
 }

@@ -27,6 +27,10 @@ test "several classes can hide one together" {
     == [0, 1]
 }
 
+test "a class that's hidden itself isn't blamed" {
+  expect hiders_of_last(["exit 1-9", "exit 1", "exit 1"]) == [0]
+}
+
 test "a class that's only partly covered isn't hidden" {
   expect hiders_of_last([""]) is none
   expect hiders_of_last(["exit 1", "exit 1 2"]) is none

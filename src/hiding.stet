@@ -132,17 +132,28 @@ fn all_endings() -> List<Ending> {
   exits + signals
 }
 
-// Returns a sentence for each class that's hidden.
-pub fn warnings(classes: [Class]) -> List<Text> {
-  var sentences = List<Text>()
-  for index, class in classes {
-    if reach(classes, index) is :hidden(takers) {
-      names = takers.map(taker => classes[taker].name).join(", ")
-      sentences.push("class {class.name} can never decide: it's completely hidden by {names}")
-    }
+// The class at `index` is hidden by those at `takers`.
+pub data Warning { index: Size, takers: List<Size> }
+
+pub spec fn hidden_classes(classes: [Class]) -> [Int] {
+  range_list(0, classes.size).filter(index => is_hidden(classes, index))
+}
+
+pub fn warnings(classes: [Class]) -> List<Warning> {
+  claim result.map(warning => Int(warning.index)) == hidden_classes(classes)
+  claim every warning in result { is_hidden_by(classes, warning.index, warning.takers) }
+
+  var found = List<Warning>()
+  for index in 0..classes.size {
+    if reach(classes, index) is :hidden(takers) { found.push(Warning { index, takers }) }
   }
 
-  sentences
+  found
+}
+
+pub fn Warning.describe(self, classes: [Class]) -> Text {
+  names = @takers.map(taker => classes[taker].name).join(", ")
+  "warning: class {classes[@index].name} can never decide: it's completely hidden by {names}"
 }
 
 // Any output that the class matches has one of its shortest outputs in it, and so it also matches

@@ -66,6 +66,17 @@ fn main() -> u8 {
 }
 
 fn perform(action: Action, edit errors: ErrorStream) -> u8 {
+  // A check passes exactly when the policy has no hidden class.
+  claim if succeeds and action is :check(_) {
+    last load returned rules
+      and result == if hiding.hidden_classes(rules.classes).size > 0 { 1 } else { 0 }
+  }
+
+  // The command is run under the policy that was loaded, and only after the warnings about it.
+  claim before retries.run(_, used, _, _, _) {
+    last load returned rules and used == rules and warn_about_hiding(rules: used) called
+  }
+
   match action {
     :check(options) => {
       if warn_about_hiding(load(options.policy.path()), edit errors) { 1 } else { 0 }
@@ -94,8 +105,17 @@ fn load(path: Path) -> Policy {
 
 // Returns whether there was anything to warn about.
 fn warn_about_hiding(rules: Policy, edit errors: ErrorStream) -> Bool {
+  spec hidden = hiding.hidden_classes(rules.classes)
+  claim result == (hidden.size > 0)
+
+  // It says the warning for each hidden class, and nothing else.
+  claim ErrorStream.say.calls.size == hidden.size
+  claim every warning in hiding.warnings(rules.classes) {
+    ErrorStream.say(message: warning.describe(rules.classes)) called
+  }
+
   warnings = hiding.warnings(rules.classes)
-  for warning in warnings { errors.say("warning: {warning}") }
+  for warning in warnings { errors.say(warning.describe(rules.classes)) }
   _ = errors.flush()
   not warnings.is_empty()
 }

@@ -58,6 +58,20 @@ test "a hidden class fails the check" {
   })
 }
 
+test "each hidden class gets a warning that names the classes that hide it" {
+  classes = [("a", "1"), ("b", "1"), ("c", "7"), ("d", "2"), ("e", "2 1"), ("f", "1-3")]
+  with_tool(() => {
+    write_file(
+      "policy",
+      classes.map(((name, codes)) => "class {name}\nexit {codes}\npermanent\n").join(""),
+    )
+    expect run_command("check -p policy").stderr.lines() == [
+      "retry: warning: class b can never decide: it's completely hidden by a",
+      "retry: warning: class e can never decide: it's completely hidden by a, d",
+    ]
+  })
+}
+
 // Has the next runs of `deploy` play these scripts, and any later ones succeed.
 fn deploy_does(scripts: [Script]) {
   Exec.register("deploy", Script {})

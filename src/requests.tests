@@ -1,4 +1,5 @@
 import sim
+import time
 
 const attempt_end = time.parse("2027-01-06T12:00:00Z") else panic("it's a valid time")
 

@@ -1,7 +1,8 @@
 // Finds the waits that a command asks for in its error output, as in "Retry-After: 30".
 import ./classes { Delay }
 import ./phrases { Phrase }
-import ./written_time { Request, parse_request, value_size }
+import ./waits { Waits }
+import ./written_time { value_size }
 
 const standard_marker: Phrase = "Retry-After:"
 const lead_in = ascii_set(" \t:=\"'")
@@ -13,14 +14,12 @@ pub type Requests {
   unread: List<u8> = [],
   // Where to go on in `unread`, if a marker has been dropped before its time has all arrived.
   resume_at: Size? = none,
-  began: Moment,  // settles the century of a two-digit year
-  longest: Duration = 0s,
-  latest: Moment? = none,
+  waits: Waits,
 }
 
 pub fn Requests.new(other_markers: [Phrase], now: Moment) -> Requests {
   markers = (other_markers + [standard_marker]).map(marker => marker.bytes.lower_ascii())
-  Requests { markers, began: now }
+  Requests { markers, waits: Waits.new(now) }
 }
 
 pub fn Requests.add(edit self, piece: [u8]) {
@@ -32,7 +31,7 @@ pub fn Requests.add(edit self, piece: [u8]) {
 // Call this once the output has ended. Returns the shortest wait that honors every request.
 pub fn Requests.finish(edit self, now: Moment) -> Delay {
   @read_markers_before(@unread.size, has_ended: true)
-  max(@longest, if @latest is some(moment) { max(moment - now, 0s) } else { 0s })
+  @waits.needed(now)
 }
 
 fn Requests.read_markers_before(edit self, end: Size, has_ended: Bool) {
@@ -54,17 +53,10 @@ fn Requests.read_markers_before(edit self, end: Size, has_ended: Bool) {
     if value.size < value_size and not has_ended {
       // Only a lead-in that runs into the last `value_size` bytes gets here, so there's just one.
       @resume_at = start - end
-    } else if parse_request(value, @began) is some(request) {
-      @record(request)
+    } else {
+      @waits.add(value)
     }
   }
 
   @unread.remove_range(0, end)
-}
-
-fn Requests.record(edit self, request: Request) {
-  match request {
-    :length(length) => @longest = max(@longest, length)
-    :until(moment) => @latest = max(@latest else moment, moment)
-  }
 }

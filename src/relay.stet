@@ -4,10 +4,9 @@ import net
 import tasks
 import ./classes { Classifier, Delay }
 import ./error_stream { ErrorStream }
+import ./pipes { all_read }
 import ./policy { Policy }
-import ./requests { Requests }
-
-const read_size = 64 << 10
+import ./requests { Requests, all_markers }
 
 // The most that Linux lets an ordinary process make a pipe hold.
 const pipe_capacity = 1 << 20
@@ -18,10 +17,23 @@ const settle_time = 1s
 pub type Relay {
   pipe: net.ConnId?,  // none once it has ended
   pub readonly classifier: Classifier,
-  requests: Requests,
+  pub readonly requests: Requests,
 }
+  // Requests are looked for in the same output as phrases.
+  claim @requests.output == @classifier.output().lower_ascii()
+
+  // That output gets every byte that's read, once and in order, and nothing else.
+  claim every pub method {
+    @classifier.output() == (old @classifier).output() + all_read()
+      and @classifier.classes == old @classifier.classes
+      and @requests.markers == old @requests.markers
+      and @requests.waits.began == old @requests.waits.began
+  }
 
 pub fn Relay.new(pipe: net.ConnId, policy: Policy) -> Relay {
+  claim result.classifier.classes == policy.classes and result.classifier.output().size == 0
+  claim result.requests.markers == all_markers(policy.wait_markers)
+
   Relay {
     pipe,
     classifier: Classifier.new(policy.classes),
@@ -42,12 +54,13 @@ pub fn Relay.settle(edit self, edit errors: ErrorStream) {
 
 // Reads what's in the pipe already, and closes it.
 pub fn Relay.finish(edit self, edit errors: ErrorStream) {
-  var rest = List<u8>()
-  while @pipe is some(pipe) and rest.size < pipe_capacity {
-    if Net.read_some(pipe, edit rest, read_size) is not :ok(1..) { break }
+  var total = 0
+  while @pipe is some(pipe) and total < pipe_capacity {
+    :piece(piece) = pipes.next(pipe, should_wait: false) else break
+    @pass_on(piece, edit errors)
+    total += piece.size
   }
 
-  @pass_on(rest, edit errors)
   @close()
 }
 
@@ -64,18 +77,16 @@ pub fn Relay.hand_over(edit self, edit errors: ErrorStream) {
 
 // Runs until the output ends or the task is canceled, and can be called again to go on.
 fn Relay.run(edit self, edit errors: ErrorStream, max_backlog: Size) {
-  var piece = List<u8>()
   while errors.flush(max_backlog) and @pipe is some(pipe) {
-    piece.clear()
-    match Net.read(pipe, edit piece, read_size) {
-      :ok(_) => @pass_on(piece, edit errors)
-      :closed | :malformed => @close()
-      :timed_out | :canceled => return
+    match pipes.next(pipe, should_wait: true) {
+      :piece(piece) => @pass_on(piece, edit errors)
+      :ended => @close()
+      :nothing_yet => return
     }
   }
 }
 
-pub fn Relay.requested_wait(edit self) -> Delay { @requests.finish(Clock.now()) }
+pub fn Relay.requested_wait(self) -> Delay { @requests.finish(Clock.now()) }
 
 fn Relay.pass_on(edit self, piece: [u8], edit errors: ErrorStream) {
   @classifier.add(piece)

@@ -3,13 +3,15 @@ import exec
 import system
 import tasks
 import unix
-import ./classes { Delay, Ending, FailureCode }
+import ./classes { Delay, Ending, FailureCode, decides, matches }
 import ./error_stream { ErrorStream }
 import ./input { Input, InputLost }
 import ./leftovers { Leftovers }
 import ./phrases { Phrase }
+import ./pipes { all_read }
 import ./policy { Policy }
 import ./relay { Relay }
+import ./requests { all_markers, honors }
 import ./supervisor { Supervisor }
 
 // `phrase` is the one that put the failure in its class, if the class has phrases.
@@ -34,6 +36,43 @@ pub fn run(
   claim if succeeds and result is not none { Leftovers.are_gone called }
   claim before Leftovers.are_gone(_) { exec.wait_for_end called }
 
+  // It has succeeded exactly when it exited with 0, and a failure has the command's own ending.
+  claim if succeeds {
+    match result?.ending {
+      none => last exec.wait_for_end returned :exited(0)
+      some(:exited(code)) => last exec.wait_for_end returned :exited(real) and real == code
+      some(:killed(number)) => last exec.wait_for_end returned :killed(real) and real == number
+    }
+  }
+
+  // What's read is the command's error output, and the pipe is drained once the command has ended.
+  claim never uses Net.read except [pipes.next]
+  claim before pipes.next(from, _) {
+    any Exec.stream(_, which) returned conn { which is :error and conn == from }
+  }
+
+  claim before Relay.finish(_, _) { exec.wait_for_end returned _ }
+  claim if succeeds and result is not none { Relay.finish called }
+
+  // A failure's class is the first that matches its ending and all that was read.
+  claim if succeeds and result is some(failure) {
+    match failure.class_index {
+      some(index) => decides(policy.classes, index, failure.ending, all_read())
+      none => every class in policy.classes { not matches(class, failure.ending, all_read()) }
+    }
+  }
+
+  // Its requested wait is the shortest that honors each request in all that was read.
+  claim if succeeds and result is some(failure) {
+    last Clock.now returned now
+      and any Clock.now returned began {
+        every wait: Delay {
+          (wait >= failure.requested_wait)
+            == honors(wait, all_read().lower_ascii(), all_markers(policy.wait_markers), began, now)
+        }
+      }
+  }
+
   child = input.connect(stream => start(command, stream))
   pipe = Exec.stream(child, :error) else panic("the error output is a pipe")
   var relay = Relay.new(pipe, policy)
@@ -43,6 +82,8 @@ pub fn run(
     })
   })
 
+  prove relay.classifier.output() == all_read()
+
   // Only an input that can't be read cuts that wait short.
   if end is :timed_out {
     _ = exec.stop(child, :term, supervisor.leftovers.grace)
@@ -51,6 +92,7 @@ pub fn run(
   }
 
   relay.settle(edit errors)
+  prove relay.classifier.output() == all_read()
 
   ending = ending_of(end) else {
     _ = supervisor.until_stopped(() => errors.flush())
@@ -59,6 +101,8 @@ pub fn run(
   }
 
   clean_up(edit relay, edit supervisor.leftovers, edit errors)
+  prove relay.classifier.output() == all_read()
+  prove relay.classifier.classes == policy.classes
   class_index = relay.classifier.classify(ending)
   phrase = if class_index is some(index) {
     relay.classifier.found_phrase(policy.classes[index])
@@ -88,6 +132,8 @@ fn start(command: Command, input: exec.Stdio) -> exec.Child {
 }
 
 fn clean_up(edit relay: Relay, edit leftovers: Leftovers, edit errors: ErrorStream) {
+  claim relay.classifier.output() == (old relay.classifier).output() + all_read()
+
   if not leftovers.are_gone() {
     errors.say("stopping what the failed attempt left running")
 

@@ -6,7 +6,7 @@ import ./classes { Classifier, Delay }
 import ./error_stream { ErrorStream }
 import ./pipes { all_read }
 import ./policy { Policy }
-import ./requests { Requests, all_markers }
+import ./requests { Requests, all_markers, honors }
 
 // The most that Linux lets an ordinary process make a pipe hold.
 const pipe_capacity = 1 << 20
@@ -15,7 +15,7 @@ const pipe_capacity = 1 << 20
 const settle_time = 1s
 
 pub type Relay {
-  pipe: net.ConnId?,  // none once it has ended
+  pub readonly pipe: net.ConnId?,  // none once it has ended
   pub readonly classifier: Classifier,
   pub readonly requests: Requests,
 }
@@ -25,6 +25,7 @@ pub type Relay {
   // That output gets every byte that's read, once and in order, and nothing else.
   claim every pub method {
     @classifier.output() == (old @classifier).output() + all_read()
+      and (@pipe is none or @pipe == old @pipe)
       and @classifier.classes == old @classifier.classes
       and @requests.markers == old @requests.markers
       and @requests.waits.began == old @requests.waits.began
@@ -33,6 +34,8 @@ pub type Relay {
 pub fn Relay.new(pipe: net.ConnId, policy: Policy) -> Relay {
   claim result.classifier.classes == policy.classes and result.classifier.output().size == 0
   claim result.requests.markers == all_markers(policy.wait_markers)
+  claim last Clock.now returned now and result.requests.waits.began == now
+  claim result.pipe == pipe
 
   Relay {
     pipe,
@@ -54,8 +57,15 @@ pub fn Relay.settle(edit self, edit errors: ErrorStream) {
 
 // Reads what's in the pipe already, and closes it.
 pub fn Relay.finish(edit self, edit errors: ErrorStream) {
+  claim old @pipe is none
+    or (last pipes.next returned reading and reading is not :piece(_))
+    or all_read().size >= pipe_capacity
+
   var total = 0
   while @pipe is some(pipe) and total < pipe_capacity {
+    invariant @classifier.output() == (old @classifier).output() + all_read()
+    invariant total == all_read().size
+
     :piece(piece) = pipes.next(pipe, should_wait: false) else break
     @pass_on(piece, edit errors)
     total += piece.size
@@ -77,7 +87,14 @@ pub fn Relay.hand_over(edit self, edit errors: ErrorStream) {
 
 // Runs until the output ends or the task is canceled, and can be called again to go on.
 fn Relay.run(edit self, edit errors: ErrorStream, max_backlog: Size) {
+  claim @pipe == old @pipe or (@pipe is none and last pipes.next returned :ended)
+  claim before pipes.next(from, _) { old @pipe == from }
+  claim @classifier.output() == (old @classifier).output() + all_read()
+
   while errors.flush(max_backlog) and @pipe is some(pipe) {
+    invariant @classifier.output() == (old @classifier).output() + all_read()
+    invariant @pipe is none or @pipe == old @pipe
+
     match pipes.next(pipe, should_wait: true) {
       :piece(piece) => @pass_on(piece, edit errors)
       :ended => @close()
@@ -86,7 +103,14 @@ fn Relay.run(edit self, edit errors: ErrorStream, max_backlog: Size) {
   }
 }
 
-pub fn Relay.requested_wait(self) -> Delay { @requests.finish(Clock.now()) }
+pub fn Relay.requested_wait(self) -> Delay {
+  claim last Clock.now returned now and every wait: Delay {
+    (wait >= result)
+      == honors(wait, @requests.output, @requests.markers, @requests.waits.began, now)
+  }
+
+  @requests.finish(Clock.now())
+}
 
 fn Relay.pass_on(edit self, piece: [u8], edit errors: ErrorStream) {
   @classifier.add(piece)

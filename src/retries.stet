@@ -30,6 +30,7 @@ pub fn run(
   claim never uses exec.start except [attempt.run]
 
   // Each failure is put to the ledger as it was classified, under the user's own policy.
+  claim before attempt.run(_, used, _, _, _) { used == policy }
   claim before Ledger.decide(ledger, class_index, requested, _) {
     ledger.classes == policy.classes
       and last attempt.run returned some(failure)

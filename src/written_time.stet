@@ -1,5 +1,4 @@
 // Reads one time that a command has written, which is a length or a date.
-import scan
 import time
 
 // How many bytes of a time are read, not counting its lead-in. The longest form of date takes 33.
@@ -14,19 +13,52 @@ const zoneless_http_date_size = "wed jan  6 09:00:00 2027".size
 
 pub type Request = length(Duration) | until(Moment)
 
+// Whether `value` begins with a number that's joined to the rest of a date or of a time of day.
+spec fn begins_with_part_of_date(value: [u8]) -> Bool {
+  joint = value.skip(0, digits)
+  value.get(joint) is some('-' | ':' | '/')
+    and (value.get(joint + 1) is some('0'..='9')
+      or (value.get(joint + 1) == 'w' and value.get(joint + 2) is some('0'..='9'))
+      or has_month_at(value, joint + 1))
+}
+
+spec fn has_month_at(value: [u8], at: Int) -> Bool {
+  any name in time.month_names {
+    any size in 3..=name.size { spells_month(value, at, name, size) }
+  }
+}
+
+// Whether the first `size` letters of `name` are a word at `at`, or have a T and a time after them.
+spec fn spells_month(value: [u8], at: Int, name: Str, size: Int) -> Bool {
+  require 0 <= size <= name.size
+
+  end = at + size
+  end < value_size
+    and appears_at(value, name.bytes[..size].lower_ascii(), at)
+    and (value.get(end) is not some('a'..='z')
+      or (value.get(end) == 't' and value.get(end + 1) is some('0'..='9')))
+}
+
 // Reads the time at the start of `value`, and ignores whatever follows it. `value` is the next
 // `value_size` bytes of the output in lower case, or fewer at its end.
 pub fn parse_request(value: [u8], now: Moment) -> Request? {
+  // A part of a date or of a time of day is never taken for a number of seconds.
+  claim if begins_with_part_of_date(value) { result is not some(:length(_)) }
+
   (line, _) = without_cut_word(value).cut('\n')
+  proof if begins_with_part_of_date(value) { date_is_kept(value, line) }
   if (parse_http_date(line, now) else parse_timestamp(line)) is some(moment) {
     return :until(moment)
   }
 
-  :length(try parse_length(line.utf8_lossy()))
+  :length(try parse_length(line))
 }
 
 // Drops a word that `value_size` may have cut short, since the "m" of "more" would be a unit.
 fn without_cut_word(value: [u8]) -> [u8] {
+  claim result.is_prefix_of(value)
+  claim every at in result.size..value.size { value.size >= value_size and value[at] is 'a'..='z' }
+
   if value.size < value_size { return value }
   value[..value.find_last_where(byte => not letters.has(byte)).map(at => at + 1) else 0]
 }
@@ -67,55 +99,79 @@ fn leading_zone(text: [u8]) -> [u8]? {
 }
 
 // Reads "30", "1.5s", "1m30s" or "2 minutes and 5 seconds". A number by itself is in seconds.
-fn parse_length(text: Str) -> Duration? {
-  var scanner = scan.new(text)
-  first = try eat_number(edit scanner)
-  if is_joined_to_more(scanner.rest) { return none }
-  unit = eat_unit(edit scanner) else return from_seconds(first)
+fn parse_length(text: [u8]) -> Duration? {
+  claim if begins_with_part_of_date(text) { result is none }
+
+  var at: Size = 0
+  first = try eat_number(text, edit at)
+  prove if begins_with_part_of_date(text) { at == text.skip(0, digits) }
+  if is_joined_to_more(text, at) { return none }
+  unit = eat_unit(text, edit at) else return from_seconds(first)
 
   var total = from_seconds(first * unit)
   loop {
-    scanner.skip_while(between_parts)
-    _ = scanner.eat("and ")
-    count = eat_number(edit scanner) else return total
-    total += from_seconds(count * (eat_unit(edit scanner) else return total))
+    at = text.skip(at, between_parts)
+    if text[at..].starts_with("and ") { at += "and ".size }
+    count = eat_number(text, edit at) else return total
+    total += from_seconds(count * (eat_unit(text, edit at) else return total))
   }
 }
 
-// Whether the number before `rest` is only a part of something, such as 14:30, 1,500 or 06-Jan.
-fn is_joined_to_more(rest: Str) -> Bool {
-  match rest.get(0) {
-    some(',') => has_digit_at(rest, 1)
-    some('-' | ':' | '/') => has_digit_at(rest, 1) or begins_with_month_or_week(rest[1..])
+// Whether the number before `end` is only a part of something, such as 14:30, 1,500 or 06-Jan.
+fn is_joined_to_more(text: [u8], end: Size) -> Bool {
+  match text.get(end) {
+    some(',') => has_digit_at(text, end + 1)
+    some('-' | ':' | '/') => has_digit_at(text, end + 1) or has_month_or_week_at(text, end + 1)
     else => false
   }
 }
 
 // A week is written as in ISO 8601's 2027-W01, and a T may join a month to a time of day.
-fn begins_with_month_or_week(text: Str) -> Bool {
-  word = text[..text.skip(0, letters)]
+fn has_month_or_week_at(text: [u8], at: Size) -> Bool {
+  claim if has_month_at(text, at) { result }
+
+  end = text.skip(at, letters)
+  word = text[at..end]
+  prove every name in time.month_names {
+    every size in 3..=name.size {
+      if spells_month(text, at, name, size) {
+        word == name.bytes[..size].lower_ascii()
+          or (has_digit_at(text, end)
+            and word.strip_suffix("t") == name.bytes[..size].lower_ascii())
+      }
+    }
+  }
+
   is_month(word)
-    or (has_digit_at(text, word.size) and (word == "w" or is_month(word.trim_suffix("t"))))
+    or (has_digit_at(text, end) and (word == "w" or is_month(word.strip_suffix("t") else word)))
 }
 
 // The name may be cut short, as in "sep" or "sept".
-fn is_month(word: Str) -> Bool {
+fn is_month(word: [u8]) -> Bool {
+  claim every name in time.month_names {
+    every size in 3..=name.size {
+      if word == name.bytes[..size].lower_ascii() { result }
+    }
+  }
+
   word.size >= 3
-    and time.month_names.any(name => name.first_bytes(word.size).equals_no_case_ascii(word))
+    and time.month_names.any(name => name.bytes.first_items(word.size).equals_no_case_ascii(word))
 }
 
 // A point with no digit after it ends the sentence, and isn't part of the number.
-fn eat_number(edit scanner: scan.Scanner) -> F64? {
-  start = scanner.offset()
-  if scanner.eat_while(digits).is_empty() { return none }
-  if has_digit_at(scanner.rest, 1) and scanner.eat(".") { scanner.skip_while(digits) }
-  scanner.text_since(start).to_float()
+fn eat_number(text: [u8], edit at: Size) -> F64? {
+  if not has_digit_at(text, at) { return none }
+  start = at
+  at = text.skip(at, digits)
+  if text.get(at) == '.' and has_digit_at(text, at + 1) { at = text.skip(at + 1, digits) }
+  text[start..at].to_float()
 }
 
 // Returns the unit's length in seconds, since a Duration can't hold a nanosecond.
-fn eat_unit(edit scanner: scan.Scanner) -> F64? {
-  scanner.skip_while(" ")
-  match scanner.eat_while(letters) {
+fn eat_unit(text: [u8], edit at: Size) -> F64? {
+  start = text.skip(at, " ")
+  at = text.skip(start, letters)
+  match text[start..at].utf8() else panic("letters are ASCII") {
     "" => none
     "millisecond" | "milliseconds" | "millis" | "msecs" => 1e-3
     "microsecond" | "microseconds" => 1e-6
@@ -128,3 +184,20 @@ fn eat_unit(edit scanner: scan.Scanner) -> F64? {
 fn from_seconds(seconds: F64) -> Duration { Duration.from_float_seconds(seconds) else forever }
 
 fn has_digit_at(text: [u8], at: Size) -> Bool { text.get(at) is some('0'..='9') }
+
+// Ending `value` at a line break, or before a word that was cut short, takes nothing from a date.
+proof fn date_is_kept(value: [u8], line: [u8]) {
+  require begins_with_part_of_date(value) and line.is_prefix_of(value)
+  require value.get(line.size) == '\n'
+    or every at in line.size..value.size { value.size >= value_size and value[at] is 'a'..='z' }
+  claim begins_with_part_of_date(line)
+
+  spec joint = value.skip(0, digits)
+  prove line.skip(0, digits) == joint and joint < line.size
+  prove every name in time.month_names { not name.bytes.has('\n') }
+  prove every name in time.month_names {
+    every size in 3..=name.size {
+      if spells_month(value, joint + 1, name, size) { spells_month(line, joint + 1, name, size) }
+    }
+  }
+}

@@ -39,14 +39,44 @@ spec fn spells_month(value: [u8], at: Int, name: Str, size: Int) -> Bool {
       or (value.get(end) == 't' and value.get(end + 1) is some('0'..='9')))
 }
 
+// Whether `value` begins with the shape of an RFC 3339 timestamp that ends at `end`.
+spec fn has_timestamp(value: [u8], end: Int) -> Bool {
+  if not date_and_time_size < end <= min(value.size, value_size - 1) { return false }
+  zone_start = if value[date_and_time_size] == '.' {
+    value.skip(date_and_time_size + 1, digits)
+  } else {
+    date_and_time_size
+  }
+
+  value[0] is '0'..='9'
+    and not value[..end].has('\n')
+    and zone_start < end
+    and value[zone_start..end] is ['z']
+      | ['+' | '-', '0'..='9', '0'..='9', ':', '0'..='9', '0'..='9']
+    and value.get(end) is not some('a'..='z' | '0'..='9')
+}
+
 // Reads the time at the start of `value`, and ignores whatever follows it. `value` is the next
 // `value_size` bytes of the output in lower case, or fewer at its end.
 pub fn parse_request(value: [u8], now: Moment) -> Request? {
   // A part of a date or of a time of day is never taken for a number of seconds.
   claim if begins_with_part_of_date(value) { result is not some(:length(_)) }
 
+  // A valid timestamp is read as it's written, whatever punctuation follows it.
+  claim every end in 0..=value.size {
+    if has_timestamp(value, end) and time.parse(value[..end]) is some(moment) {
+      result == :until(moment)
+    }
+  }
+
   (line, _) = without_cut_word(value).cut('\n')
   proof if begins_with_part_of_date(value) { date_is_kept(value, line) }
+  prove every end in 0..=value.size {
+    if has_timestamp(value, end) { has_timestamp(line, end) and line[..end] == value[..end] }
+  } by {
+    timestamp_is_kept(value, line, end)
+  }
+
   if (parse_http_date(line, now) else parse_timestamp(line)) is some(moment) {
     return :until(moment)
   }
@@ -64,6 +94,8 @@ fn without_cut_word(value: [u8]) -> [u8] {
 }
 
 fn parse_http_date(line: [u8], now: Moment) -> Moment? {
+  claim if has_digit_at(line, 0) { result is none }
+
   zoneless = line.first_items(zoneless_http_date_size)
   if time.parse_http(zoneless, now) is some(moment) {
     // This form means GMT, but git writes one like it that goes on to name another zone.
@@ -83,9 +115,19 @@ fn parse_http_date(line: [u8], now: Moment) -> Moment? {
 
 // A timestamp's end is found by its shape, since the punctuation in it may also follow it.
 fn parse_timestamp(line: [u8]) -> Moment? {
+  claim every size in 0..=line.size {
+    if has_timestamp(line, size) { result == time.parse(line[..size]) }
+  }
+
   has_fraction = (try line.get(date_and_time_size)) == '.'
   end = if has_fraction { line.skip(date_and_time_size + 1, digits) } else { date_and_time_size }
-  time.parse(concat([line[..end], try leading_zone(line[end..])]))
+  zone = try leading_zone(line[end..])
+  timestamp = line[..end] + zone
+  prove every size in 0..=line.size {
+    if has_timestamp(line, size) { zone == line[end..size] and timestamp == line[..size] }
+  }
+
+  time.parse(timestamp)
 }
 
 // Returns the zone that `text` begins with, as RFC 3339 writes it.
@@ -185,11 +227,22 @@ fn from_seconds(seconds: F64) -> Duration { Duration.from_float_seconds(seconds)
 
 fn has_digit_at(text: [u8], at: Size) -> Bool { text.get(at) is some('0'..='9') }
 
-// Ending `value` at a line break, or before a word that was cut short, takes nothing from a date.
+// Whether `line` is `value` up to a line break, a word that was cut short or its end.
+spec fn is_line_of(value: [u8], line: [u8]) -> Bool {
+  line.is_prefix_of(value)
+    and (value.get(line.size) == '\n'
+      or every at in line.size..value.size { value.size >= value_size and value[at] is 'a'..='z' })
+}
+
+proof fn timestamp_is_kept(value: [u8], line: [u8], end: Int) {
+  require has_timestamp(value, end) and is_line_of(value, line)
+  claim has_timestamp(line, end) and line[..end] == value[..end]
+
+  prove end <= line.size
+}
+
 proof fn date_is_kept(value: [u8], line: [u8]) {
-  require begins_with_part_of_date(value) and line.is_prefix_of(value)
-  require value.get(line.size) == '\n'
-    or every at in line.size..value.size { value.size >= value_size and value[at] is 'a'..='z' }
+  require begins_with_part_of_date(value) and is_line_of(value, line)
   claim begins_with_part_of_date(line)
 
   spec joint = value.skip(0, digits)

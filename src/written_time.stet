@@ -1,6 +1,8 @@
 // Reads one time that a command has written, which is a length or a date.
 import time
 
+part proofs/written_time
+
 // How many bytes of a time are read, not counting its lead-in. The longest form of date takes 33.
 pub const value_size = 128
 
@@ -56,6 +58,27 @@ spec fn has_timestamp(value: [u8], end: Int) -> Bool {
     and value.get(end) is not some('a'..='z' | '0'..='9')
 }
 
+// If `value` begins with a whole number and at most one word, and nothing after them could go on
+// with the time, returns those two.
+spec fn simple_length(value: [u8]) -> ([u8], [u8])? {
+  number_end = value.skip(0, digits)
+  word_start = value.skip(number_end, " ")
+  end = value.skip(word_start, letters)
+  may_go_on = match value.get(end) {
+    some('0'..='9' | ' ' | ',' | '-' | ':' | '/') => true
+    some('.') => value.get(end + 1) is some('0'..='9')
+    else => false
+  }
+
+  if number_end == 0 or end >= value_size or may_go_on { return none }
+  (value[..number_end], value[word_start..end])
+}
+
+// A number with no known unit is in seconds.
+spec fn length_of(count: F64, unit: F64?) -> Duration {
+  from_seconds(if unit is some(seconds) { count * seconds } else { count })
+}
+
 // Reads the time at the start of `value`, and ignores whatever follows it. `value` is the next
 // `value_size` bytes of the output in lower case, or fewer at its end.
 pub fn parse_request(value: [u8], now: Moment) -> Request? {
@@ -69,8 +92,14 @@ pub fn parse_request(value: [u8], now: Moment) -> Request? {
     }
   }
 
+  // A whole number is multiplied by the unit that its whole word names.
+  claim if simple_length(value) is some((number, word)) and number.to_float() is some(count) {
+    result == :length(length_of(count, unit_seconds(word)))
+  }
+
   (line, _) = without_cut_word(value).cut('\n')
   proof if begins_with_part_of_date(value) { date_is_kept(value, line) }
+  proof if simple_length(value) is not none { length_is_kept(value, line) }
   prove every end in 0..=value.size {
     if has_timestamp(value, end) { has_timestamp(line, end) and line[..end] == value[..end] }
   } by {
@@ -115,6 +144,7 @@ fn parse_http_date(line: [u8], now: Moment) -> Moment? {
 
 // A timestamp's end is found by its shape, since the punctuation in it may also follow it.
 fn parse_timestamp(line: [u8]) -> Moment? {
+  claim if simple_length(line) is not none { result is none }
   claim every size in 0..=line.size {
     if has_timestamp(line, size) { result == time.parse(line[..size]) }
   }
@@ -127,6 +157,11 @@ fn parse_timestamp(line: [u8]) -> Moment? {
     if has_timestamp(line, size) { zone == line[end..size] and timestamp == line[..size] }
   }
 
+  prove if time.is_valid_timestamp(timestamp) {
+    timestamp[4] == '-' and every at in 0..4 { timestamp[at] is '0'..='9' }
+  }
+
+  prove if time.is_valid_timestamp(timestamp) { line.skip(0, digits) == 4 and line[4] == '-' }
   time.parse(timestamp)
 }
 
@@ -143,15 +178,25 @@ fn leading_zone(text: [u8]) -> [u8]? {
 // Reads "30", "1.5s", "1m30s" or "2 minutes and 5 seconds". A number by itself is in seconds.
 fn parse_length(text: [u8]) -> Duration? {
   claim if begins_with_part_of_date(text) { result is none }
+  claim if simple_length(text) is some((number, word)) and number.to_float() is some(count) {
+    result == length_of(count, unit_seconds(word))
+  }
 
   var at: Size = 0
   first = try eat_number(text, edit at)
   prove if begins_with_part_of_date(text) { at == text.skip(0, digits) }
+  prove if simple_length(text) is some((number, _)) {
+    number == text[..at] and number.to_float() is some(count) and identical(count, first)
+  }
+
   if is_joined_to_more(text, at) { return none }
   unit = eat_unit(text, edit at) else return from_seconds(first)
 
   var total = from_seconds(first * unit)
+  spec first_part = (at, total)
   loop {
+    invariant if simple_length(text) is not none { (at, total) == first_part }
+
     at = text.skip(at, between_parts)
     if text[at..].starts_with("and ") { at += "and ".size }
     count = eat_number(text, edit at) else return total
@@ -209,11 +254,15 @@ fn eat_number(text: [u8], edit at: Size) -> F64? {
   text[start..at].to_float()
 }
 
-// Returns the unit's length in seconds, since a Duration can't hold a nanosecond.
 fn eat_unit(text: [u8], edit at: Size) -> F64? {
   start = text.skip(at, " ")
   at = text.skip(start, letters)
-  match text[start..at].utf8() else panic("letters are ASCII") {
+  unit_seconds(text[start..at])
+}
+
+// Returns the unit's length in seconds, since a Duration can't hold a nanosecond.
+fn unit_seconds(name: [u8]) -> F64? {
+  match try name.utf8() {
     "" => none
     "millisecond" | "milliseconds" | "millis" | "msecs" => 1e-3
     "microsecond" | "microseconds" => 1e-6
@@ -226,31 +275,3 @@ fn eat_unit(text: [u8], edit at: Size) -> F64? {
 fn from_seconds(seconds: F64) -> Duration { Duration.from_float_seconds(seconds) else forever }
 
 fn has_digit_at(text: [u8], at: Size) -> Bool { text.get(at) is some('0'..='9') }
-
-// Whether `line` is `value` up to a line break, a word that was cut short or its end.
-spec fn is_line_of(value: [u8], line: [u8]) -> Bool {
-  line.is_prefix_of(value)
-    and (value.get(line.size) == '\n'
-      or every at in line.size..value.size { value.size >= value_size and value[at] is 'a'..='z' })
-}
-
-proof fn timestamp_is_kept(value: [u8], line: [u8], end: Int) {
-  require has_timestamp(value, end) and is_line_of(value, line)
-  claim has_timestamp(line, end) and line[..end] == value[..end]
-
-  prove end <= line.size
-}
-
-proof fn date_is_kept(value: [u8], line: [u8]) {
-  require begins_with_part_of_date(value) and is_line_of(value, line)
-  claim begins_with_part_of_date(line)
-
-  spec joint = value.skip(0, digits)
-  prove line.skip(0, digits) == joint and joint < line.size
-  prove every name in time.month_names { not name.bytes.has('\n') }
-  prove every name in time.month_names {
-    every size in 3..=name.size {
-      if spells_month(value, joint + 1, name, size) { spells_month(line, joint + 1, name, size) }
-    }
-  }
-}

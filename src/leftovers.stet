@@ -16,6 +16,10 @@ pub type Leftovers {
   // `retry … 2> >(tee log)`. They're no part of any attempt.
   strangers: Set<Int>,
 }
+  // No process becomes a stranger later.
+  claim every method {
+    every pid in @strangers { (old @strangers).has(pid) }
+  }
 
 pub fn Leftovers.track(grace: Duration) -> Leftovers {
   if Exec.adopt_orphans() is :failed(reason) { fail reason }
@@ -34,6 +38,14 @@ pub fn Leftovers.reap(edit self) {
 }
 
 pub fn Leftovers.are_gone(edit self) -> Bool {
+  // It says yes exactly when the system's latest list of this program's children has only
+  // strangers.
+  claim if succeeds {
+    last Exec.adopted returned :ok(pids) and result == every pid in pids { @strangers.has(pid) }
+  }
+
+  claim if succeeds and result { last Exec.unreaped returned :ok(pids) and pids.is_empty() }
+
   loop {
     @reap()
     if not @running().is_empty() { return false }

@@ -51,6 +51,10 @@ const not_found: u8 = 127
 type BadPolicy { message: Text }
 
 fn main() -> u8 {
+  // Every attempt is made by one call of `retries.run`, and so its claims cover them all.
+  claim retries.run.calls.size <= 1
+  claim never uses exec.start except [retries.run]
+
   action = cli.read<Action>("retry") catch e {
     return if cli.report(e) == 0 { 0 } else { own_failure }
   }
@@ -75,6 +79,13 @@ fn perform(action: Action, edit errors: ErrorStream) -> u8 {
   // The command is run under the policy that was loaded, and only after the warnings about it.
   claim before retries.run(_, used, _, _, _) {
     last load returned rules and used == rules and warn_about_hiding(rules: used) called
+  }
+
+  // Its deadline is the one on the command line.
+  claim before retries.run(_, _, used, _, _) {
+    action is :run(_, _, options)
+      and last Deadline.after(options.deadline) returned deadline
+      and identical(used, deadline)
   }
 
   match action {

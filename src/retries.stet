@@ -76,6 +76,11 @@ pub fn run(
 
   claim before Supervisor.sleep(_, _) { Deadline.has_passed.calls.size == attempt.run.calls.size }
 
+  // It only gives up for lack of time by what's really left.
+  claim before Ledger.decide(_, _, _, time_left) {
+    last Deadline.time_left(deadline) returned left and left == time_left
+  }
+
   // A failure is never reported as a success.
   claim if succeeds { (result is :succeeded) == last attempt.run returned none }
 

@@ -29,6 +29,7 @@ test "each form of time is read" {
   (output, wait) = each(
     ("< retry-after: 30\r\n", 30s),
     ("Retry-After:0.25", 250ms),
+    ("'retry_after': '12'", 12s),
     (`{"retry_after": 12, "limit": 5}`, 12s),
     ("Please try again in 7.", 7s),
     ("Please try again in 7. Hours vary.", 7s),
@@ -44,6 +45,7 @@ test "each form of time is read" {
     ("Retry-After: 2027-01-06T13:03:00+0100:429", 3m),
     ("Retry-After: 2027-01-06T12:03:00Z-429", 3m),
     ("Retry-After: 12/marketing", 12s),
+    ("Retry-After: 12/de", 12s),
     ("Retry-After: 2027-01-06T13:03:00+01:00.", 3m),
     ("Retry-After: 2027-01-06T12:00:01.5Z", 1.5s),
     ("Retry-After: 99999999999999999999999999", forever),
@@ -228,6 +230,11 @@ test "a long run of spaces doesn't cut a number or a word short" {
   expect requested(["Retry-After:{" ".repeat(124)}2020-01-06"]) == 0s
   expect requested(["Retry-After:{" ".repeat(123)}500 milliseconds"]) == 500ms
   expect requested(["Retry-After: 30{" ".repeat(124)}more to come"]) == 30s
+}
+
+test "a time is read whole if it's shorter than 128 bytes" (delivery: Delivery) {
+  expect requested_by("{"1m".pad_end(125)}5s.", delivery) == 65s
+  expect requested_by("{"1m".pad_end(126)}5s.", delivery) == 1m
 }
 
 test "no part of a word is taken for a unit, wherever the word is" (delivery: Delivery) {

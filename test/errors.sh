@@ -21,6 +21,16 @@ expect_text err 'a retry in 2h0m0s (as the command asked) would miss the deadlin
 grep -v '^retry: ' err | cmp - expected
 expect_text err 'which is class busy'
 
+# A leftover's last words count, even if a stalled reader leaves them in the pipe until it has gone.
+cat > parting <<'END'
+sh -c 'trap "echo service unavailable >&2; touch said; exit" TERM; sleep 30 & touch trapped; wait' &
+until [ -e trapped ]; do sleep 0.01; done
+seq 100000 >&2 &
+exit 1
+END
+"$PROGRAM" run -p once sh parting 2>&1 | { wait_for test -e said; sleep 0.5; cat > err; }
+expect_text err 'which is class busy'
+
 # A reader that goes away doesn't stop the retries.
 "$PROGRAM" run -p policy sh -c 'seq 100000 >&2; echo ran >> runs; exit 1' 2>&1 | true
 expect_file runs "ran

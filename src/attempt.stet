@@ -7,7 +7,7 @@ import ./classes { Delay, Ending, FailureCode, decides, matches }
 import ./error_stream { ErrorStream }
 import ./input { Input, InputLost }
 import ./leftovers { Leftovers }
-import ./phrases { Phrase }
+import ./phrases { Phrase, mentions }
 import ./pipes { all_read }
 import ./policy { Policy }
 import ./relay { Relay }
@@ -62,7 +62,10 @@ pub fn run(
     }
   }
 
-  // Its requested wait is the shortest that honors each request in all that was read.
+  // The explanation only quotes a phrase that the command said.
+  claim if succeeds and result?.phrase is some(phrase) { mentions(all_read(), phrase) }
+
+  // The requested wait is the shortest that honors each request in all that was read.
   claim if succeeds and result is some(failure) {
     last Clock.now returned now
       and any Clock.now returned began {

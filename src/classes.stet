@@ -80,6 +80,10 @@ pub fn Classifier.classify(self, ending: Ending) -> Size? {
 
 // Returns the first of the class's phrases that the output has.
 pub fn Classifier.found_phrase(self, class: Class) -> Phrase? {
+  claim if result is some(phrase) and @classes.has(class) {
+    class.phrases.has(phrase) and mentions(@output(), phrase)
+  }
+
   class.phrases.first_where(phrase => @search.has_found(phrase))
 }
 

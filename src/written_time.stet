@@ -152,7 +152,7 @@ fn parse_timestamp(line: [u8]) -> Moment? {
   has_fraction = (try line.get(date_and_time_size)) == '.'
   end = if has_fraction { line.skip(date_and_time_size + 1, digits) } else { date_and_time_size }
   zone = try leading_zone(line[end..])
-  timestamp = line[..end] + zone
+  timestamp = concat([line[..end], zone])
   prove every size in 0..=line.size {
     if has_timestamp(line, size) { zone == line[end..size] and timestamp == line[..size] }
   }

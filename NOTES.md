@@ -3,6 +3,7 @@
 ## Open questions about the spec
 - **Is `06-Jan-2027` six seconds?** Its number is joined to letters and not to more digits, but it's part of a date. Rule 9 is taken to decide, so it's ignored.
 - **Is `2027-01-06 09:00:00 UTC-05:00` in UTC?** Taken as yes, since a timestamp is read whatever punctuation follows it. If the command meant an offset, the wait is wrong by that much.
+- **With `wait-after "at 14"`, is `at 14:30` thirty seconds?** Rule 8 says so, as it would for `wait-after "error 429"` and `error 429:30`, but rule 9 says not. The wording is taken to say where the time begins, so it's thirty seconds.
 
 ## Rules that must always hold
 1. The first class that matches my command's failure decides what happens, however its error output was split across reads.

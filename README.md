@@ -80,10 +80,27 @@ A timestamp or an HTTP date is read whatever punctuation follows it. Other text 
 - **The exit code** is the last attempt's, or 128 plus its signal. It's 125 if retry itself failed, 126 if the command can't be run and 127 if it wasn't found.
 
 ## What's proved
-- A failure's class is the first that matches its ending and error output, however that output is split into pieces. Getting those two from the command to the classifier is only tested.
-- A permanent or unmatched failure is never granted a retry, and no class is granted more than its allowance. Any other failure is granted one, unless its wait would reach the deadline.
-- Every attempt but the first was granted for the failure before it, and follows an uninterrupted call to sleep for at least the requested wait that was found. Finding requests, the sleep itself and the length of each growing delay are only tested.
-- Each attempt follows a check of the deadline, made after its wait, and each retry follows a check that nothing of the last attempt is running. Those checks are made at run time, and that they answer correctly is only tested.
-- A class is found to be hidden exactly when there's no failure that it would decide, even if it takes several earlier classes to hide it.
+The numbers are those of the rules in NOTES.md. A proof says nothing of a run that panics or never ends, and it believes what the system answers.
 
-Reading the policy, the wording of messages and all that touches the system are only tested: on a simulated machine in src/main.tests, and with real processes, signals, pipes and a terminal in test/.
+**The class (1).** A failure's class is the first that matches how the command ended and all that was read from its error output, however that was split into reads. After a failed command has ended, its pipe is read until it's empty or closed, or has given another megabyte. An explanation only quotes a phrase that was read.
+- Only tested: how long retry waits for late output from leftovers, and that output is passed on.
+
+**Allowances (2, 3).** A permanent or unmatched failure is never retried, and no class is retried more often than its allowance. Any other failure is granted a retry, unless its wait would reach the deadline. Every attempt but the first was granted for the failure before it.
+- Only tested: that a run goes on to decide and to retry, unless a signal, a leftover or the deadline stops it.
+
+**One attempt at a time, and the deadline (4, 5).** These are checked at run time, and it's proved that the checks are made and obeyed. Each retry follows the end of the last command, and then a list of retry's children that has only those that it began with. Each attempt follows a reading of the clock, made after its wait, that was before the command line's deadline.
+- Only tested: that whatever an attempt leaves running turns up in that list, and stopping it. Starting a process takes a moment, in which the deadline can still pass.
+
+**Delays (6).** A class's first delay is the policy's. Each next one is the last times its growth, rounded up to a microsecond, as far as its ceiling. So a delay never shrinks, and other classes and requested waits don't change it. Every retry follows a whole sleep of exactly that delay or the requested wait, whichever is longer.
+
+**Warnings (7).** There's one warning for each class that has no failure left to decide, even if it takes several earlier classes to hide it, and none for any other. Each class that a warning blames is earlier and decides some of the hidden class's failures, and between them they match them all. `check` exits with 1 exactly when a policy that it could read has such a class, and `run` warns before its first attempt.
+- Only tested: putting those classes' names into the sentence, and writing it out.
+
+**Requested waits (8, 9).** Where the output is split never changes the wait that's found. That's the shortest wait which honors the time after every wording in all that was read. Of reading one such time, these are proved:
+- If it begins with a number that's joined by `-`, `:` or `/` to more digits, a month's English name or an ISO week, it's never taken for a length.
+- A valid timestamp that ends in `Z` or an offset such as `+01:00` is read as written, whatever punctuation follows it.
+- A whole number with one word or none is multiplied by the unit that the whole word names, or else is seconds. That's if no digit, space, `,`, `-`, `:`, `/` or decimal point comes next.
+
+The rest is only tested, on drawn times of every form: the length of each unit, turning seconds into a wait, fractions, lengths in several parts or with more text after them, other zones, HTTP dates, which characters may come before a time, and the limit of 128 bytes.
+
+Reading the policy, the wording of messages, signals, standard input and the rest of what touches the system are only tested. src/main.tests runs the program on a simulated machine, and compares it with a model on drawn policies, failures, signals and deadlines. The scripts in test/ use real processes, signals, pipes and a terminal.

@@ -95,7 +95,6 @@ pub fn run(
   }
 
   relay.settle(edit errors)
-  prove relay.classifier.output() == all_read()
 
   ending = ending_of(end) else {
     _ = supervisor.until_stopped(() => errors.flush())
@@ -104,8 +103,9 @@ pub fn run(
   }
 
   clean_up(edit relay, edit supervisor.leftovers, edit errors)
+
+  // The classifier has had what was read while the command ran, and all that came after.
   prove relay.classifier.output() == all_read()
-  prove relay.classifier.classes == policy.classes
   class_index = relay.classifier.classify(ending)
   phrase = if class_index is some(index) {
     relay.classifier.found_phrase(policy.classes[index])

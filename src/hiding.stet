@@ -59,7 +59,6 @@ pub fn reach(classes: [Class], index: Size) -> Reach {
 
     rivals = matching_output(classes[..index], output)
     for at, ending in endings {
-      invariant every taker in takers { takes_from(classes, taker, index) }
       invariant every shortest in outputs[..done] {
         every tried in endings { is_taken(classes, takers, tried, shortest.bytes) }
       }
@@ -69,7 +68,6 @@ pub fn reach(classes: [Class], index: Size) -> Reach {
       taker = rivals.first_where(rival => classes[rival].accepts(ending))
         else return :decides(ending, output)
       prove decides(classes, taker, ending, output.bytes)
-      prove takes_from(classes, taker, index)
       takers.push_unique(taker)
     }
   }

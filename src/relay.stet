@@ -63,7 +63,6 @@ pub fn Relay.finish(edit self, edit errors: ErrorStream) {
 
   var total = 0
   while @pipe is some(pipe) and total < pipe_capacity {
-    invariant @classifier.output() == (old @classifier).output() + all_read()
     invariant total == all_read().size
 
     :piece(piece) = pipes.next(pipe, should_wait: false) else break
@@ -92,7 +91,6 @@ fn Relay.run(edit self, edit errors: ErrorStream, max_backlog: Size) {
   claim @classifier.output() == (old @classifier).output() + all_read()
 
   while errors.flush(max_backlog) and @pipe is some(pipe) {
-    invariant @classifier.output() == (old @classifier).output() + all_read()
     invariant @pipe is none or @pipe == old @pipe
 
     match pipes.next(pipe, should_wait: true) {

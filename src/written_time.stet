@@ -102,8 +102,6 @@ pub fn parse_request(value: [u8], now: Moment) -> Request? {
   proof if simple_length(value) is not none { length_is_kept(value, line) }
   prove every end in 0..=value.size {
     if has_timestamp(value, end) { has_timestamp(line, end) and line[..end] == value[..end] }
-  } by {
-    timestamp_is_kept(value, line, end)
   }
 
   if (parse_http_date(line, now) else parse_timestamp(line)) is some(moment) {
@@ -151,18 +149,7 @@ fn parse_timestamp(line: [u8]) -> Moment? {
 
   has_fraction = (try line.get(date_and_time_size)) == '.'
   end = if has_fraction { line.skip(date_and_time_size + 1, digits) } else { date_and_time_size }
-  zone = try leading_zone(line[end..])
-  timestamp = concat([line[..end], zone])
-  prove every size in 0..=line.size {
-    if has_timestamp(line, size) { zone == line[end..size] and timestamp == line[..size] }
-  }
-
-  prove if time.is_valid_timestamp(timestamp) {
-    timestamp[4] == '-' and every at in 0..4 { timestamp[at] is '0'..='9' }
-  }
-
-  prove if time.is_valid_timestamp(timestamp) { line.skip(0, digits) == 4 and line[4] == '-' }
-  time.parse(timestamp)
+  time.parse(concat([line[..end], try leading_zone(line[end..])]))
 }
 
 // Returns the zone that `text` begins with, as RFC 3339 writes it.

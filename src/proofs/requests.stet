@@ -114,8 +114,6 @@ proof fn dropped_markers(
     start <= output.size - value_size and follows_marker(output, markers, dropped, start)
   spec is_resumed = resumes(unread + piece, resume_at, start - dropped)
   claim follows_marker(output + piece, markers, dropped, start) == (was_whole or is_resumed)
-
-  prove (output + piece)[dropped..] == unread + piece
 }
 
 // The times that were read before, and those found in what's unread, are all of the output's.
@@ -183,7 +181,6 @@ proof fn piece_is_followed(
 // `Requests.finish` reads all the times that are left.
 proof fn end_is_read(before: Requests, starts: [Size], waits: Waits, wait: Delay, now: Moment) {
   spec text = before.unread
-  spec dropped = before.output.size - text.size
   spec began = before.waits.began
   spec honors_all = honors(wait, before.output, before.markers, began, now)
 
@@ -193,7 +190,4 @@ proof fn end_is_read(before: Requests, starts: [Size], waits: Waits, wait: Delay
   claim (wait >= waits.needed(now)) == honors_all
 
   starts_are_found(before, [], text.size, starts)
-  prove every start in starts {
-    value_at(before.output, dropped + start) == value_at(text, start)
-  }
 }

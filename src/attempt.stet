@@ -52,7 +52,7 @@ pub fn run(
   }
 
   claim before Relay.finish(_, _) { exec.wait_for_end returned _ }
-  claim if succeeds and result is not none { Relay.finish called }
+  claim if succeeds and result is not none { Relay.finish called and not Relay.hand_over called }
 
   // A failure's class is the first that matches its ending and all that was read.
   claim if succeeds and result is some(failure) {

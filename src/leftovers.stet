@@ -22,6 +22,10 @@ pub type Leftovers {
   }
 
 pub fn Leftovers.track(grace: Duration) -> Leftovers {
+  claim if succeeds {
+    last Exec.adopted returned :ok(pids) and every pid in result.strangers { pids.has(pid) }
+  }
+
   if Exec.adopt_orphans() is :failed(reason) { fail reason }
   Leftovers { grace, strangers: Set.of(adopted()) }
 }

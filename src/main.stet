@@ -55,6 +55,8 @@ fn main() -> u8 {
   claim retries.run.calls.size <= 1
   claim never uses exec.start except [retries.run]
 
+  claim every perform(_, _) returned code { result == code }
+
   action = cli.read<Action>("retry") catch e {
     return if cli.report(e) == 0 { 0 } else { own_failure }
   }

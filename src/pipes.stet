@@ -15,6 +15,8 @@ pub fn next(pipe: net.ConnId, should_wait: Bool) -> Reading {
   // It reads once, and returns just the bytes that the system gave it.
   claim Net.read.calls.size + Net.read_some.calls.size == 1
   claim (result is :piece(_)) == (Net.read returned :ok(_) or Net.read_some returned :ok(1..))
+  claim (result is :ended)
+    == (Net.read returned :closed | :malformed or Net.read_some returned :closed | :broken)
   claim if result is :piece(piece) {
     (every Net.read(from, bytes, _) returned _ { from == pipe and bytes == piece })
       and every Net.read_some(from, bytes, _) returned _ { from == pipe and bytes == piece }

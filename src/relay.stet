@@ -31,6 +31,11 @@ pub type Relay {
       and @requests.waits.began == old @requests.waits.began
   }
 
+  // Until it's drained or handed over, the pipe is only closed when it has ended.
+  claim every pub method except [finish, hand_over] {
+    @pipe == old @pipe or pipes.next returned :ended
+  }
+
 pub fn Relay.new(pipe: net.ConnId, policy: Policy) -> Relay {
   claim result.classifier.classes == policy.classes and result.classifier.output().size == 0
   claim result.requests.markers == all_markers(policy.wait_markers)

@@ -64,6 +64,7 @@ pub fn run(
   }
 
   // Nothing of the previous attempt is left.
+  claim never uses Leftovers.track
   claim before attempt.run(_, _, _, _, _) {
     attempt.run.calls.size == 0 or last Leftovers.are_gone returned true
   }

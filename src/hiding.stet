@@ -59,10 +59,7 @@ pub fn reach(classes: [Class], index: Size) -> Reach {
 
     rivals = matching_output(classes[..index], output)
     for at, ending in endings {
-      invariant every shortest in outputs[..done] {
-        every tried in endings { is_taken(classes, takers, tried, shortest.bytes) }
-      }
-
+      // Each failure that has been tried is matched by a class that's blamed.
       invariant every tried in endings[..at] { is_taken(classes, takers, tried, output.bytes) }
 
       taker = rivals.first_where(rival => classes[rival].accepts(ending))

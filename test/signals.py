@@ -28,6 +28,13 @@ sys.exit(1)
 COMMAND = [PROGRAM, "run", "-p", "policy", sys.executable, "-c", LISTENER]
 
 
+def read_until(terminal, text):
+    shown = b""
+    while text not in shown:
+        shown += os.read(terminal, 1000)
+    return shown
+
+
 def test_a_signal_is_passed_on(number):
     wrapper = subprocess.Popen(
         COMMAND, stdin=subprocess.DEVNULL, stdout=subprocess.PIPE, start_new_session=True
@@ -56,6 +63,19 @@ def test_the_command_reads_the_terminal_and_gets_one_ctrl_c():
     assert os.waitstatus_to_exitcode(os.waitpid(pid, 0)[1]) == -signal.SIGINT
 
 
+def test_ctrl_c_stops_a_command_that_runs_under_timeout():
+    pid, terminal = pty.fork()
+    if pid == 0:
+        script = "echo ready; exec sleep 20"
+        os.execv(PROGRAM, [PROGRAM, "run", "-p", "policy", "timeout", "1h", "sh", "-c", script])
+
+    read_until(terminal, b"ready")
+    began = time.monotonic()
+    os.write(terminal, b"\x03")
+    assert os.waitstatus_to_exitcode(os.waitpid(pid, 0)[1]) == -signal.SIGINT
+    assert time.monotonic() - began < 15, "the command ran to its end"
+
+
 def test_a_stalled_reader_of_errors_does_not_block_a_signal():
     script = "echo ready; exec yes >&2"
     wrapper = subprocess.Popen(
@@ -81,5 +101,6 @@ for stop in [signal.SIGTERM, signal.SIGINT, signal.SIGHUP]:
     signal.signal(stop, signal.SIG_DFL)  # The test may have been started under nohup.
     test_a_signal_is_passed_on(stop)
 test_the_command_reads_the_terminal_and_gets_one_ctrl_c()
+test_ctrl_c_stops_a_command_that_runs_under_timeout()
 test_a_stalled_reader_of_errors_does_not_block_a_signal()
 test_the_command_dies_with_the_wrapper()

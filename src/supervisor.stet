@@ -28,12 +28,7 @@ pub fn Supervisor.attend<R: Owned>(edit self, child: exec.ChildId, work: fn() ->
   tasks.cancel_when_with(edit self, work, (edit supervisor) => {
     while supervisor.signals.next() is some(signal) {
       supervisor.handle(signal)
-
-      // This fails if the child has just ended or has become another user. Either way, all that
-      // can be done is to wait for it.
-      if signal is not :chld and not came_from_keyboard(signal) {
-        _ = Exec.signal(child, signal, false)
-      }
+      if signal is not :chld { pass_on(signal, child) }
     }
   })
 }
@@ -62,8 +57,22 @@ fn Supervisor.handle(edit self, signal: SignalKind) {
   }
 }
 
-// A terminal sends Ctrl-C and Ctrl-\ to its whole foreground group, so the child has had them too.
-// Many deployment tools take a second one as an order to quit without cleaning up.
+// Sending fails if the child has just ended or has become another user. Either way, all that can be
+// done is to wait for it.
+fn pass_on(signal: SignalKind, child: exec.ChildId) {
+  if not came_from_keyboard(signal) {
+    _ = Exec.signal(child, signal, false)
+    return
+  }
+
+  // A child in this program's group has had the signal too, and many deployment tools take a second
+  // one as an order to quit without cleaning up. There's only a group with the child's ID if it has
+  // moved to one of its own, as timeout does, and the terminal has then missed it.
+  pid = Exec.pid(child)
+  if pid > 1 { _ = ProcessControl.signal_group(pid, signal) }
+}
+
+// A terminal sends Ctrl-C and Ctrl-\ to its whole foreground group.
 fn came_from_keyboard(signal: SignalKind) -> Bool {
   if signal is not :int | :quit { return false }
   :ok(terminal) = Exec.open_stream("/dev/tty", :reads) else return false

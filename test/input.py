@@ -60,8 +60,18 @@ def test_input_that_breaks_off_is_not_taken_for_the_whole():
     assert wrapper.stdout.read() == b"" and wrapper.wait() == 125
 
 
+def test_a_request_to_stop_does_not_end_the_input_of_a_scripts_child():
+    script = """sh -c 'read -r line; echo $line; cat; echo deployed'; true"""
+    wrapper = subprocess.Popen(command(script), stdin=subprocess.PIPE, stdout=subprocess.PIPE)
+    os.write(wrapper.stdin.fileno(), b"half\n")
+    assert wrapper.stdout.readline() == b"half\n"
+    wrapper.terminate()
+    assert wrapper.stdout.read() == b"" and wrapper.wait() == -signal.SIGTERM
+
+
 test_a_pipe_is_played_again()
 test_a_pipe_that_never_ends_holds_nothing_up()
 test_a_file_is_read_from_where_the_caller_was_and_left_there()
 test_dev_null_stays_a_device()
 test_input_that_breaks_off_is_not_taken_for_the_whole()
+test_a_request_to_stop_does_not_end_the_input_of_a_scripts_child()

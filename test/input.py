@@ -5,6 +5,7 @@ import signal
 import socket
 import struct
 import subprocess
+import sys
 
 PROGRAM = os.environ["PROGRAM"]
 signal.alarm(60)
@@ -69,9 +70,51 @@ def test_a_request_to_stop_does_not_end_the_input_of_a_scripts_child():
     assert wrapper.stdout.read() == b"" and wrapper.wait() == -signal.SIGTERM
 
 
+# It prints its parent's ID after the first line, and says so if its input ends. It ignores SIGTERM,
+# like a program that's finishing its work.
+READER = """
+import os, signal, sys
+signal.signal(signal.SIGTERM, signal.SIG_IGN)
+sys.stdin.readline()
+print(os.getppid(), flush=True)
+sys.stdin.read()
+print("deployed")
+"""
+
+
+def test_nothing_of_a_failed_attempt_sees_an_early_end(cause, exit_code):
+    with open("once", "w") as policy:
+        policy.write("class any\n permanent\n")
+
+    listener = socket.create_server(("127.0.0.1", 0))
+    sender = socket.create_connection(listener.getsockname())
+    script = 'trap "exit 1" USR1; "$0" -c "$1" <&0 & wait'
+    options = ["-p", "once", "--grace", "500ms"]
+    wrapper = subprocess.Popen(
+        [PROGRAM, "run", *options, "bash", "-c", script, sys.executable, READER],
+        stdin=listener.accept()[0],
+        stdout=subprocess.PIPE,
+    )
+    sender.send(b"half\n")
+    shell = int(wrapper.stdout.readline())
+    if cause == "exit":
+        os.kill(shell, signal.SIGUSR1)
+    elif cause == "crash":
+        os.kill(shell, signal.SIGKILL)
+    elif cause == "request to stop":
+        wrapper.terminate()
+    else:
+        sender.setsockopt(socket.SOL_SOCKET, socket.SO_LINGER, struct.pack("ii", 1, 0))
+        sender.close()
+
+    assert (wrapper.stdout.read(), wrapper.wait()) == (b"", exit_code), cause
+
+
 test_a_pipe_is_played_again()
 test_a_pipe_that_never_ends_holds_nothing_up()
 test_a_file_is_read_from_where_the_caller_was_and_left_there()
 test_dev_null_stays_a_device()
 test_input_that_breaks_off_is_not_taken_for_the_whole()
 test_a_request_to_stop_does_not_end_the_input_of_a_scripts_child()
+for ending in [("exit", 1), ("crash", 137), ("request to stop", -15), ("lost input", 125)]:
+    test_nothing_of_a_failed_attempt_sees_an_early_end(*ending)

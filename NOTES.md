@@ -23,6 +23,7 @@
 - A failure that no class matches isn't retried. A last class with no conditions catches everything.
 - A class needs one of its exit codes or signals, if it lists any, and one of its phrases, if it lists any.
 - If standard input is a pipe, a retry reads the same bytes again, since one that got only the unread rest could succeed at half a job. So retry reads the pipe even if the command wouldn't have.
+- What a failed attempt leaves running never sees a piped input end early. It waits for more until it's stopped.
 - Standard output isn't read or held back, so a failed attempt's is passed on too. The command's standard error is a pipe, even on a terminal.
 - An attempt that exits with 0 has succeeded, whatever it wrote, and even after a request to stop. Nothing is printed if the first one succeeds.
 - A command that can't be started isn't retried, and no class applies.
@@ -30,7 +31,7 @@
 - The deadline runs from the program's start, and counts time that the machine is suspended. If it passes before the first attempt, the exit code is 125.
 - If leftovers keep the error output open after the command exits, it's read for up to a second before they're stopped, and until they're gone. All of that counts toward the class. After a success, a `cat` stays behind to copy it.
 - A failed attempt's leftovers are stopped even if no retry follows. Children that this process already had, such as the tee in `2> >(tee log)`, are spared, but orphans of theirs can't be told from the command's. Work that the command hands to a daemon isn't followed.
-- After a request to stop, the command gets as long as it needs. Unless it succeeds, retry then ends by that signal. If retry is killed with SIGKILL, so is the command, but not its children.
+- After a request to stop, the command gets as long as it needs. Unless it succeeds, retry then ends by that signal. If retry is killed with SIGKILL, so is the command, but not its children, and any of them may first see a piped input end early.
 - While retry is in a terminal's foreground, SIGINT and SIGQUIT are taken to come from the keyboard, which has signaled the command too, so they aren't sent again. If the command has moved to a process group of its own, as `timeout` does, they're sent to that group.
 - A file on standard input is given to each attempt from the caller's position, which doesn't move. If a pipe or a socket there fails, the attempt is stopped and the exit code is 125.
 - If standard error is closed or its disk is full, messages are dropped and the retries go on.

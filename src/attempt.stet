@@ -76,11 +76,11 @@ pub fn run(
       }
   }
 
-  child = input.connect(stream => start(command, stream))
+  (child, feed) = input.connect(stream => start(command, stream))
   pipe = Exec.stream(child, :error) else panic("the error output is a pipe")
   var relay = Relay.new(pipe, policy)
   (_, end) = supervisor.attend(child.id(), () => {
-    input.feed_during(child.id(), () => {
+    input.feed_during(feed, () => {
       tasks.race(() => relay.run_until_canceled(edit errors), () => exec.wait_for_end(child))
     })
   })

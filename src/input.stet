@@ -30,13 +30,20 @@ fn reopen_file() -> Input? {
   :file(io.open("/dev/stdin"), try position.trim().to_int())
 }
 
-// Calls `start` with what the next attempt's input should be.
-pub fn Input.connect<R: Owned, E>(self, start: fn(exec.Stdio) -> R fails E) -> R {
+// Calls `start` with what the next attempt's input should be. Returns its result, and the pipe to
+// feed if there is one.
+//
+// Dropping that pipe ends the input, so keep it while any process of a failed attempt could take a
+// part for the whole. The child's own :pipe wouldn't do, since it's closed when the child ends.
+pub fn Input.connect<R: Owned, E>(self, start: fn(exec.Stdio) -> R fails E) -> (R, net.Conn?) {
   match self {
-    :device => start(:inherit)
-    :stream(_) => start(:pipe)
+    :device => (start(:inherit), none)
+    :stream(_) => match Exec.pipe() {
+      :ok(read_end, write_end) => (start(:conn(read_end.id())), write_end)
+      :failed(_) => fail InputLost {}
+    }
     :file(file, position) => match Exec.from_file(file.handle, position) {
-      :ok(conn) => start(:conn(conn.id()))
+      :ok(conn) => (start(:conn(conn.id())), none)
       :failed(_) => fail InputLost {}
     }
   }
@@ -44,11 +51,11 @@ pub fn Input.connect<R: Owned, E>(self, start: fn(exec.Stdio) -> R fails E) -> R
 
 pub data InputLost {}
 
-// Runs `work` while it feeds the child. If the input can't be read, `work` is canceled. The child's
-// pipe is then left open, so that it can't take a part for the whole.
-pub fn Input.feed_during<R: Owned>(edit self, child: exec.ChildId, work: fn() -> R) -> R {
+// Runs `work` while it feeds the pipe from `connect`, which it closes only at the input's real end.
+// If the input can't be read, `work` is canceled.
+pub fn Input.feed_during<R: Owned>(edit self, feed: net.Conn?, work: fn() -> R) -> R {
   :stream(recording) = edit self else return work()
-  pipe = Exec.stream(child, :input) else panic("a recording is played into a pipe")
+  pipe = feed?.id() else panic("a recording is played into a pipe")
   tasks.cancel_when_with(edit recording, work, (edit playing) => {
     playing.play(pipe) catch _ { return }
     _ = tasks.sleep(forever)

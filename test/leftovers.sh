@@ -26,6 +26,20 @@ END
 expect_exit 2 "$PROGRAM" run -p policy sh polite
 expect_text err 'cleaned up'
 
+# So does one whose parent, a script with a trap, waits for it to end.
+cat > tool <<'END'
+trap 'sleep 0.2; echo unlocked; exit' TERM
+touch locked
+while :; do sleep 0.05; done
+END
+cat > nested <<'END'
+sh -c 'trap : TERM; sh tool' &
+until [ -e locked ]; do sleep 0.01; done
+exit 2
+END
+expect_exit 2 "$PROGRAM" run -p policy sh nested
+expect_file out unlocked
+
 # One that floods the error output doesn't hold up the end.
 code=0
 timeout 20 "$PROGRAM" run -p policy sh -c 'yes >&2 & exit 2' 2> /dev/null || code=$?

@@ -3,12 +3,17 @@
 // This program is a subreaper, so each of them becomes its child when its own parent ends, even if
 // it has started a session of its own.
 import exec
+import io
 import tasks
+import unix { SignalKind }
 
 const poll_interval = 10ms
 
 // One that outlasts SIGKILL for this long is another user's, or is stuck in the kernel.
 const kill_time = 5s
+
+// A suspended process can't act on SIGTERM until it's continued.
+const request_to_end: List<SignalKind> = [:term, :cont]
 
 pub type Leftovers {
   pub readonly grace: Duration,  // between SIGTERM and SIGKILL
@@ -64,20 +69,39 @@ pub fn Leftovers.are_gone(edit self) -> Bool {
   }
 }
 
-// Returns when they're all gone, or when some can't be killed. Each one's own children turn up once
-// it has ended, so this has to keep looking.
+// Returns when they're all gone, or when some can't be killed. A signal that's refused leaves its
+// process in the list, where `are_gone` sees it.
 pub fn Leftovers.stop(edit self) {
   grace_end = Clock.monotonic() + @grace
-  var asked = Set<Int>()
+  var asked = @ask_all()
+
+  // Each one's own children turn up once it has ended, so this has to keep looking.
   while not @are_gone() and Clock.monotonic() < grace_end + kill_time {
     for pid in @running() {
-      // A signal that's refused leaves the process in the list, where `are_gone` sees it.
-      if asked.add(pid) { _ = Exec.signal_adopted(pid, :term) }
+      if asked.add(pid) { ask_child(pid) }
       if Clock.monotonic() >= grace_end { _ = Exec.signal_adopted(pid, :kill) }
     }
 
     if tasks.sleep(poll_interval) is not :woke { return }
   }
+}
+
+// Asks the whole tree to end, since a parent may be waiting for its child, and returns their IDs.
+// It's listed first, which spares the helpers that they start to clean up. Parents are asked before
+// their children, or a script would go on to its next command.
+fn Leftovers.ask_all(self) -> Set<Int> {
+  children = @running()
+  below = descendants(children)
+  for pid in children { ask_child(pid) }
+  for pid, start_time in below {
+    for signal in request_to_end { _ = ProcessControl.signal_exact(pid, start_time, signal) }
+  }
+
+  Set.of(children + below.keys())
+}
+
+fn ask_child(pid: Int) {
+  for signal in request_to_end { _ = Exec.signal_adopted(pid, signal) }
 }
 
 fn Leftovers.running(self) -> List<Int> { adopted().filter(pid => not @strangers.has(pid)) }
@@ -87,4 +111,28 @@ fn adopted() -> List<Int> {
     :ok(pids) => pids
     :failed(reason) => fail reason
   }
+}
+
+// Returns the ID and the start time of each process below `roots`, with parents first. One that
+// /proc doesn't show is left out, and is found later, when it's adopted.
+fn descendants(roots: [Int]) -> Map<Int, Int> {
+  var children = Map<Int, List<(Int, Int)>>()
+  for name in io.list_names("/proc") catch _ { [] } {
+    if name.to_int() is some(pid)
+        and pid > 1
+        and Machine.process(pid) is :ok(process)
+        and process.start_time is some(start_time) {
+      children.get_or_insert(process.parent, []).push((pid, start_time))
+    }
+  }
+
+  var found = Map<Int, Int>(), parents = copy roots
+  while parents.pop() is some(parent) {
+    for (pid, start_time) in children.swap_remove(parent) else [] {
+      found[pid] = start_time
+      parents.push(pid)
+    }
+  }
+
+  found
 }

@@ -241,8 +241,8 @@ test "the next attempt waits until what the last one left running has been kille
 
 test "there's no next attempt if a leftover can't be killed" {
   with_tool(() => {
-    // It's sent one SIGTERM, and then SIGKILL every 10 ms for 5 s.
-    for _ in 0..501 { Exec.signal_adopted.answer_next(:failed(:denied)) }
+    // It's sent one SIGTERM and one SIGCONT, and then SIGKILL every 10 ms for 5 s.
+    for _ in 0..502 { Exec.signal_adopted.answer_next(:failed(:denied)) }
     process = start_with_leftover(1)
     expect process.wait_for_exit(5m) == 1 and Exec.calls.size == 1
     expect process.stderr().ends_with("because it left a process that can't be killed\n")

@@ -40,6 +40,10 @@ END
 expect_exit 2 "$PROGRAM" run -p policy sh nested
 expect_file out unlocked
 
+# A script isn't let go on to its next command by the end of the one that it was running.
+expect_exit 2 "$PROGRAM" run -p policy sh -c '( (sleep 30; echo on); echo on) & exit 2'
+expect_file out ""
+
 # One that floods the error output doesn't hold up the end.
 code=0
 timeout 20 "$PROGRAM" run -p policy sh -c 'yes >&2 & exit 2' 2> /dev/null || code=$?
@@ -61,6 +65,10 @@ wait_for grep -q 'still here' err
 # A child that the program inherited from the shell, here its own logger, isn't a leftover.
 "$PROGRAM" run -p policy sh -c 'exit 1' 2> >(cat > err) || true
 wait_for grep -q 'attempt 2 exited with 1' err
+
+# Nor are that child's own children, when there are leftovers to stop.
+"$PROGRAM" run -p policy sh -c 'sleep 30 & exit 2' 2> >(cat | cat > err) || true
+wait_for grep -q 'attempt 1 exited with 2' err
 
 # An orphan that exits is reaped at once, or a script that waits for it would never end.
 cat > poll <<'END'

@@ -292,6 +292,16 @@ test "a request to stop ends a wait" {
   })
 }
 
+test "a request to stop isn't lost when a leftover can't be killed" {
+  with_tool(() => {
+    for _ in 0..502 { Exec.signal_adopted.answer_next(:failed(:denied)) }
+    process = start_with_leftover(1)
+    wait(30s)
+    process.signal(:int)
+    expect process.wait_for_exit(5m) == 130 and Exec.calls.size == 1
+  })
+}
+
 test "a retry gets all of the input, including what arrives late" {
   with_tool(() => {
     deploy_does([Script { code: 1, steps: [:read_until("one")] }, Script { steps: [:read_to_end] }])

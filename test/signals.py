@@ -109,6 +109,19 @@ def test_a_stalled_reader_of_errors_does_not_block_a_signal():
     assert wrapper.wait(timeout=20) == -signal.SIGTERM
 
 
+def test_a_stalled_reader_does_not_block_a_signal_after_a_success():
+    script = "trap '' TERM; head -c 100000 /dev/zero >&2; echo ready"
+    wrapper = subprocess.Popen(
+        [PROGRAM, "run", "-p", "policy", "sh", "-c", script],
+        stdin=subprocess.DEVNULL,
+        stdout=subprocess.PIPE,
+        stderr=subprocess.PIPE,
+    )
+    assert wrapper.stdout.readline() == b"ready\n"
+    wrapper.terminate()
+    assert wrapper.wait(timeout=20) == 0
+
+
 def test_the_command_dies_with_the_wrapper():
     wrapper = subprocess.Popen(COMMAND, stdin=subprocess.DEVNULL, stdout=subprocess.PIPE)
     assert wrapper.stdout.readline() == b"ready\n"
@@ -124,4 +137,5 @@ for stop in [signal.SIGTERM, signal.SIGINT, signal.SIGHUP, signal.SIGQUIT]:
 test_the_command_reads_the_terminal_and_gets_one_ctrl_c()
 test_ctrl_c_stops_a_command_that_runs_under_timeout()
 test_a_stalled_reader_of_errors_does_not_block_a_signal()
+test_a_stalled_reader_does_not_block_a_signal_after_a_success()
 test_the_command_dies_with_the_wrapper()

@@ -140,6 +140,13 @@ fn run(
   grace: Delay,
   edit errors: ErrorStream,
 ) -> u8 {
+  // However the attempts end, it looks once more for a request to stop.
+  claim after retries.run(_, _, _, _, _) returned _ { Supervisor.is_stopping called }
+  claim after retries.run(_, _, _, _, _) failed _ { Supervisor.is_stopping called }
+
+  // The exit code is 0 exactly when the command has succeeded.
+  claim (result == 0) == retries.run returned :succeeded
+
   (outcome, stop_signal) = sockets.receive_signals(handled_signals, signals => {
     var supervisor = Supervisor.new(signals, Leftovers.track(grace))
     ended = retries.run(command, rules, deadline, edit supervisor, edit errors)

@@ -32,7 +32,7 @@
 - If leftovers keep the error output open after the command exits, it's read for up to a second before they're stopped, and until they're gone. All of that counts toward the class. After a success, a `cat` stays behind to copy it.
 - Leftovers all get SIGTERM together, whatever their depth, and then SIGCONT in case they're suspended. A helper that one starts afterward only gets it if its parent ends first.
 - A failed attempt's leftovers are stopped even if no retry follows. Children that this process already had, such as the tee in `2> >(tee log)`, are spared, but orphans of theirs can't be told from the command's. Work that the command hands to a daemon isn't followed.
-- After a request to stop, the command gets as long as it needs. Unless it succeeds, retry then ends by that signal. If retry is killed with SIGKILL, so is the command, but not its children, and any of them may first see a piped input end early.
+- After a request to stop, the command gets as long as it needs. Unless it succeeds, retry then ends by that signal. Either way, a stalled reader of standard error gets 5 more seconds, and loses the rest. If retry is killed with SIGKILL, so is the command, but not its children, and any of them may first see a piped input end early.
 - While retry is in a terminal's foreground, SIGINT and SIGQUIT are taken to come from the keyboard, which has signaled the command too, so they aren't sent again. If the command has moved to a process group of its own, as `timeout` does, they're sent to that group.
 - A file on standard input is given to each attempt from the caller's position, which doesn't move. If a pipe or a socket there fails, the attempt is stopped and the exit code is 125.
 - If standard error is closed or its disk is full, messages are dropped and the retries go on.

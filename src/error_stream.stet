@@ -3,6 +3,7 @@
 import exec
 import net
 import printf
+import tasks
 import unix
 
 pub type ErrorStream {
@@ -36,6 +37,12 @@ pub fn ErrorStream.flush(edit self, max_backlog: Size = 0) -> Bool {
   }
 
   true
+}
+
+// Flushes for at most `time`, and drops what's left.
+pub fn ErrorStream.flush_or_drop(edit self, time: Duration) {
+  _ = tasks.limit_waits(time, () => @flush())
+  @backlog.clear()
 }
 
 // If nobody can be told, the bytes are dropped. That's no reason to break off a deployment.

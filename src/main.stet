@@ -48,6 +48,9 @@ const own_failure: u8 = 125
 const cannot_run: u8 = 126
 const not_found: u8 = 127
 
+// After a request to stop, how long a stalled reader may hold up the end of a successful run.
+const last_flush_time = 5s
+
 type BadPolicy { message: Text }
 
 fn main() -> u8 {
@@ -147,36 +150,52 @@ fn run(
   // The exit code is 0 exactly when the command has succeeded.
   claim (result == 0) == retries.run returned :succeeded
 
-  (outcome, stop_signal) = sockets.receive_signals(handled_signals, signals => {
+  (exit_code, stop_signal) = sockets.receive_signals(handled_signals, signals => {
     var supervisor = Supervisor.new(signals, Leftovers.track(grace))
-    ended = retries.run(command, rules, deadline, edit supervisor, edit errors)
-    (ended, supervisor.stop_signal)
-  }) catch e {
-    (exit_code, message) = match e {
-      Trouble(trouble) => describe(trouble, command)
-      InputLost(_) => (own_failure, "stopping, because standard input can't be read")
-      system.FsError(reason) =>
-        (own_failure, "can't keep track of the command's processes: {reason}")
+    code = exit_code_of(
+      retries.run(command, rules, deadline, edit supervisor, edit errors)
+    ) catch e {
+      (failure_code, message) = match e {
+        Trouble(trouble) => describe(trouble, command)
+        InputLost(_) => (own_failure, "stopping, because standard input can't be read")
+        system.FsError(reason) => (own_failure, lost_track(reason))
+      }
+
+      errors.say(message)
+      failure_code
     }
 
-    errors.say(message)
-    return exit_code
+    _ = supervisor.until_stopped(() => errors.flush())
+    (code, if supervisor.is_stopping() { supervisor.stop_signal } else { none })
+  }) catch reason {
+    errors.say(lost_track(reason))
+    return own_failure
   }
 
-  if stop_signal is some(signal) and outcome is not :succeeded {
-    errors.say("stopping, because of SIG{signal.name.upper_ascii()}")
-
-    // A shell only gives up on its script if the program ends by the signal. This also limits the
-    // last flush to a few seconds.
-    Signals.exit_with_signal(signal)
-    return signal.exit_code()
+  signal = stop_signal else return exit_code
+  if exit_code == 0 {
+    errors.flush_or_drop(last_flush_time)
+    return 0
   }
 
+  errors.say("stopping, because of SIG{signal.name.upper_ascii()}")
+
+  // A shell only gives up on its script if the program ends by the signal. This also limits the
+  // last flush to a few seconds.
+  Signals.exit_with_signal(signal)
+  signal.exit_code()
+}
+
+fn exit_code_of(outcome: retries.Outcome) -> u8 {
   match outcome {
     :succeeded => 0
     :gave_up(ending) => ending.exit_code()
     :never_ran => own_failure
   }
+}
+
+fn lost_track(reason: system.FsError) -> Text {
+  "can't keep track of the command's processes: {reason}"
 }
 
 fn describe(trouble: Trouble, command: Command) -> (u8, Text) {

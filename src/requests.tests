@@ -38,6 +38,7 @@ test "each form of time is read" {
     ("try again in 1m30s (2 tries left)", 90s),
     ("try again in 30s, 2 tries left", 30s),
     ("try again in 1 hour, 2 Minutes and 1 second.", 1h + 121s),
+    ("try again in 1 hour and  5 minutes", 65m),
     ("Retry-After: 5\nminutes matter", 5s),
     ("Retry-After: Wed, 06 Jan 2027 12:02:00 GMT (from the proxy)", 2m),
     ("Retry-After: Wed Jan  6 12:02:00 2027\r\n", 2m),

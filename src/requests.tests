@@ -83,10 +83,19 @@ const endings = [
 type Count = Int where 0 <= it <= 99
 data Part { count: Count, has_quarter: Bool, unit: Unit }
 
+fn spaces_and_commas() -> Text {
+  List.filled_by(Sim.below(4), _ => sim.one_of<Text>([" ", ","])).join("")
+}
+
+// An "and" has to be apart from the unit before it.
+fn any_separator() -> Text {
+  spaces_and_commas() + sim.one_of<Text>(["", " and{spaces_and_commas()}", ",and "])
+}
+
 test "a length is read as it's written" (parts: (Part, Part?, Part?, Part?), delivery: Delivery) {
   var written = "", nanoseconds = i128(0)
   for index, part in [some(parts.0), parts.1, parts.2, parts.3].filter_map(part => part) {
-    if index > 0 { written.add(sim.one_of(["", " ", ", ", " and ", ", and "])) }
+    if index > 0 { written.add(any_separator()) }
     name = sim.one_of(part.unit.names.words().list())
     fraction = if part.has_quarter { ".25" } else { "" }
     written.add("{part.count}{fraction}{sim.one_of(["", " "])}{name}")

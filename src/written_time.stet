@@ -185,7 +185,7 @@ fn parse_length(text: [u8]) -> Duration? {
     invariant if simple_length(text) is not none { (at, total) == first_part }
 
     at = text.skip(at, between_parts)
-    if text[at..].starts_with("and ") { at += "and ".size }
+    if text[at..].starts_with("and") { at = text.skip(at + "and".size, between_parts) }
     count = eat_number(text, edit at) else return total
     total += from_seconds(count * (eat_unit(text, edit at) else return total))
   }

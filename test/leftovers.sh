@@ -62,6 +62,12 @@ expect_exit 0 "$PROGRAM" run -p policy sh -c 'sh server &'
 touch go
 wait_for grep -q 'still here' err
 
+# That's so even if PATH has only the deployment's own tools.
+rm go
+expect_exit 0 env PATH=/absent "$PROGRAM" run -p policy /bin/sh -c 'PATH=$1; sh server &' - "$PATH"
+touch go
+wait_for grep -q 'still here' err
+
 # A child that the program inherited from the shell, here its own logger, isn't a leftover.
 "$PROGRAM" run -p policy sh -c 'exit 1' 2> >(cat > err) || true
 wait_for grep -q 'attempt 2 exited with 1' err

@@ -82,7 +82,9 @@ pub fn Relay.finish(edit self, edit errors: ErrorStream) {
 // that the command started would die of SIGPIPE at its next message.
 pub fn Relay.hand_over(edit self, edit errors: ErrorStream) {
   pipe = @pipe.take() else return
-  copier = exec.any_program("/bin/sh", ["-c", "exec cat >&2"])
+
+  // PATH is the command's, and may lack the system's folders.
+  copier = exec.any_program("/bin/sh", ["-c", "PATH=/usr/bin:/bin:$PATH; exec cat >&2"])
   options = exec.Start { input: :conn(pipe), error: :inherit, group: :new_session }
   if exec.start_detached(copier, options) is not :started(_) {
     errors.say("warning: what the command left running has lost its error output")

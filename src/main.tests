@@ -138,6 +138,15 @@ test "a command that can't start isn't retried, and a hidden class doesn't stop 
   })
 }
 
+test "a command with an empty name isn't found" {
+  with_tool(() => {
+    expect run_command("run -p policy '' now") == CommandResult {
+      exit_code: 127,
+      stderr: "retry: can't run a command whose name is empty\n",
+    }
+  })
+}
+
 test "a requested wait is honored once, and doesn't make a permanent failure retryable" {
   with_tool(() => {
     deploy_does([

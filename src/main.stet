@@ -199,7 +199,10 @@ fn lost_track(reason: system.FsError) -> Text {
 }
 
 fn describe(trouble: Trouble, command: Command) -> (u8, Text) {
-  program = command.words().first() else "the command"
+  // std rejects such a command, and it then has no words.
+  program =
+    command.words().first() else return (not_found, "can't run a command whose name is empty")
+
   match trouble {
     :not_runnable => (cannot_run, "can't run {program}: it isn't a program, and has no #! line")
     :not_started(reason) => {

@@ -31,6 +31,11 @@ END
 "$PROGRAM" run -p once sh parting 2>&1 | { wait_for test -e said; sleep 0.5; cat > err; }
 expect_text err 'which is class busy'
 
+# A retry that's granted in time doesn't start late because the reader has held it up.
+"$PROGRAM" run -p policy -d 2s sh -c 'echo ran >> starts; head -c 100000 /dev/zero >&2; exit 1' \
+  2>&1 | { wait_for test -e starts; sleep 2.5; tail -c 200 > err; }
+expect_file starts ran
+
 # A reader that goes away doesn't stop the retries.
 "$PROGRAM" run -p policy sh -c 'seq 100000 >&2; echo ran >> runs; exit 1' 2>&1 | true
 expect_file runs "ran

@@ -41,7 +41,7 @@ The first class that matches a failure decides, and a failure that matches none 
 | `phrase "text"` | Text anywhere in the attempt's error output. The case of ASCII letters is ignored. |
 | `permanent` | Never retry. Each class has either this or `retries`. |
 | `retries 3` | The allowance: how many of this class's failures are retried in the whole run |
-| `delay 1s`, `growth 2`, `max-delay 1m` | The first delay, what each next one is multiplied by, and their ceiling. The defaults are 1s, 2 and none. |
+| `delay 1s`, `growth 2`, `max-delay 1m` | The first delay, what each next one is multiplied by, and their ceiling. The defaults are 1s, 2 and a billion seconds, which is about 31 years. |
 | `wait-after "text"` | Before the first class: another way for the command to say `Retry-After:` |
 
 ## Requested waits
@@ -73,10 +73,10 @@ A timestamp or an HTTP date is read whatever punctuation follows it. Other text 
 - A time has to be shorter than 128 bytes, from its first digit or letter. The rest of a longer one isn't read.
 
 ## Running
-- **The deadline.** No attempt starts after `--deadline`, and if a wait would reach it, retry stops at once. A running attempt may finish. To limit one, run it under `timeout`, and give exit code 124 a class.
+- **The deadline.** No attempt starts after `--deadline`, and if a wait would reach it, retry stops at once. A running attempt may finish. To limit one, run it under `timeout`, and give exit code 124 a class. If it reads the terminal, use `timeout --foreground`.
 - **Processes left running** by a failed attempt get SIGTERM, and SIGKILL after `--grace` (5s). If one can't be killed, there's no retry. A successful attempt's are left alone.
-- **Signals.** SIGTERM, SIGINT, SIGHUP and SIGQUIT reach the command, and end the retries.
-- **Input.** Every attempt gets the same standard input, unless that's a terminal. A pipe is read ahead and kept in memory. So, as with ssh, add `< /dev/null` inside `… | while read`.
+- **Signals.** SIGTERM, SIGINT, SIGHUP and SIGQUIT reach the command, and end the retries. In a terminal's foreground, SIGINT and SIGQUIT only reach it if they come from the keyboard.
+- **Input.** Every attempt gets the same standard input, unless that's a terminal or another character device, or a file that changes. A pipe is read ahead and kept in memory. So, as with ssh, add `< /dev/null` inside `… | while read`.
 - **The exit code** is the last attempt's, or 128 plus its signal. It's 125 if retry itself failed, 126 if the command can't be run and 127 if it wasn't found.
 
 ## What's proved
@@ -89,11 +89,11 @@ The numbers are those of the rules in NOTES.md. A proof says nothing of a run th
 - Only tested: that a run goes on to decide and to retry, unless a signal, a leftover or the deadline stops it.
 
 **One attempt at a time, and the deadline (4, 5).** These are checked at run time, and it's proved that the checks are made and obeyed. Each retry follows the end of the last command, and then a list of retry's children that has only those that it began with. Each attempt follows a reading of the clock, made after its wait, that was before the command line's deadline.
-- Only tested: that whatever an attempt leaves running turns up in that list, and stopping it. Starting a process takes a moment, in which the deadline can still pass.
+- Only tested: that whatever an attempt leaves running turns up in that list, stopping it, and that nothing waits between that reading and the start. Starting a process takes a moment, in which the deadline can still pass.
 
 **Delays (6).** A class's first delay is the policy's. Each next one is the last times its growth, rounded up to a microsecond, as far as its ceiling. So a delay never shrinks, and other classes and requested waits don't change it. Every retry follows a whole sleep of exactly that delay or the requested wait, whichever is longer.
 
-**Warnings (7).** There's one warning for each class that has no failure left to decide, even if it takes several earlier classes to hide it, and none for any other. Each class that a warning blames is earlier and decides some of the hidden class's failures, and between them they match them all. `check` exits with 1 exactly when a policy that it could read has such a class, and `run` warns before its first attempt.
+**Warnings (7).** There's one warning for each class that has no failure left to decide, even if it takes several earlier classes to hide it, and none for any other. Every exit code from 1 to 255 and every signal counts as a possible failure. Each class that a warning blames is earlier and decides some of the hidden class's failures, and between them they match them all. `check` exits with 1 exactly when a policy that it could read has such a class, and `run` warns before its first attempt.
 - Only tested: putting those classes' names into the sentence, and writing it out.
 
 **Requested waits (8, 9).** Where the output is split never changes the wait that's found. That's the shortest wait which honors the time after every wording in all that was read. Of reading one such time, these are proved:
@@ -102,5 +102,7 @@ The numbers are those of the rules in NOTES.md. A proof says nothing of a run th
 - A whole number with one word or none is multiplied by the unit that the whole word names, or else is seconds. That's if no digit, space, `,`, `-`, `:`, `/` or decimal point comes next.
 
 The rest is only tested, on drawn times of every form: the length of each unit, turning seconds into a wait, fractions, lengths in several parts or with more text after them, other zones, HTTP dates, which characters may come before a time, and the limit of 128 bytes.
+
+**The exit code.** A run only exits with 0 if its last attempt did. The rest is only tested.
 
 Reading the policy, the wording of messages, signals, standard input and the rest of what touches the system are only tested. src/main.tests runs the program on a simulated machine, and compares it with a model on drawn policies, failures, signals and deadlines. The scripts in test/ use real processes, signals, pipes and a terminal.

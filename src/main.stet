@@ -81,6 +81,9 @@ fn perform(action: Action, edit errors: ErrorStream) -> u8 {
       and result == if hiding.hidden_classes(rules.classes).size > 0 { 1 } else { 0 }
   }
 
+  // A run's exit code is passed on as it is.
+  claim if succeeds and action is :run(_, _, _) { last run returned code and result == code }
+
   // The command is run under the policy that was loaded, and only after the warnings about it.
   claim before retries.run(_, used, _, _, _) {
     last load returned rules and used == rules and warn_about_hiding(rules: used) called

@@ -1,9 +1,16 @@
 # Notes
 
 ## Open questions about the spec
-- **Is `06-Jan-2027` six seconds?** Its number is joined to letters and not to more digits, but it's part of a date. Rule 9 is taken to decide, so it's ignored.
-- **Is `2027-01-06 09:00:00 UTC-05:00` in UTC?** Taken as yes, since a timestamp is read whatever punctuation follows it. If the command meant an offset, the wait is wrong by that much.
+- **Is `06-Jan-2027` six seconds?** Its number is joined to letters and not to more digits, but it's part of a date. Rule 9 is taken to decide, so it's ignored. But `06-Okt-2027`, `6th-Jan-2027` and `2027-Q1` are still seconds, against that rule. Ignoring every number that's joined to a word would also lose a real request, such as `12/limit/5`.
+- **Is `2027-01-06 09:00:00 UTC-05:00` in UTC?** Taken as yes, since a timestamp is read whatever punctuation follows it. So is an HTTP date that goes on with `-0500` after its `GMT`, or with `(PST)` in place of it. If the command meant another zone, the wait is wrong by that much.
 - **With `wait-after "at 14"`, is `at 14:30` thirty seconds?** Rule 8 says so, as it would for `wait-after "error 429"` and `error 429:30`, but rule 9 says not. The wording is taken to say where the time begins, so it's thirty seconds.
+- **Should more ways to write a length be read?** `5-minute`, `5` and a tab before `minutes`, `2 months` and `1e3` are 5, 5, 2 and 1 seconds, and `.5s` is ignored, so the retry comes sooner than was meant. `5 minutes, 2 days left` is over two days. Each could be given a rule of its own.
+- **Should a requested wait have a ceiling when there's no deadline?** It has none, so a Unix time such as `Retry-After: 1799218800` is a wait of 57 years. retry could give up instead.
+- **Should a successful command's background process get the rest of a piped input?** It doesn't: its input ends when retry does, and it can't tell that this was early. Otherwise retry would have to stay, or leave a copier, for every server that never reads its input.
+- **Is a second long enough for late error output?** A filter that's slower, as in `exec 2> >(slow)`, is stopped with what it holds. If that has a permanent class's phrase, a later class may retry the failure. The wait could be `--grace`, which would slow each failure that leaves a process.
+- **Should `kill -INT` reach the command while retry is in a terminal's foreground?** It doesn't, and only ends the retries, since retry can't tell it from Ctrl-C. Sending both on would give the command each Ctrl-C twice.
+- **May a failed attempt's cleanup stop an orphan that isn't the command's?** It does, if the orphan comes from a child that retry inherited, as after `helper & exec retry …`. Telling them apart would take a second process between retry and the command.
+- **Should a policy be refused for a signal that can't kill, such as `STOP` or `CHLD`?** It's accepted, and counts as a possible failure. So a class that has only such a signal left to decide gets no warning.
 
 ## Rules that must always hold
 1. The first class that matches my command's failure decides what happens, however its error output was split across reads.

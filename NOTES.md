@@ -7,7 +7,6 @@
 - **Should more ways to write a length be read?** `5-minute`, `5` and a tab before `minutes`, `2 months` and `1e3` are 5, 5, 2 and 1 seconds, and `.5s` is ignored, so the retry comes sooner than was meant. `5 minutes, 2 days left` is over two days. Each could be given a rule of its own.
 - **Should a requested wait have a ceiling when there's no deadline?** It has none, so a Unix time such as `Retry-After: 1799218800` is a wait of 57 years. retry could give up instead.
 - **Should a successful command's background process get the rest of a piped input?** It doesn't: its input ends when retry does, and it can't tell that this was early. Otherwise retry would have to stay, or leave a copier, for every server that never reads its input.
-- **Is a second long enough for late error output?** A filter that's slower, as in `exec 2> >(slow)`, is stopped with what it holds. If that has a permanent class's phrase, a later class may retry the failure. The wait could be `--grace`, which would slow each failure that leaves a process.
 - **Should `kill -INT` reach the command while retry is in a terminal's foreground?** It doesn't, and only ends the retries, since retry can't tell it from Ctrl-C. Sending both on would give the command each Ctrl-C twice.
 - **May a failed attempt's cleanup stop an orphan that isn't the command's?** It does, if the orphan comes from a child that retry inherited, as after `helper & exec retry …`. Telling them apart would take a second process between retry and the command.
 - **Should a policy be refused for a signal that can't kill, such as `STOP` or `CHLD`?** It's accepted, and counts as a possible failure. So a class that has only such a signal left to decide gets no warning.
@@ -22,6 +21,7 @@
 7. I'm warned about a class exactly when earlier ones leave it no failure to decide.
 8. A wait in a form that README.md gives is read as written, wherever the output is split across reads.
 9. A part of a date or of a time of day, joined to the rest by `-`, `:` or `/`, is never taken for a number of seconds.
+10. Error output that arrives within the grace after my command fails is passed on, and counts toward its class and its requested wait, unless I ask retry to stop.
 
 ## Other rules
 - The deadline doesn't stop an attempt that's running, since a deployment that's cut off halfway can do more harm than a late one.
@@ -36,7 +36,8 @@
 - A command that can't be started isn't retried, and no class applies.
 - Of several requested waits, the longest counts. A length runs from the end of the attempt, may exceed `max-delay` and doesn't change later delays. A request never earns a retry that the class doesn't allow.
 - The deadline runs from the program's start, and counts time that the machine is suspended. If it passes before the first attempt, the exit code is 125.
-- If leftovers keep the error output open after the command exits, it's read for up to a second before they're stopped, and until they're gone. All of that counts toward the class. After a success, a `cat` stays behind to copy it.
+- What leftovers write while they're being stopped counts toward the class too. If they keep the error output open after a success, it's read for up to a second, and then a `cat` stays behind to copy it.
+- If a request to stop cuts the wait for late error output short, leftovers still get their whole grace after SIGTERM.
 - Leftovers all get SIGTERM together, whatever their depth, and then SIGCONT in case they're suspended. A helper that one starts afterward only gets it if its parent ends first.
 - A failed attempt's leftovers are stopped even if no retry follows. Children that this process already had, such as the tee in `2> >(tee log)`, are spared, but orphans of theirs can't be told from the command's. Work that the command hands to a daemon isn't followed.
 - After a request to stop, the command gets as long as it needs. Unless it succeeds, retry then ends by that signal. Either way, a stalled reader of standard error gets 5 more seconds, and loses the rest. If retry is killed with SIGKILL, so is the command, but not its children, and any of them may first see a piped input end early.

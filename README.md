@@ -74,7 +74,8 @@ A timestamp or an HTTP date is read whatever punctuation follows it. Other text 
 
 ## Running
 - **The deadline.** No attempt starts after `--deadline`, and if a wait would reach it, retry stops at once. A running attempt may finish. To limit one, run it under `timeout`, and give exit code 124 a class. If it reads the terminal, use `timeout --foreground`.
-- **Processes left running** by a failed attempt get SIGTERM, and SIGKILL after `--grace` (5s). If one can't be killed, there's no retry. A successful attempt's are left alone.
+- **Late error output.** After a failure, the error output is read until it closes, or for as long as `--grace` (5s) and at least a second. So give a slow filter, as in `exec 2> >(stamp)`, a grace that's long enough. What it still holds after that may be lost, and a later class may then retry a permanent failure. A silent process that keeps the output open costs the whole wait too. A request to stop cuts it to its first second. retry reads at most 4 MiB ahead of its own reader, so a stalled reader can use the time up.
+- **Processes left running** by a failed attempt get SIGTERM after that wait, and SIGKILL after another whole `--grace`. If one can't be killed, there's no retry. A successful attempt's are left alone.
 - **Signals.** SIGTERM, SIGINT, SIGHUP and SIGQUIT reach the command, and end the retries. In a terminal's foreground, SIGINT and SIGQUIT only reach it if they come from the keyboard.
 - **Input.** Every attempt gets the same standard input, unless that's a terminal or another character device, or a file that changes. A pipe is read ahead and kept in memory. So, as with ssh, add `< /dev/null` inside `… | while read`.
 - **The exit code** is the last attempt's, or 128 plus its signal. It's 125 if retry itself failed, 126 if the command can't be run and 127 if it wasn't found.
@@ -82,7 +83,7 @@ A timestamp or an HTTP date is read whatever punctuation follows it. Other text 
 ## What's proved
 The numbers are those of the rules in NOTES.md. A proof says nothing of a run that panics or never ends, and it believes what the system answers.
 
-**The class (1).** A failure's class is the first that matches how the command ended and all that was read from its error output, however that was split into reads. After a failed command has ended, its pipe is read until it's empty or closed, or has given another megabyte. An explanation only quotes a phrase that was read.
+**The class (1, 10).** A failure's class is the first that matches how the command ended and all that was read from its error output, however that was split into reads. After a failed command has ended, its pipe is read until it's empty or closed, or has given another megabyte. An explanation only quotes a phrase that was read.
 - Only tested: how long retry waits for late output from leftovers, and that output is passed on.
 
 **Allowances (2, 3).** A permanent or unmatched failure is never retried, and no class is retried more often than its allowance. Any other failure is granted a retry, unless its wait would reach the deadline. Every attempt but the first was granted for the failure before it.

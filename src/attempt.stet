@@ -14,6 +14,9 @@ import ./relay { Relay }
 import ./requests { all_markers, honors }
 import ./supervisor { Supervisor }
 
+// How long output may go on arriving after the command has exited, as it does through a tee.
+const settle_time = 1s
+
 // `phrase` is the one that put the failure in its class, if the class has phrases.
 pub data Failure { ending: Ending, class_index: Size?, phrase: Phrase?, requested_wait: Delay }
 
@@ -94,12 +97,18 @@ pub fn run(
     fail InputLost {}
   }
 
-  relay.settle(edit errors)
+  relay.settle(settle_time, edit errors)
 
   ending = ending_of(end) else {
     _ = supervisor.until_stopped(() => errors.flush())
     relay.hand_over(edit errors)
     return none
+  }
+
+  // A slow filter may still hold the words that decide the class, so it gets the rest of the grace.
+  extra_time = supervisor.leftovers.grace - settle_time
+  if extra_time > 0s {
+    supervisor.until_stopped(() => relay.settle(extra_time, edit errors))
   }
 
   clean_up(edit relay, edit supervisor.leftovers, edit errors)

@@ -24,7 +24,9 @@ type Action =
 data RunOptions {
   policy: cli.File,      // the failure classes, in order
   deadline: TimeLimit?,  // start no attempt once this much time has passed, as in 10m
-  grace: Delay = 5s,     // how long what a failed attempt left running has to obey SIGTERM
+  // how long to wait for a failed attempt's late error output (1s if it's less),
+  // and then how long what it left running has to obey SIGTERM
+  grace: Delay = 5s,
 }
 
 type TimeLimit = Duration where it > 0s, "has to be above zero"

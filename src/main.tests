@@ -46,6 +46,13 @@ test "a mistake on the command line isn't taken for the command's exit code" {
   })
 }
 
+test "the help says what the grace covers" {
+  with_tool(() => {
+    help = run_command("run --help").stdout
+    expect help.contains("late error output") and help.contains("SIGTERM")
+  })
+}
+
 const hiding_policy = "class any\n retries 1\nclass usage\n exit 2\n permanent"
 
 const hiding_warning =

@@ -11,9 +11,6 @@ import ./requests { Requests, all_markers, honors }
 // The most that Linux lets an ordinary process make a pipe hold.
 const pipe_capacity = 1 << 20
 
-// How long output may go on arriving after the command has exited, as it does through a tee.
-const settle_time = 1s
-
 pub type Relay {
   pub readonly pipe: net.ConnId?,  // none once it has ended
   pub readonly classifier: Classifier,
@@ -56,8 +53,8 @@ pub fn Relay.run_until_canceled(edit self, edit errors: ErrorStream) {
 
 // Call this when the command has exited. Processes that it left running may keep the pipe open.
 // It reads ahead of a slow reader, so that the last words aren't stuck in a tee when time is up.
-pub fn Relay.settle(edit self, edit errors: ErrorStream) {
-  tasks.limit_waits(settle_time, () => @run(edit errors, max_backlog: 4 * pipe_capacity))
+pub fn Relay.settle(edit self, time: Duration, edit errors: ErrorStream) {
+  tasks.limit_waits(time, () => @run(edit errors, max_backlog: 4 * pipe_capacity))
 }
 
 // Reads what's in the pipe already, and closes it.

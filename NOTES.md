@@ -6,7 +6,6 @@
 - **With `wait-after "at 14"`, is `at 14:30` thirty seconds?** Rule 8 says so, as it would for `wait-after "error 429"` and `error 429:30`, but rule 9 says not. The wording is taken to say where the time begins, so it's thirty seconds.
 - **Should more ways to write a length be read?** `5-minute`, `5` and a tab before `minutes`, `2 months` and `1e3` are 5, 5, 2 and 1 seconds, and `.5s` is ignored, so the retry comes sooner than was meant. `5 minutes, 2 days left` is over two days. Each could be given a rule of its own.
 - **Should a requested wait have a ceiling when there's no deadline?** It has none, so a Unix time such as `Retry-After: 1799218800` is a wait of 57 years. retry could give up instead.
-- **Should a successful command's background process get the rest of a piped input?** It doesn't: its input ends when retry does, and it can't tell that this was early. Otherwise retry would have to stay, or leave a copier, for every server that never reads its input.
 - **Should `kill -INT` reach the command while retry is in a terminal's foreground?** It doesn't, and only ends the retries, since retry can't tell it from Ctrl-C. Sending both on would give the command each Ctrl-C twice.
 - **May a failed attempt's cleanup stop an orphan that isn't the command's?** It does, if the orphan comes from a child that retry inherited, as after `helper & exec retry …`. Telling them apart would take a second process between retry and the command.
 - **Should a policy be refused for a signal that can't kill, such as `STOP` or `CHLD`?** It's accepted, and counts as a possible failure. So a class that has only such a signal left to decide gets no warning.
@@ -22,6 +21,7 @@
 8. A wait in a form that README.md gives is read as written, wherever the output is split across reads.
 9. A part of a date or of a time of day, joined to the rest by `-`, `:` or `/`, is never taken for a number of seconds.
 10. Error output that arrives within the grace after my command fails is passed on, and counts toward its class and its requested wait, unless I ask retry to stop.
+11. What a successful attempt leaves running never sees my piped input end early without a warning.
 
 ## Other rules
 - The deadline doesn't stop an attempt that's running, since a deployment that's cut off halfway can do more harm than a late one.
@@ -31,6 +31,7 @@
 - A class needs one of its exit codes or signals, if it lists any, and one of its phrases, if it lists any.
 - If standard input is a pipe, a retry reads the same bytes again, since one that got only the unread rest could succeed at half a job. So retry reads the pipe even if the command wouldn't have.
 - What a failed attempt leaves running never sees a piped input end early. It waits for more until it's stopped.
+- The process that feeds input after a success has a session of its own, so the terminal's signals miss it. It only keeps standard error open if the input is a socket, which may still fail. If it's killed, the input ends early with no warning.
 - Standard output isn't read or held back, so a failed attempt's is passed on too. The command's standard error is a pipe, even on a terminal.
 - An attempt that exits with 0 has succeeded, whatever it wrote, and even after a request to stop. Nothing is printed if the first one succeeds.
 - A command that can't be started isn't retried, and no class applies.

@@ -78,6 +78,7 @@ A timestamp or an HTTP date is read whatever punctuation follows it. Other text 
 - **Processes left running** by a failed attempt get SIGTERM after that wait, and SIGKILL after another whole `--grace`. If one can't be killed, there's no retry. A successful attempt's are left alone.
 - **Signals.** SIGTERM, SIGINT, SIGHUP and SIGQUIT reach the command, and end the retries. In a terminal's foreground, SIGINT and SIGQUIT only reach it if they come from the keyboard.
 - **Input.** Every attempt gets the same standard input, unless that's a terminal or another character device, or a file that changes. A pipe is read ahead and kept in memory. So, as with ssh, add `< /dev/null` inside `… | while read`.
+- **Input after a success.** What the attempt leaves running gets all the rest of a piped input, including what earlier attempts read. A process named `exe --feed-leftovers` stays behind to feed it, until the input ends or nothing holds it any more. retry only waits to give that process what it has in memory, which takes about a second for each gigabyte. If the rest can't be handed on, there's a warning, and the exit code is still 0.
 - **The exit code** is the last attempt's, or 128 plus its signal. It's 125 if retry itself failed, 126 if the command can't be run and 127 if it wasn't found.
 
 ## What's proved
@@ -103,6 +104,9 @@ The numbers are those of the rules in NOTES.md. A proof says nothing of a run th
 - A whole number with one word or none is multiplied by the unit that the whole word names, or else is seconds. That's if no digit, space, `,`, `-`, `:`, `/` or decimal point comes next.
 
 The rest is only tested, on drawn times of every form: the length of each unit, turning seconds into a wait, fractions, lengths in several parts or with more text after them, other zones, HTTP dates, which characters may come before a time, and the limit of 128 bytes.
+
+**Input after a success (11).** Each success is followed by a step that hands the input over, and by a warning unless that step reports that all is well.
+- Only tested: that step itself, and that the rest arrives once and in order.
 
 **The exit code.** A run only exits with 0 if its last attempt did. The rest is only tested.
 

@@ -5,6 +5,7 @@ import tasks
 import unix
 import ./classes { Delay, Ending, FailureCode, decides, matches }
 import ./error_stream { ErrorStream }
+import ./feeder
 import ./input { Input, InputLost }
 import ./leftovers { Leftovers }
 import ./phrases { Phrase, mentions }
@@ -31,9 +32,9 @@ pub fn run(
   edit supervisor: Supervisor,
   edit errors: ErrorStream,
 ) -> Failure? {
-  // The only other process is the cat that may follow a success.
+  // The only other processes are the cat and the feeder that may follow a success.
   claim start.calls.size <= 1
-  claim never uses exec.start except [start, Relay.hand_over]
+  claim never uses exec.start except [start, Relay.hand_over, feeder.start]
 
   // The latest look for leftovers is never one from before this attempt.
   claim if succeeds and result is not none { Leftovers.are_gone called }
@@ -49,13 +50,18 @@ pub fn run(
   }
 
   // What's read is the command's error output, and the pipe is drained once the command has ended.
-  claim never uses Net.read except [pipes.next]
+  claim never uses Net.read except [pipes.next, feeder.start]
   claim before pipes.next(from, _) {
     any Exec.stream(_, which) returned conn { which is :error and conn == from }
   }
 
   claim before Relay.finish(_, _) { exec.wait_for_end returned _ }
   claim if succeeds and result is not none { Relay.finish called and not Relay.hand_over called }
+
+  // After a success, the rest of the input is handed over, or else there's a warning.
+  claim if succeeds and result is none {
+    last Input.hand_over returned true or ErrorStream.say(message: feeder.warning) called
+  }
 
   // A failure's class is the first that matches its ending and all that was read.
   claim if succeeds and result is some(failure) {
@@ -97,6 +103,7 @@ pub fn run(
     fail InputLost {}
   }
 
+  if end is :exited(0) and not input.hand_over(feed) { errors.say(feeder.warning) }
   relay.settle(settle_time, edit errors)
 
   ending = ending_of(end) else {

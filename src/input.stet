@@ -4,6 +4,7 @@ import exec
 import io
 import net
 import tasks
+import ./feeder
 
 const read_size = 64 << 10
 
@@ -13,7 +14,16 @@ pub type Input =
   | stream(Recording)
 
 // What has been read so far from a pipe or a socket.
-pub type Recording { pieces: List<List<u8>> = [], has_ended: Bool = false }
+pub type Recording {
+  pieces: List<List<u8>> = [],
+  source: Source = :open,
+  // The latest attempt's pipe has been given this many pieces, and this many bytes of the next.
+  pieces_played: Size = 0,
+  bytes_played: Size = 0,
+}
+
+// A socket only reports a failure once, and then seems to have ended, so that has to be remembered.
+type Source = open | ended | broken
 
 // Whatever can't be examined or opened again can still be recorded.
 pub fn Input.open() -> Input {
@@ -62,22 +72,53 @@ pub fn Input.feed_during<R: Owned>(edit self, feed: net.Conn?, work: fn() -> R) 
   })
 }
 
+// Call this after a success. If anything still holds the pipe from `connect`, leaves a feeder to
+// give it the rest. Returns false if the rest is lost.
+pub fn Input.hand_over(edit self, feed: net.Conn?) -> Bool {
+  :stream(recording) = edit self else return true
+  pipe = feed?.id() else panic("a recording is played into a pipe")
+  if is_finished_with(pipe) { return true }
+  if recording.source is :broken { return false }
+  if not feeder.start(pipe, recording.take_unplayed(), recording.source is :ended) { return false }
+  Net.close(pipe)
+  true
+}
+
+// Whether the pipe has had all of the input, or has no reader left. That can only be waited for.
+fn is_finished_with(pipe: net.ConnId) -> Bool {
+  tasks.race(() => Net.wait_for_close(pipe), () => tasks.sleep(1ms)).0 is :closed
+}
+
 // Reads more only as the child takes it, so an input that never ends holds nothing up.
 fn Recording.play(edit self, pipe: net.ConnId) {
-  var played = 0
-  while played < @pieces.size or not @has_ended {
-    if played < @pieces.size {
-      if Net.write(pipe, @pieces[played]) is not :sent { return }
-      played += 1
+  @pieces_played = 0
+  @bytes_played = 0
+  while @pieces_played < @pieces.size or @source is not :ended {
+    if @pieces.get(@pieces_played) is some(piece) {
+      (_, count) = net.write_counted(pipe, piece, idle: forever)
+      if count < piece.size {
+        @bytes_played = count
+        return
+      }
+
+      @pieces_played += 1
+    } else if @source is :broken {
+      fail InputLost {}
     } else {
       match Stdin.read(read_size) {
         :ok(piece) => @pieces.push(piece)
-        :closed => @has_ended = true
+        :closed => @source = :ended
         :timed_out | :canceled => return
-        :failed(_) | :malformed => fail InputLost {}
+        :failed(_) | :malformed => @source = :broken
       }
     }
   }
 
   Net.close(pipe)
+}
+
+fn Recording.take_unplayed(edit self) -> List<List<u8>> {
+  var rest = @pieces.split_off(@pieces_played)
+  if edit rest.first() is some(piece) { piece.remove_range(0, @bytes_played) }
+  rest
 }

@@ -9,6 +9,7 @@ import ./attempt { Trouble }
 import ./classes { Delay }
 import ./deadline { Deadline }
 import ./error_stream { ErrorStream }
+import ./feeder
 import ./hiding
 import ./input { InputLost }
 import ./leftovers { Leftovers }
@@ -61,6 +62,8 @@ fn main() -> u8 {
   claim never uses exec.start except [retries.run]
 
   claim every perform(_, _) returned code { result == code }
+
+  if feeder.inherited_socket() is some(socket) { return feeder.run(socket) }
 
   action = cli.read<Action>("retry") catch e {
     return if cli.report(e) == 0 { 0 } else { own_failure }

@@ -42,6 +42,7 @@ test "a mistake on the command line isn't taken for the command's exit code" {
     expect run_command("run -p policy").exit_code == 125
     expect run_command("run -p policy --chek deploy").exit_code == 125
     expect run_command("run -p policy -d 0s deploy").exit_code == 125
+    expect run_command("--feed-leftovers").exit_code == 125
     expect run_command("--help").stdout.contains("usage")
   })
 }

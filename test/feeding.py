@@ -2,8 +2,8 @@
 """Checks that what a successful attempt leaves running gets all of a piped input, or a warning."""
 import os
 import random
-import resource
 import select
+import shutil
 import signal
 import socket
 import struct
@@ -12,7 +12,6 @@ import sys
 
 PROGRAM = os.environ["PROGRAM"]
 signal.alarm(120)
-resource.setrlimit(resource.RLIMIT_CORE, (0, 0))  # One test makes a process crash.
 
 with open("policy", "w") as policy:
     policy.write("class any\n retries 1\n delay 0s\n")
@@ -31,12 +30,12 @@ head -c $2
 """
 
 
-def start(source, dropped=0, copied=0, script=SCRIPT):
+def start(source, dropped=0, copied=0, script=SCRIPT, program=PROGRAM):
     """Returns retry's process, and a file whose first line lets the leftover go on."""
     gate, opener = os.pipe()
     arguments = ["bash", "-c", script, "-", str(dropped), str(copied), str(gate)]
     wrapper = subprocess.Popen(
-        [PROGRAM, "run", "-p", "policy", *arguments],
+        [program, "run", "-p", "policy", *arguments],
         stdin=source,
         stdout=subprocess.PIPE,
         stderr=subprocess.PIPE,
@@ -143,17 +142,16 @@ def test_input_that_breaks_off_later_gets_a_warning():
     assert wrapper.communicate()[1].endswith(WARNING)
 
 
-def test_input_that_cannot_be_handed_on_gets_a_warning(kind, limit):
-    """The command lowers one of retry's limits, so that nothing can be left to feed the pipe."""
+def test_input_that_cannot_be_handed_on_gets_a_warning(sabotage):
     source, _sink = os.pipe()
-    lower = f"import resource as r; r.prlimit($PPID, r.{kind}, ({limit}, {limit}))"
-    wrapper, gate = start(source, script=f'{LEFTOVER} "{sys.executable}" -c "{lower}"')
-    assert wrapper.wait() == 0, kind
+    program = shutil.copy(PROGRAM, "./retry")
+    wrapper, gate = start(source, script=f"{LEFTOVER} {sabotage}", program=program)
+    assert wrapper.wait() == 0, sabotage
     gate.write(b"\n")
     output, errors = wrapper.communicate()
 
-    # Stet's runtime may first add a line of its own about the limit.
-    assert output == b"" and errors.endswith(WARNING), (kind, errors)
+    # Stet's runtime may first add a line of its own about a limit.
+    assert output == b"" and errors.endswith(WARNING), (sabotage, errors)
 
 
 for seed in range(100):
@@ -165,5 +163,8 @@ for size in [0, 1_000_000]:
 test_a_reader_of_the_output_is_not_kept_waiting()
 test_the_rest_arrives_after_a_request_to_stop()
 test_input_that_breaks_off_later_gets_a_warning()
-for lowered in [("RLIMIT_NOFILE", 3), ("RLIMIT_STACK", 4096)]:
-    test_input_that_cannot_be_handed_on_gets_a_warning(*lowered)
+
+# The command leaves retry with no descriptors, or with no program to start.
+NO_DESCRIPTORS = "import resource as r; r.prlimit($PPID, r.RLIMIT_NOFILE, (3, 3))"
+for sabotage in [f'"{sys.executable}" -c "{NO_DESCRIPTORS}"', "chmod a-x retry"]:
+    test_input_that_cannot_be_handed_on_gets_a_warning(sabotage)

@@ -1,0 +1,82 @@
+// After a success, a second copy of this program stays behind to feed the rest of a piped input to
+// what the command left running. A cat wouldn't do: it couldn't take the recorded part until that
+// was read, and while the input was silent it wouldn't notice that its reader had gone.
+//
+// The feeder's standard input is this program's, and its output is the attempt's pipe. The recorded
+// part comes over a socket, on which the feeder then answers that it has taken over.
+import exec
+import io
+import net
+import sockets { Sockets }
+import tasks
+
+// The feeder's only argument, which is no part of the user's command line.
+const argument = "--feed-leftovers"
+
+pub const warning = "warning: what the command left running has lost the rest of its input"
+
+const read_size = 64 << 10
+
+// Starts a feeder that writes `recorded` to the pipe, and then the rest of the input unless that
+// `has_ended`. Returns whether it has taken over.
+pub fn start(pipe: net.ConnId, take recorded: List<List<u8>>, has_ended: Bool) -> Bool {
+  // It only reads the feeder's answer, and so it takes nothing from the command's error output.
+  claim before Net.read(from, _, _) { last Sockets.pair returned :ok(own, _) and from == own.id() }
+
+  :ok(socket, other_end) = Sockets.pair() else return false
+
+  // Whoever reads this program's errors would have to wait for a feeder that held them open. So it
+  // only does if it may have to warn, and reading a pipe can't fail.
+  is_pipe = (io.stat("/dev/stdin")?.kind catch _ { none }) is some(:pipe)
+  options = exec.Start {
+    input: if has_ended { :discard } else { :inherit },
+    output: :conn(pipe),
+    error: if has_ended or is_pipe { :discard } else { :inherit },
+    extra_fds: [other_end.id()],
+    group: :new_session,
+  }
+
+  command = exec.any_program("/proc/self/exe", [argument])
+  if exec.start_detached(command, options) is not :started(_) { return false }
+  for piece in take recorded {
+    if Net.write(socket, piece) is not :sent { return false }
+  }
+
+  Net.shutdown(socket)
+  var answer = List<u8>()
+  Net.read(socket, edit answer, 1) is :ok(_)
+}
+
+// Returns the other end of `start`'s socket, if this process is a feeder.
+pub fn inherited_socket() -> net.Conn? {
+  [only] = Env.args() else return none
+  if only == argument and Exec.inherited("3") is :ok(socket) { socket } else { none }
+}
+
+// The feeder's main.
+pub fn run(socket: net.Conn) -> u8 {
+  :ok(pipe) = Exec.standard_stream(:output) else return 1
+  var recorded = Deque<List<u8>>()
+  while (socket.next() catch _ { return 1 }) is some(piece) { recorded.push_back(piece) }
+
+  // If nobody is there to be answered, the recorded part may have been cut short.
+  if Net.write(socket, "\n") is not :sent { return 1 }
+  while recorded.pop_front() is some(piece) {
+    if Net.write(pipe, piece) is not :sent { return 0 }
+  }
+
+  tasks.cancel_when(() => copy_input(pipe), () => { _ = Net.wait_for_close(pipe) })
+}
+
+fn copy_input(pipe: net.ConnId) -> u8 {
+  loop {
+    match Stdin.read(read_size) {
+      :ok(piece) => if Net.write(pipe, piece) is not :sent { return 0 }
+      :closed | :timed_out | :canceled => return 0
+      :failed(_) | :malformed => {
+        _ = Stderr.write("retry: {warning}\n")
+        return 1
+      }
+    }
+  }
+}

@@ -1,5 +1,6 @@
 // These tests run the real main on a simulated machine.
 import exec { Orphan, Script }
+import time
 import unix { SignalKind }
 import server/scenarios { CommandResult, main_host, run_command, start_command, wait, write_file }
 import ./model { Story }
@@ -200,6 +201,23 @@ test "the retry follows the wait that was written" {
     result = run_command("run -p policy --deadline {deadline} deploy")
     expect result.stderr.contains("{verdict}\n")
     expect result.exit_code == 1 and Exec.calls.size == attempts
+  })
+}
+
+test "a time that's five hours behind UTC isn't retried five hours early" {
+  is_http_date = each(false, true)
+  with_tool(() => {
+    now = Clock.now()
+    written = if is_http_date {
+      "{time.format_http(now)}-0500"
+    } else {
+      "{time.format_ms(now)[..19].replace("T", " ")} UTC-05:00"
+    }
+
+    Exec.register("deploy", fails_with(1, "Retry-After: {written}\n"))
+    result = run_command("run -p policy --deadline 4h deploy")
+    expect result.exit_code == 1 and Exec.calls.size == 1
+    expect result.stderr.ends_with("(as the command asked) would miss the deadline\n")
   })
 }
 

@@ -162,6 +162,47 @@ test "an HTTP date is read as it's written, whatever punctuation follows it" (
   expect requested_by(written + any_punctuated_ending(), delivery) == max(ahead * 1s, 0s)
 }
 
+// Writes what a clock shows at `local`, in any form of date, and then UTC or GMT.
+fn any_date_and_zone(local: Moment) -> Text {
+  stamp = time.format_ms(local)
+  [weekday, day, month, year, clock, _] =
+    time.format_http(local).words().list() else panic("it has six words")
+
+  date = sim.one_of<Text>([
+    "{stamp[..10]}{sim.one_of(["T", " "])}{clock}{sim.one_of(["", ".000"])}",
+    "{weekday} {day} {month} {year} {clock}",
+    "Wednesday, {day}-{month}-{year[2..]} {clock}",
+    "Wed {month} {day.trim_prefix("0").pad_start(2)} {clock} {year}",
+  ])
+
+  "{date} {sim.one_of(["UTC", "GMT", "utc"])}"
+}
+
+type MinutesEast = Int where -1439 <= it <= 1439
+
+test "an offset straight after UTC or GMT is read, whatever punctuation follows it" (
+  ahead: SecondsAhead,
+  east: MinutesEast,
+  delivery: Delivery,
+) {
+  sign = if east == 0 { sim.one_of(["+", "-"]) } else if east > 0 { "+" } else { "-" }
+  hours = (east.abs() / 60).zero_pad(2)
+  offset = "{sign}{hours}{sim.one_of([":", ""])}{(east.abs() % 60).zero_pad(2)}"
+  written = any_date_and_zone(attempt_end + ahead * 1s + east * 1m) + offset
+  expect requested_by(written + any_punctuated_ending(), delivery) == max(ahead * 1s, 0s)
+}
+
+test "a time is ignored if any other offset follows UTC or GMT" (delivery: Delivery) {
+  amount = each("5", "05", "530", "5:30", "05:3", "05.30", "05000", "05:000", "24:00", "0560")
+  written = "{any_date_and_zone(attempt_end + 100h)}{sim.one_of(["+", "-"])}{amount}"
+  expect requested_by(written + any_punctuated_ending(), delivery) == 0s
+}
+
+test "an offset is never dropped because the time is too long" {
+  written = "2027-01-06 13:00:00.{"0".repeat(each(90..120))} {each("UTC", "GMT")}-05:00"
+  expect requested(["Retry-After: {written}\n"]) == if written.size <= 128 { 6h } else { 0s }
+}
+
 test "no part of a date or a time of day is taken for seconds" (
   ahead: SecondsAhead,
   delivery: Delivery,

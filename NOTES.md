@@ -2,7 +2,6 @@
 
 ## Open questions about the spec
 - **Is `06-Jan-2027` six seconds?** Its number is joined to letters and not to more digits, but it's part of a date. Rule 9 is taken to decide, so it's ignored. But `06-Okt-2027`, `6th-Jan-2027` and `2027-Q1` are still seconds, against that rule. Ignoring every number that's joined to a word would also lose a real request, such as `12/limit/5`.
-- **Is `2027-01-06 09:00:00 UTC-05:00` in UTC?** Taken as yes, since a timestamp is read whatever punctuation follows it. So is an HTTP date that goes on with `-0500` after its `GMT`, or with `(PST)` in place of it. If the command meant another zone, the wait is wrong by that much.
 - **With `wait-after "at 14"`, is `at 14:30` thirty seconds?** Rule 8 says so, as it would for `wait-after "error 429"` and `error 429:30`, but rule 9 says not. The wording is taken to say where the time begins, so it's thirty seconds.
 - **Should more ways to write a length be read?** `5-minute`, `5` and a tab before `minutes`, `2 months` and `1e3` are 5, 5, 2 and 1 seconds, and `.5s` is ignored, so the retry comes sooner than was meant. `5 minutes, 2 days left` is over two days. Each could be given a rule of its own.
 - **Should a requested wait have a ceiling when there's no deadline?** It has none, so a Unix time such as `Retry-After: 1799218800` is a wait of 57 years. retry could give up instead.
@@ -22,6 +21,7 @@
 9. A part of a date or of a time of day, joined to the rest by `-`, `:` or `/`, is never taken for a number of seconds.
 10. Error output that arrives within the grace after my command fails is passed on, and counts toward its class and its requested wait, unless I ask retry to stop.
 11. What a successful attempt leaves running never sees my piped input end early without a warning.
+12. A time with an offset straight after `UTC` or `GMT` is never read as if it had none.
 
 ## Other rules
 - The deadline doesn't stop an attempt that's running, since a deployment that's cut off halfway can do more harm than a late one.

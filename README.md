@@ -53,6 +53,7 @@ A command requests a wait by writing `Retry-After:`, or one of the policy's word
 | A length, in parts that may have spaces, commas or `and` between them | `1.5s`, `1m30s`, `2 minutes`, `1 second 250 millis`, `1 hour, 2 minutes and 5 seconds` |
 | An RFC 3339 timestamp. A space may stand for its `T`, and ` UTC` for its `Z`. | `2027-01-06T09:00:00Z`, `2027-01-06T10:00:00.5+01:00`, `2027-01-06 09:00:00 UTC` |
 | An HTTP date | `Wed, 06 Jan 2027 09:00:00 GMT`, `Wednesday, 06-Jan-27 09:00:00 GMT`, `Wed Jan  6 09:00:00 2027` |
+| Either of those with `UTC` or `GMT` for its zone, and an offset straight after that | `2027-01-06 09:00:00 UTC-05:00`, `Wed, 06 Jan 2027 09:00:00 GMT+0100` |
 
 The units are:
 - `ns`
@@ -69,8 +70,9 @@ A timestamp or an HTTP date is read whatever punctuation follows it. Other text 
 - Nor is a number that's joined by `-`, `:` or `/` to a month's English name or to an ISO week, as in `06-Jan-2027` and `2027-W01-3`.
 - Any other number with no known unit is seconds, as in `retry_after=12 limit=5`. That goes for `6 Jan 2027`, `5 pm`, `2 months` and `500µs` too.
 - A length ends before any later number that has no unit, so `30s, 2 tries left` is 30s.
-- The HTTP date that has no `GMT` is ignored if a word, a number or an offset comes next, since that may be another zone.
-- A time has to be shorter than 128 bytes, from its first digit or letter. The rest of a longer one isn't read.
+- A `+` or `-` and a digit, straight after `UTC` or `GMT`, begin an offset. Unless it's written like `-05:00` or `-0500`, the time is ignored, as with `GMT-5`. An offset that's set apart, as in `GMT -0500`, isn't read, so that time is in UTC.
+- The HTTP date that has no `GMT` is ignored if a word, a number or an offset comes next, since that may be another zone. `UTC` or `GMT` with an offset is the exception.
+- A time has to be shorter than 128 bytes, from its first digit or letter, and counting a sign after its `UTC`. The rest of a longer one isn't read.
 
 ## Running
 - **The deadline.** No attempt starts after `--deadline`, and if a wait would reach it, retry stops at once. A running attempt may finish. To limit one, run it under `timeout`, and give exit code 124 a class. If it reads the terminal, use `timeout --foreground`.
@@ -98,12 +100,12 @@ The numbers are those of the rules in NOTES.md. A proof says nothing of a run th
 **Warnings (7).** There's one warning for each class that has no failure left to decide, even if it takes several earlier classes to hide it, and none for any other. Every exit code from 1 to 255 and every signal counts as a possible failure. Each class that a warning blames is earlier and decides some of the hidden class's failures, and between them they match them all. `check` exits with 1 exactly when a policy that it could read has such a class, and `run` warns before its first attempt.
 - Only tested: putting those classes' names into the sentence, and writing it out.
 
-**Requested waits (8, 9).** Where the output is split never changes the wait that's found. That's the shortest wait which honors the time after every wording in all that was read. Of reading one such time, these are proved:
+**Requested waits (8, 9, 12).** Where the output is split never changes the wait that's found. That's the shortest wait which honors the time after every wording in all that was read. Of reading one such time, these are proved:
 - If it begins with a number that's joined by `-`, `:` or `/` to more digits, a month's English name or an ISO week, it's never taken for a length.
 - A valid timestamp that ends in `Z` or an offset such as `+01:00` is read as written, whatever punctuation follows it.
 - A whole number with one word or none is multiplied by the unit that the whole word names, or else is seconds. That's if no digit, space, `,`, `-`, `:`, `/` or decimal point comes next.
 
-The rest is only tested, on drawn times of every form: the length of each unit, turning seconds into a wait, fractions, lengths in several parts or with more text after them, other zones, HTTP dates, which characters may come before a time, and the limit of 128 bytes.
+The rest is only tested, on drawn times of every form: the length of each unit, turning seconds into a wait, fractions, lengths in several parts or with more text after them, other zones, offsets after `UTC` or `GMT`, HTTP dates, which characters may come before a time, and the limit of 128 bytes.
 
 **Input after a success (11).** Each success is followed by a step that hands the input over, and by a warning unless that step reports that all is well.
 - Only tested: that step itself, and that the rest arrives once and in order.

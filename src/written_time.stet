@@ -3,7 +3,7 @@ import time
 
 part proofs/written_time
 
-// How many bytes of a time are read, not counting its lead-in. The longest form of date takes 33.
+// How many bytes of a time are read, not counting its lead-in. The longest form of date takes 39.
 pub const value_size = 128
 
 const digits = ascii_set("0123456789")
@@ -123,6 +123,12 @@ fn without_cut_word(value: [u8]) -> [u8] {
 fn parse_http_date(line: [u8], now: Moment) -> Moment? {
   claim if has_digit_at(line, 0) { result is none }
 
+  word_start = min(line.find_bytes("utc") else line.size, line.find_bytes("gmt") else line.size)
+  word_end = word_start + "gmt".size
+  if has_offset_at(line, word_end) and parse_before_zone(line[..word_start], now) is some(local) {
+    return local - try time_ahead_of_utc(try offset_at(line, word_end))
+  }
+
   zoneless = line.first_items(zoneless_http_date_size)
   if time.parse_http(zoneless, now) is some(moment) {
     // This form means GMT, but git writes one like it that goes on to name another zone.
@@ -140,6 +146,17 @@ fn parse_http_date(line: [u8], now: Moment) -> Moment? {
   time.parse_http(line[..zone_start + 3], now)
 }
 
+// Reads an HTTP date that stops where its zone would begin, as if that were GMT.
+fn parse_before_zone(date: [u8], now: Moment) -> Moment? {
+  claim if has_digit_at(date, 0) or date.size == 0 { result is none }
+
+  time.parse_http(concat([date, "gmt"]), now) else time.parse_http(date.trim_end(), now)
+}
+
+fn time_ahead_of_utc(offset: [u8]) -> Duration? {
+  Moment.epoch() - try time.parse(concat(["1970-01-01t00:00:00", offset]))
+}
+
 // A timestamp's end is found by its shape, since the punctuation in it may also follow it.
 fn parse_timestamp(line: [u8]) -> Moment? {
   claim if simple_length(line) is not none { result is none }
@@ -149,17 +166,38 @@ fn parse_timestamp(line: [u8]) -> Moment? {
 
   has_fraction = (try line.get(date_and_time_size)) == '.'
   end = if has_fraction { line.skip(date_and_time_size + 1, digits) } else { date_and_time_size }
-  time.parse(concat([line[..end], try leading_zone(line[end..])]))
+  time.parse(concat([line[..end], try zone_at(line, end)]))
 }
 
-// Returns the zone that `text` begins with, as RFC 3339 writes it.
-fn leading_zone(text: [u8]) -> [u8]? {
-  if text.starts_with("z") or text.starts_with(" utc") { return "z".bytes }
-  if text.first() is not some('+' | '-') { return none }
+// Returns the zone that begins at `at`, as RFC 3339 writes it.
+fn zone_at(line: [u8], at: Size) -> [u8]? {
+  text = line[at..]
+  word_end = at + " utc".size
+  if (text.starts_with(" utc") or text.starts_with(" gmt")) and has_offset_at(line, word_end) {
+    return offset_at(line, word_end)
+  }
 
+  if text.starts_with("z") or text.starts_with(" utc") { return "z".bytes }
+  if text.first() is some('+' | '-') { leading_offset(text) } else { none }
+}
+
+// Returns the sign that `text` begins with, its digits, and any minutes after a colon.
+fn leading_offset(text: [u8]) -> [u8] {
   end = text.skip(1, digits)
   has_minutes = end == "+01".size and text.get(end) == ':' and has_digit_at(text, end + 1)
   text[..if has_minutes { text.skip(end + 1, digits) } else { end }]
+}
+
+// Whether the UTC or GMT before `at` goes on with an offset. A sign in the last byte that's read
+// counts as one, since a digit may follow it.
+fn has_offset_at(line: [u8], at: Size) -> Bool {
+  line.get(at) is some('+' | '-') and (has_digit_at(line, at + 1) or at + 1 == value_size)
+}
+
+// Returns the offset whose sign is at `at`, if it's written as -05:00 or as -0500.
+fn offset_at(line: [u8], at: Size) -> [u8]? {
+  offset = leading_offset(line[at..])
+  if offset is [_, _, _, ':', _, _] | [_, _, _, '0'..='9', _] { offset } else { none }
 }
 
 // Reads "30", "1.5s", "1m30s" or "2 minutes and 5 seconds". A number by itself is in seconds.

@@ -37,6 +37,20 @@ test "a policy is checked" {
   })
 }
 
+test "a policy that lists a signal that can't kill is refused" {
+  command = each("check -p policy", "run -p policy deploy")
+  with_tool(() => {
+    deploy_does([])
+    write_file("policy", "class killed\n  signal KILL STOP\n  retries 1\n")
+    expect run_command(command) == CommandResult {
+      exit_code: 125,
+      stderr: "retry: policy:2: signal `STOP` can't kill a command\n",
+    }
+
+    expect Exec.calls.is_empty()
+  })
+}
+
 test "a mistake on the command line isn't taken for the command's exit code" {
   with_tool(() => {
     expect run_command("check --polcy policy").exit_code == 125

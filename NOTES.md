@@ -7,7 +7,6 @@
 - **Should a requested wait have a ceiling when there's no deadline?** It has none, so a Unix time such as `Retry-After: 1799218800` is a wait of 57 years. retry could give up instead.
 - **Should `kill -INT` reach the command while retry is in a terminal's foreground?** It doesn't, and only ends the retries, since retry can't tell it from Ctrl-C. Sending both on would give the command each Ctrl-C twice.
 - **May a failed attempt's cleanup stop an orphan that isn't the command's?** It does, if the orphan comes from a child that retry inherited, as after `helper & exec retry …`. Telling them apart would take a second process between retry and the command.
-- **Should a policy be refused for a signal that can't kill, such as `STOP` or `CHLD`?** It's accepted, and counts as a possible failure. So a class that has only such a signal left to decide gets no warning.
 
 ## Rules that must always hold
 1. The first class that matches my command's failure decides what happens, however its error output was split across reads.

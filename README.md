@@ -37,7 +37,7 @@ The first class that matches a failure decides, and a failure that matches none 
 | Line | Meaning |
 |-|-|
 | `exit 1 64-78` | Exit codes. A script whose own child was killed exits with 128 plus the signal. |
-| `signal KILL 11` | Signals that killed the command itself |
+| `signal KILL 11` | Signals that killed the command itself. STOP, TSTP, TTIN, TTOU, CONT, CHLD, URG and WINCH can't kill, so a policy that lists one is refused. |
 | `phrase "text"` | Text anywhere in the attempt's error output. The case of ASCII letters is ignored. |
 | `permanent` | Never retry. Each class has either this or `retries`. |
 | `retries 3` | The allowance: how many of this class's failures are retried in the whole run |
@@ -97,8 +97,8 @@ The numbers are those of the rules in NOTES.md. A proof says nothing of a run th
 
 **Delays (6).** A class's first delay is the policy's. Each next one is the last times its growth, rounded up to a microsecond, as far as its ceiling. So a delay never shrinks, and other classes and requested waits don't change it. Every retry follows a whole sleep of exactly that delay or the requested wait, whichever is longer.
 
-**Warnings (7).** There's one warning for each class that has no failure left to decide, even if it takes several earlier classes to hide it, and none for any other. Every exit code from 1 to 255 and every signal counts as a possible failure. Each class that a warning blames is earlier and decides some of the hidden class's failures, and between them they match them all. `check` exits with 1 exactly when a policy that it could read has such a class, and `run` warns before its first attempt.
-- Only tested: putting those classes' names into the sentence, and writing it out.
+**Warnings (7).** There's one warning for each class that has no failure left to decide, even if it takes several earlier classes to hide it, and none for any other. Every exit code from 1 to 255 and every signal that a policy may list counts as a possible failure. Each class that a warning blames is earlier and decides some of the hidden class's failures, and between them they match them all. `check` exits with 1 exactly when a policy that it could read has such a class, and `run` warns before its first attempt.
+- Only tested: that those are the signals that can kill, putting the blamed classes' names into the sentence, and writing it out.
 
 **Requested waits (8, 9, 12).** Where the output is split never changes the wait that's found. That's the shortest wait which honors the time after every wording in all that was read. Of reading one such time, these are proved:
 - If it begins with a number that's joined by `-`, `:` or `/` to more digits, a month's English name or an ISO week, it's never taken for a length.

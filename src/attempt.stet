@@ -2,8 +2,7 @@
 import exec
 import system
 import tasks
-import unix
-import ./classes { Delay, Ending, FailureCode, decides, matches }
+import ./classes { Delay, Ending, FailureCode, FatalSignal, decides, matches }
 import ./error_stream { ErrorStream }
 import ./feeder
 import ./input { Input, InputLost }
@@ -171,7 +170,7 @@ fn ending_of(end: exec.StopResult) -> Ending? {
   match end {
     :exited(0) => none
     :exited(code) => :exited(FailureCode.of(code) else panic("an exit code is one byte"))
-    :killed(number) => :killed(unix.SignalNumber.of(number) else panic("Linux has 64 signals"))
+    :killed(number) => :killed(FatalSignal.of(number) else panic("only these signals can kill"))
     :gone | :timed_out => panic("the command is waited for once, and until it ends")
   }
 }

@@ -4,8 +4,12 @@ import ./phrases { Phrase, Search, mentions }
 
 pub type FailureCode = Int where 1 <= it <= 255
 
+// The others are CHLD, CONT, STOP, TSTP, TTIN, TTOU and URG, which are 17 to 23, and WINCH. They're
+// ignored, or they suspend or resume a process.
+pub type FatalSignal = unix.SignalNumber where it is not 17..=23 | 28
+
 // How a failed attempt ended.
-pub type Ending = exited(FailureCode) | killed(unix.SignalNumber)
+pub type Ending = exited(FailureCode) | killed(FatalSignal)
 
 pub type Delay = Duration where it >= 0s
 pub type Factor = Decimal(2)

@@ -2,7 +2,7 @@
 //
 // More output can only make more classes match. So a class has its best chance when the output is
 // just one of its own phrases, and it's enough to try each of those with each ending.
-import ./classes { Class, Ending, decides, matches, matches_output }
+import ./classes { Class, Ending, FatalSignal, decides, matches, matches_output }
 import ./phrases { mentions }
 
 pub type Reach =
@@ -116,11 +116,12 @@ fn all_endings() -> List<Ending> {
   claim every ending: Ending { result.has(ending) }
 
   exits = List.filled_by(255, at => Ending.exited(at + 1))
-  signals = List.filled_by(64, at => Ending.killed(at + 1))
+  numbers = List.filled_by(64, at => at + 1)
+  signals = numbers.filter_map(number => FatalSignal.of(number).map(fatal => Ending.killed(fatal)))
   prove every ending: Ending {
     match ending {
       :exited(code) => exits[code - 1] == ending
-      :killed(number) => signals[number - 1] == ending
+      :killed(number) => numbers[number - 1] == number and signals.has(ending)
     }
   }
 

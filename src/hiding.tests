@@ -23,8 +23,8 @@ test "several classes can hide one together" {
   expect hiders_of_last(["exit 1", "exit 7", "exit 2", "exit 1 2"]) == [0, 2]
   expect hiders_of_last(["exit 1", "phrase a", "exit 2; phrase b", "exit 1 2; phrase a; phrase b"])
     == [0, 1, 2]
-  expect hiders_of_last(["exit 1-255", "signal {List.filled_by(64, n => "{n + 1}").join(" ")}", ""])
-    == [0, 1]
+  signals = List.filled_by(64, n => n + 1).filter(number => number is not 17..=23 | 28)
+  expect hiders_of_last(["exit 1-255", "signal {signals.map(n => "{n}").join(" ")}", ""]) == [0, 1]
 }
 
 test "a class that's hidden itself isn't blamed" {

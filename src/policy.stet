@@ -2,7 +2,9 @@
 import shlex
 import time
 import unix
-import ./classes { Allowance, Class, Delay, Ending, Factor, FailureCode, Growth, Treatment }
+import ./classes {
+  Allowance, Class, Delay, Ending, Factor, FailureCode, FatalSignal, Growth, Treatment,
+}
 import ./phrases { Phrase }
 
 // `wait_markers` are the phrases, besides the standard one, after which a command names a wait.
@@ -139,7 +141,8 @@ fn Line.exit_codes(self, value: Str) -> List<Ending> {
 fn parse_code(digits: Str) -> FailureCode? { FailureCode.of(try digits.parse_digits(10)) }
 
 fn Line.signal(self, value: Str) -> Ending {
-  :killed(parse_signal(value) else fail @mistake("`{value}` isn't a signal"))
+  number = parse_signal(value) else fail @mistake("`{value}` isn't a signal")
+  :killed(FatalSignal.of(number) else fail @mistake("signal `{value}` can't kill a command"))
 }
 
 // Reads KILL, SIGKILL or 9.

@@ -1,12 +1,7 @@
 # Notes
 
 ## Open questions about the spec
-- **Is `06-Jan-2027` six seconds?** Its number is joined to letters and not to more digits, but it's part of a date. Rule 9 is taken to decide, so it's ignored. But `06-Okt-2027`, `6th-Jan-2027` and `2027-Q1` are still seconds, against that rule. Ignoring every number that's joined to a word would also lose a real request, such as `12/limit/5`.
-- **With `wait-after "at 14"`, is `at 14:30` thirty seconds?** Rule 8 says so, as it would for `wait-after "error 429"` and `error 429:30`, but rule 9 says not. The wording is taken to say where the time begins, so it's thirty seconds.
-- **Should more ways to write a length be read?** `5-minute`, `5` and a tab before `minutes`, `2 months` and `1e3` are 5, 5, 2 and 1 seconds, and `.5s` is ignored, so the retry comes sooner than was meant. `5 minutes, 2 days left` is over two days. Each could be given a rule of its own.
-- **Should a requested wait have a ceiling when there's no deadline?** It has none, so a Unix time such as `Retry-After: 1799218800` is a wait of 57 years. retry could give up instead.
-- **Should `kill -INT` reach the command while retry is in a terminal's foreground?** It doesn't, and only ends the retries, since retry can't tell it from Ctrl-C. Sending both on would give the command each Ctrl-C twice.
-- **May a failed attempt's cleanup stop an orphan that isn't the command's?** It does, if the orphan comes from a child that retry inherited, as after `helper & exec retry …`. Telling them apart would take a second process between retry and the command.
+None.
 
 ## Rules that must always hold
 1. The first class that matches my command's failure decides what happens, however its error output was split across reads.
@@ -17,7 +12,7 @@
 6. A retry never comes sooner than the command asked, or than its class's delay.
 7. I'm warned about a class exactly when earlier ones leave it no failure to decide.
 8. A wait in a form that README.md gives is read as written, wherever the output is split across reads.
-9. A part of a date or of a time of day, joined to the rest by `-`, `:` or `/`, is never taken for a number of seconds.
+9. A number that's joined to more in one of the ways that README.md lists, counted from where the wording ends, is never taken for a number of seconds.
 10. Error output that arrives within the grace after my command fails is passed on, and counts toward its class and its requested wait, unless I ask retry to stop.
 11. What a successful attempt leaves running never sees my piped input end early without a warning.
 12. A time with an offset straight after `UTC` or `GMT` is never read as if it had none.
@@ -26,6 +21,9 @@
 - The deadline doesn't stop an attempt that's running, since a deployment that's cut off halfway can do more harm than a late one.
 - An attempt is alive while something that it started is. What a failed attempt leaves running is stopped. What a successful one leaves running, such as a server, is left alone.
 - A command requests a wait by writing `Retry-After:` and a time to its error output. A policy can add other wordings.
+- Rule 9 covers no other joined number. So `06-Jan-2027` is ignored, while `06-Okt-2027`, `6th-Jan-2027` and `2027-Q1` are seconds, as is the 30 of `at 14:30` with `wait-after "at 14"`.
+- A length is only read in the forms that README.md gives. A zone in brackets isn't read, even if it has an offset, so rule 12 doesn't cover it.
+- A requested wait has no ceiling but the deadline.
 - A failure that no class matches isn't retried. A last class with no conditions catches everything.
 - A class needs one of its exit codes or signals, if it lists any, and one of its phrases, if it lists any.
 - If standard input is a pipe, a retry reads the same bytes again, since one that got only the unread rest could succeed at half a job. So retry reads the pipe even if the command wouldn't have.
@@ -39,9 +37,9 @@
 - What leftovers write while they're being stopped counts toward the class too. If they keep the error output open after a success, it's read for up to a second, and then a `cat` stays behind to copy it.
 - If a request to stop cuts the wait for late error output short, leftovers still get their whole grace after SIGTERM.
 - Leftovers all get SIGTERM together, whatever their depth, and then SIGCONT in case they're suspended. A helper that one starts afterward only gets it if its parent ends first.
-- A failed attempt's leftovers are stopped even if no retry follows. Children that this process already had, such as the tee in `2> >(tee log)`, are spared, but orphans of theirs can't be told from the command's. Work that the command hands to a daemon isn't followed.
+- A failed attempt's leftovers are stopped even if no retry follows. Children that this process already had, such as the tee in `2> >(tee log)`, are spared, but orphans of theirs can't be told from the command's, and may be stopped. Work that the command hands to a daemon isn't followed.
 - After a request to stop, the command gets as long as it needs. Unless it succeeds, retry then ends by that signal. Either way, a stalled reader of standard error gets 5 more seconds, and loses the rest. If retry is killed with SIGKILL, so is the command, but not its children, and any of them may first see a piped input end early.
-- While retry is in a terminal's foreground, SIGINT and SIGQUIT are taken to come from the keyboard, which has signaled the command too, so they aren't sent again. If the command has moved to a process group of its own, as `timeout` does, they're sent to that group.
+- While retry is in a terminal's foreground, SIGINT and SIGQUIT are taken to come from the keyboard, which has signaled the command too, so they aren't sent again, and `kill -INT` only ends the retries. If the command has moved to a process group of its own, as `timeout` does, they're sent to that group.
 - A file on standard input is given to each attempt from the caller's position, which doesn't move. If a pipe or a socket there fails, the attempt is stopped and the exit code is 125.
 - If standard error is closed or its disk is full, messages are dropped and the retries go on.
 - The command gets retry's environment, apart from variables whose names begin with STET_.

@@ -45,7 +45,7 @@ The first class that matches a failure decides, and a failure that matches none 
 | `wait-after "text"` | Before the first class: another way for the command to say `Retry-After:` |
 
 ## Requested waits
-A command requests a wait by writing `Retry-After:`, or one of the policy's wordings, and then a time to its error output. The retry comes after that wait or the class's delay, whichever is longer. The time is on the same line, and spaces, tabs, `:`, `=` and quotes may come before it. The case of letters is ignored.
+A command requests a wait by writing `Retry-After:`, or one of the policy's wordings, and then a time to its error output. The retry comes after that wait or the class's delay, whichever is longer. The wait has no ceiling but the deadline, so with none, a Unix time such as `Retry-After: 1799218800` is a wait of 57 years. The time is on the same line, and spaces, tabs, `:`, `=` and quotes may come before it. The case of letters is ignored.
 
 | Form | Examples |
 |-|-|
@@ -68,17 +68,20 @@ A timestamp or an HTTP date is read whatever punctuation follows it. Other text 
 - A time that can't be read is ignored.
 - A number that's joined straight to more digits by `-`, `:`, `,` or `/`, and doesn't begin a timestamp that can be read, is no request. So `2020-01-06`, a timestamp with no zone, `14:30`, `5-10 seconds` and `1,500 ms` are ignored.
 - Nor is a number that's joined by `-`, `:` or `/` to a month's English name or to an ISO week, as in `06-Jan-2027` and `2027-W01-3`.
-- Any other number with no known unit is seconds, as in `retry_after=12 limit=5`. That goes for `6 Jan 2027`, `5 pm`, `2 months` and `500µs` too.
-- A length ends before any later number that has no unit, so `30s, 2 tries left` is 30s.
+- Those joins are counted from where the wording ends. So with `wait-after "at 14"`, `at 14:30` is 30 seconds.
+- Any other number with no known unit is seconds, as in `retry_after=12 limit=5`. That goes for the first number of `6 Jan 2027`, `06-Okt-2027`, `6th-Jan-2027`, `2027-Q1`, `5 pm`, `2 months` and `500µs` too.
+- No other way to write a length is read. So `5-minute`, or a tab between `5` and `minutes`, is 5 seconds, `1e3` is 1 second, and `.5s` is ignored.
+- A length ends before any later number that has no unit, so `30s, 2 tries left` is 30s. But `5 minutes, 2 days left` is over two days.
 - A `+` or `-` and a digit, straight after `UTC` or `GMT`, begin an offset. Unless it's written like `-05:00` or `-0500`, the time is ignored, as with `GMT-5`. An offset that's set apart, as in `GMT -0500`, isn't read, so that time is in UTC.
 - The HTTP date that has no `GMT` is ignored if a word, a number or an offset comes next, since that may be another zone. `UTC` or `GMT` with an offset is the exception.
+- A zone in brackets isn't read, so `Wed Jan  6 09:00:00 2027 (PST)` is in UTC, and so is that date with `(GMT-0800)`.
 - A time has to be shorter than 128 bytes, from its first digit or letter, and counting a sign after its `UTC`. The rest of a longer one isn't read.
 
 ## Running
 - **The deadline.** No attempt starts after `--deadline`, and if a wait would reach it, retry stops at once. A running attempt may finish. To limit one, run it under `timeout`, and give exit code 124 a class. If it reads the terminal, use `timeout --foreground`.
 - **Late error output.** After a failure, the error output is read until it closes, or for as long as `--grace` (5s) and at least a second. So give a slow filter, as in `exec 2> >(stamp)`, a grace that's long enough. What it still holds after that may be lost, and a later class may then retry a permanent failure. A silent process that keeps the output open costs the whole wait too. A request to stop cuts it to its first second. retry reads at most 4 MiB ahead of its own reader, so a stalled reader can use the time up.
-- **Processes left running** by a failed attempt get SIGTERM after that wait, and SIGKILL after another whole `--grace`. If one can't be killed, there's no retry. A successful attempt's are left alone.
-- **Signals.** SIGTERM, SIGINT, SIGHUP and SIGQUIT reach the command, and end the retries. In a terminal's foreground, SIGINT and SIGQUIT only reach it if they come from the keyboard.
+- **Processes left running** by a failed attempt get SIGTERM after that wait, and SIGKILL after another whole `--grace`. If one can't be killed, there's no retry. A successful attempt's are left alone. A child that retry inherited, as after `helper & exec retry …`, is spared, but its orphan may be stopped as if the attempt had left it.
+- **Signals.** SIGTERM, SIGINT, SIGHUP and SIGQUIT reach the command, and end the retries. In a terminal's foreground, SIGINT and SIGQUIT only reach it if they come from the keyboard, so there `kill -INT` only ends the retries.
 - **Input.** Every attempt gets the same standard input, unless that's a terminal or another character device, or a file that changes. A pipe is read ahead and kept in memory. So, as with ssh, add `< /dev/null` inside `… | while read`.
 - **Input after a success.** What the attempt leaves running gets all the rest of a piped input, including what earlier attempts read. A process named `exe --feed-leftovers` stays behind to feed it, until the input ends or nothing holds it any more. retry only waits to give that process what it has in memory, which takes about a second for each gigabyte. If the rest can't be handed on, there's a warning, and the exit code is still 0.
 - **The exit code** is the last attempt's, or 128 plus its signal. It's 125 if retry itself failed, 126 if the command can't be run and 127 if it wasn't found.

@@ -263,6 +263,33 @@ test "what isn't a time in the future asks for no wait" {
   ]) == 0s
 }
 
+test "text in no form of its own is read as README.md's limits say" {
+  (written, wait) = each(
+    ("06-Jan-2027", 0s),
+    ("06-Okt-2027", 6s),
+    ("6th-Jan-2027", 6s),
+    ("2027-Q1", 2027s),
+    ("5-minute", 5s),
+    ("5\tminutes", 5s),
+    ("2 months", 2s),
+    ("1e3", 1s),
+    (".5s", 0s),
+    ("5 minutes, 2 days left", 48h + 5m),
+    ("1799218800", 1_799_218_800s),
+    ("Wed Jan  6 13:00:00 2027 (PST)", 1h),
+    ("Wed Jan  6 13:00:00 2027 (GMT-0800)", 1h),
+    ("Wed, 06 Jan 2027 13:00:00 GMT -0500", 1h),
+  )
+
+  expect requested(["Retry-After: {written}"]) == wait
+}
+
+test "a time begins where the wording ends" {
+  var requests = Requests.new(["at 14"], attempt_end)
+  requests.add("try again at 14:30")
+  expect requests.finish(attempt_end) == 30s
+}
+
 test "the longest request counts" {
   expect requested(["Retry-After: 5\nRetry-After: 90\ntry again in 1m"]) == 90s
   expect requested([

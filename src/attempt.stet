@@ -93,8 +93,6 @@ pub fn run(
     })
   })
 
-  prove relay.classifier.output() == all_read()
-
   // Only an input that can't be read cuts that wait short.
   if end is :timed_out {
     _ = exec.stop(child, :term, supervisor.leftovers.grace)

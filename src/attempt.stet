@@ -45,6 +45,7 @@ pub fn run(
       none => last exec.wait_for_end returned :exited(0)
       some(:exited(code)) => last exec.wait_for_end returned :exited(real) and real == code
       some(:killed(number)) => last exec.wait_for_end returned :killed(real) and real == number
+      some(:cut_off(_)) => false
     }
   }
 

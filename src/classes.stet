@@ -1,5 +1,6 @@
 // Failure classes, and the rule that says which of them a failure belongs to.
 import unix
+import ./limits { Limit }
 import ./phrases { Phrase, Search, mentions }
 
 pub type FailureCode = Int where 1 <= it <= 255
@@ -8,8 +9,8 @@ pub type FailureCode = Int where 1 <= it <= 255
 // ignored, or they suspend or resume a process.
 pub type FatalSignal = unix.SignalNumber where it is not 17..=23 | 28
 
-// How a failed attempt ended.
-pub type Ending = exited(FailureCode) | killed(FatalSignal)
+// How a failed attempt ended. One that was cut off has no exit code or signal of its own.
+pub type Ending = exited(FailureCode) | killed(FatalSignal) | cut_off(Limit)
 
 pub type Delay = Duration where it >= 0s
 pub type Factor = Decimal(2)
@@ -98,15 +99,17 @@ pub fn Ending.describe(self) -> Text {
       "was killed by SIG{kind.name.upper_ascii()}"
     }
     :killed(number) => "was killed by signal {number}"
+    :cut_off(limit) => limit.wording
   }
 }
 
-// The code that a shell would report.
+// The code that a shell would report, or timeout if it was cut off.
 pub fn Ending.exit_code(self) -> u8 {
   claim result != 0
 
   match self {
     :exited(code) => u8(code)
     :killed(number) => u8(128 + number)
+    :cut_off(_) => 124
   }
 }

@@ -3,6 +3,8 @@ fn classify(ending: Ending, pieces: [Str]) -> Text? {
     Class { name: "usage", endings: [:exited(2), :exited(64)], treatment: :permanent },
     Class { name: "busy", endings: [:exited(1)], phrases: ["503", "busy"], treatment: :permanent },
     Class { name: "crash", endings: [:killed(11)], treatment: :permanent },
+    Class { name: "stopped", endings: [:exited(124), :killed(15)], treatment: :permanent },
+    Class { name: "quiet", endings: [:exited(5), :cut_off(:silence)], treatment: :permanent },
     Class { name: "network", phrases: ["timed out"], treatment: :permanent },
   ]
 
@@ -23,7 +25,8 @@ test "a class needs one of its endings and one of its phrases" {
 }
 
 test "a class with no endings takes any of them" {
-  expect classify(each(:exited(255), :killed(9)), ["timed", " out"]) == "network"
+  expect classify(each(:exited(255), :killed(9), :cut_off(:timeout)), ["timed", " out"])
+    == "network"
 }
 
 test "a signal isn't an exit code" {
@@ -31,6 +34,12 @@ test "a signal isn't an exit code" {
   expect classify(each(:exited(11), :exited(139), :killed(2)), []) is none
 }
 
+test "a limit is an ending of its own" {
+  expect classify(each(:cut_off(:silence), :exited(5)), []) == "quiet"
+  expect classify(:cut_off(:timeout), []) is none
+}
+
 expect Ending.killed(11).describe() == "was killed by SIGSEGV"
 expect Ending.killed(32).describe() == "was killed by signal 32"
 expect Ending.killed(9).exit_code() == 137
+expect Ending.cut_off(:silence).exit_code() == 124

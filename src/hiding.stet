@@ -118,14 +118,16 @@ fn all_endings() -> List<Ending> {
   exits = List.filled_by(255, at => Ending.exited(at + 1))
   numbers = List.filled_by(64, at => at + 1)
   signals = numbers.filter_map(number => FatalSignal.of(number).map(fatal => Ending.killed(fatal)))
+  limits: List<Ending> = [:cut_off(:timeout), :cut_off(:silence)]
   prove every ending: Ending {
     match ending {
       :exited(code) => exits[code - 1] == ending
       :killed(number) => numbers[number - 1] == number and signals.has(ending)
+      :cut_off(_) => limits.has(ending)
     }
   }
 
-  exits + signals
+  exits + signals + limits
 }
 
 // The class at `index` is hidden by those at `takers`.

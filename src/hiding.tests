@@ -23,8 +23,16 @@ test "several classes can hide one together" {
   expect hiders_of_last(["exit 1", "exit 7", "exit 2", "exit 1 2"]) == [0, 2]
   expect hiders_of_last(["exit 1", "phrase a", "exit 2; phrase b", "exit 1 2; phrase a; phrase b"])
     == [0, 1, 2]
-  signals = List.filled_by(64, n => n + 1).filter(number => number is not 17..=23 | 28)
-  expect hiders_of_last(["exit 1-255", "signal {signals.map(n => "{n}").join(" ")}", ""]) == [0, 1]
+  expect hiders_of_last(["limit silence", "limit timeout", "limit timeout silence; phrase a"])
+    == [0, 1]
+}
+
+test "a catch-all is only hidden if both limits are taken too" {
+  numbers = List.filled_by(64, n => n + 1).filter(number => number is not 17..=23 | 28)
+  signals = "signal {numbers.map(n => "{n}").join(" ")}"
+  expect hiders_of_last(["exit 1-255", signals, "limit timeout silence", ""]) == [0, 1, 2]
+  expect hiders_of_last(["exit 1-255", signals, ""]) is none
+  expect hiders_of_last(["exit 1-255", signals, each("limit timeout", "limit silence"), ""]) is none
 }
 
 test "a class that's hidden itself isn't blamed" {

@@ -95,6 +95,36 @@ test "each hidden class gets a warning that names the classes that hide it" {
   })
 }
 
+const hangs_policy = """
+  class quiet
+    limit silence
+    retries 1
+    delay 10ms
+  class slow
+    limit timeout
+    retries 1
+    delay 10ms
+  """
+
+test "a class for limits is checked like any other" {
+  with_tool(() => {
+    write_file(
+      "hidden",
+      "{hangs_policy}\nclass hung\nlimit timeout silence\nphrase connecting\nretries 1",
+    )
+    expect run_command("check -p hidden") == CommandResult {
+      exit_code: 1,
+      stderr: "retry: warning: class hung can never decide: it's completely hidden by quiet, slow\n",
+    }
+
+    write_file("bad", "class late\n  limit deadline\n  retries 1\n")
+    expect run_command("check -p bad") == CommandResult {
+      exit_code: 125,
+      stderr: "retry: bad:2: `deadline` isn't `timeout` or `silence`\n",
+    }
+  })
+}
+
 // Has the next runs of `deploy` play these scripts, and any later ones succeed.
 fn deploy_does(scripts: [Script]) {
   Exec.register("deploy", Script {})

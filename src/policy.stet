@@ -5,6 +5,7 @@ import unix
 import ./classes {
   Allowance, Class, Delay, Ending, Factor, FailureCode, FatalSignal, Growth, Treatment,
 }
+import ./limits { Limit }
 import ./phrases { Phrase }
 
 // `wait_markers` are the phrases, besides the standard one, after which a command names a wait.
@@ -70,6 +71,7 @@ fn Draft.apply(edit self, line: Line) {
   match line.keyword {
     "exit" => for value in line.some_values() { @endings.append(line.exit_codes(value)) }
     "signal" => for value in line.some_values() { @endings.push(line.signal(value)) }
+    "limit" => for value in line.some_values() { @endings.push(line.limit(value)) }
     "phrase" => @phrases.push(line.phrase())
     "permanent" => {
       if not line.values.is_empty() { fail line.mistake("`permanent` takes no value") }
@@ -149,6 +151,10 @@ fn Line.signal(self, value: Str) -> Ending {
 fn parse_signal(value: Str) -> unix.SignalNumber? {
   if value.parse_digits(10) is some(number) { return unix.SignalNumber.of(number) }
   unix.SignalKind.from_name(value.lower_ascii().trim_prefix("sig"))?.number
+}
+
+fn Line.limit(self, value: Str) -> Ending {
+  :cut_off(Limit.from_name(value) else fail @mistake("`{value}` isn't `timeout` or `silence`"))
 }
 
 fn Line.phrase(self) -> Phrase {

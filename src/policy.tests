@@ -5,11 +5,13 @@ test "every keyword is read" {
     # The order matters.
     class usage
       exit 2 64-66  # from sysexits.h
+      limit silence
       permanent
 
     class "busy service"
       exit 1
       signal KILL sigterm 32
+      limit timeout silence
       phrase "Service Unavailable"
       phrase '#503'
       retries 5
@@ -22,12 +24,19 @@ test "every keyword is read" {
   expect parse(text).classes == [
     Class {
       name: "usage",
-      endings: [:exited(2), :exited(64), :exited(65), :exited(66)],
+      endings: [:exited(2), :exited(64), :exited(65), :exited(66), :cut_off(:silence)],
       treatment: :permanent,
     },
     Class {
       name: "busy service",
-      endings: [:exited(1), :killed(9), :killed(15), :killed(32)],
+      endings: [
+        :exited(1),
+        :killed(9),
+        :killed(15),
+        :killed(32),
+        :cut_off(:timeout),
+        :cut_off(:silence),
+      ],
       phrases: ["Service Unavailable", "#503"],
       treatment: :retry(Allowance { retries: 5, first_delay: 250ms, growth: 1.5, max_delay: 90s }),
     },
@@ -70,6 +79,10 @@ test "a bad line is refused, and not skipped" {
     ("exit 9-3", "is backward"),
     ("signal 65", "isn't a signal"),
     ("signal KIL", "isn't a signal"),
+    ("limit", "needs at least one value"),
+    ("limit deadline", "`deadline` isn't `timeout` or `silence`"),
+    ("limit timeout 30s", "`30s` isn't `timeout` or `silence`"),
+    ("limit Timeout", "isn't `timeout` or `silence`"),
     ("phrase too busy", "in quotes"),
     ("phrase ''", "can't be empty"),
     ("phrase can't", "isn't finished"),
@@ -88,6 +101,7 @@ test "a bad line is refused, and not skipped" {
 }
 
 test "no value makes it panic" (value: Text) {
-  keyword = each("class", "exit", "signal", "phrase", "retries", "delay", "growth", "max-delay")
+  keyword =
+    each("class", "exit", "signal", "limit", "phrase", "retries", "delay", "growth", "max-delay")
   _ = mistake_in("class a\n{keyword} {value}")
 }

@@ -50,7 +50,7 @@ def test_a_last_class_is_hidden_exactly_if_no_signal_that_kills_is_left(left_out
     listed = " ".join(str(number) for number in FATAL if number != left_out)
     warning = (1, "retry: warning: class 2 can never decide: it's completely hidden by 0, 1\n")
     expected = (0, "") if left_out in FATAL else warning
-    assert check("exit 1-255", f"signal {listed}", "") == expected, left_out
+    assert check("exit 1-255", f"signal {listed}\nlimit timeout silence", "") == expected, left_out
 
 
 FATAL = [number for number in range(1, 65) if can_kill(number)]

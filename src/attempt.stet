@@ -7,18 +7,26 @@ import ./error_stream { ErrorStream }
 import ./feeder
 import ./input { Input, InputLost }
 import ./leftovers { Leftovers }
+import ./limits { Limit, Limits }
 import ./phrases { Phrase, mentions }
 import ./pipes { all_read }
 import ./policy { Policy }
 import ./relay { Relay }
 import ./requests { all_markers, honors }
 import ./supervisor { Supervisor }
+import ./watch
 
 // How long output may go on arriving after the command has exited, as it does through a tee.
 const settle_time = 1s
 
 // `phrase` is the one that put the failure in its class, if the class has phrases.
-pub data Failure { ending: Ending, class_index: Size?, phrase: Phrase?, requested_wait: Delay }
+pub data Failure {
+  ending: Ending,
+  class_index: Size?,
+  phrase: Phrase?,
+  requested_wait: Delay,
+  has_survivor: Bool,  // The command, or something that it started, couldn't be killed.
+}
 
 // Something that no retry would mend.
 pub type Trouble = not_runnable | not_started(system.FsError)
@@ -27,6 +35,7 @@ pub type Trouble = not_runnable | not_started(system.FsError)
 pub fn run(
   command: Command,
   policy: Policy,
+  limits: Limits,
   edit input: Input,
   edit supervisor: Supervisor,
   edit errors: ErrorStream,
@@ -39,13 +48,18 @@ pub fn run(
   claim if succeeds and result is not none { Leftovers.are_gone called }
   claim before Leftovers.are_gone(_) { exec.wait_for_end called }
 
-  // It has succeeded exactly when it exited with 0, and a failure has the command's own ending.
+  // It has succeeded exactly when it exited with 0 and wasn't cut off. Any other failure has the
+  // command's own ending.
+  claim if succeeds {
+    (result?.ending is some(:cut_off(_))) == Supervisor.cut_off called
+  }
+
   claim if succeeds {
     match result?.ending {
       none => last exec.wait_for_end returned :exited(0)
       some(:exited(code)) => last exec.wait_for_end returned :exited(real) and real == code
       some(:killed(number)) => last exec.wait_for_end returned :killed(real) and real == number
-      some(:cut_off(_)) => false
+      some(:cut_off(limit)) => last watch.run returned :reached(real) and real == limit
     }
   }
 
@@ -88,35 +102,40 @@ pub fn run(
   (child, feed) = input.connect(stream => start(command, stream))
   pipe = Exec.stream(child, :error) else panic("the error output is a pipe")
   var relay = Relay.new(pipe, policy)
-  (_, end) = supervisor.attend(child.id(), () => {
-    input.feed_during(feed, () => {
-      tasks.race(() => relay.run_until_canceled(edit errors), () => exec.wait_for_end(child))
-    })
+  event = supervisor.attend(child.id(), () => {
+    input.feed_during(feed, () => watch.run(child, limits, edit relay, edit errors))
   })
 
-  // Only an input that can't be read cuts that wait short.
-  if end is :timed_out {
-    _ = exec.stop(child, :term, supervisor.leftovers.grace)
-    clean_up(edit relay, edit supervisor.leftovers, edit errors)
-    fail InputLost {}
+  ended_at = Clock.monotonic()
+  ending: Ending = match event {
+    :ended(:exited(0)) => {
+      if not input.hand_over(feed) { errors.say(feeder.warning) }
+      relay.settle(settle_time, edit errors)
+      _ = supervisor.until_stopped(() => errors.flush())
+      relay.hand_over(edit errors)
+      return none
+    }
+    :ended(end) => {
+      await_late_output(ended_at, edit relay, edit supervisor, edit errors)
+      clean_up(edit relay, edit supervisor.leftovers, edit errors)
+      ending_of(end)
+    }
+    :reached(limit) => {
+      errors.say("the attempt {limits.describe(limit)}: cutting it off")
+      cut_off(child.id(), edit relay, edit supervisor, edit errors)
+      await_late_output(ended_at, edit relay, edit supervisor, edit errors)
+      relay.finish(edit errors)
+      :cut_off(limit)
+    }
+    // Only an input that can't be read cuts the watch short.
+    :canceled => {
+      _ = exec.stop(child, :term, supervisor.leftovers.grace)
+      clean_up(edit relay, edit supervisor.leftovers, edit errors)
+      fail InputLost {}
+    }
   }
 
-  if end is :exited(0) and not input.hand_over(feed) { errors.say(feeder.warning) }
-  relay.settle(settle_time, edit errors)
-
-  ending = ending_of(end) else {
-    _ = supervisor.until_stopped(() => errors.flush())
-    relay.hand_over(edit errors)
-    return none
-  }
-
-  // A slow filter may still hold the words that decide the class, so it gets the rest of the grace.
-  extra_time = supervisor.leftovers.grace - settle_time
-  if extra_time > 0s {
-    supervisor.until_stopped(() => relay.settle(extra_time, edit errors))
-  }
-
-  clean_up(edit relay, edit supervisor.leftovers, edit errors)
+  has_survivor = supervisor.leftovers.any_remain(child.id())
 
   // The classifier has had what was read while the command ran, and all that came after.
   prove relay.classifier.output() == all_read()
@@ -127,7 +146,7 @@ pub fn run(
     none
   }
 
-  Failure { ending, class_index, phrase, requested_wait: relay.requested_wait() }
+  Failure { ending, class_index, phrase, requested_wait: relay.requested_wait(), has_survivor }
 }
 
 fn start(command: Command, input: exec.Stdio) -> exec.Child {
@@ -148,6 +167,42 @@ fn start(command: Command, input: exec.Stdio) -> exec.Child {
   }
 }
 
+// A slow filter may still hold the words that decide the class, so it gets the whole grace. A
+// request to stop cuts that to the time to settle.
+fn await_late_output(
+  failed_at: MonotonicTime,
+  edit relay: Relay,
+  edit supervisor: Supervisor,
+  edit errors: ErrorStream,
+) {
+  claim relay.classifier.output() == (old relay.classifier).output() + all_read()
+
+  relay.settle(failed_at + settle_time - Clock.monotonic(), edit errors)
+  extra_time = failed_at + supervisor.leftovers.grace - Clock.monotonic()
+  if extra_time > 0s {
+    supervisor.until_stopped(() => relay.settle(extra_time, edit errors))
+  }
+}
+
+// It reads ahead meanwhile, so that a stalled reader can't block the command's last words.
+fn cut_off(
+  child: exec.ChildId,
+  edit relay: Relay,
+  edit supervisor: Supervisor,
+  edit errors: ErrorStream,
+) {
+  claim relay.classifier.output() == (old relay.classifier).output() + all_read()
+
+  tasks.cancel_when_with(
+    edit supervisor,
+    () => {
+      relay.settle(forever, edit errors)
+      relay.run_until_canceled(edit errors)
+    },
+    (edit stopping) => stopping.cut_off(child),
+  )
+}
+
 fn clean_up(edit relay: Relay, edit leftovers: Leftovers, edit errors: ErrorStream) {
   claim relay.classifier.output() == (old relay.classifier).output() + all_read()
 
@@ -165,10 +220,9 @@ fn clean_up(edit relay: Relay, edit leftovers: Leftovers, edit errors: ErrorStre
   relay.finish(edit errors)
 }
 
-fn ending_of(end: exec.StopResult) -> Ending? {
+fn ending_of(end: exec.StopResult) -> Ending {
   match end {
-    :exited(0) => none
-    :exited(code) => :exited(FailureCode.of(code) else panic("an exit code is one byte"))
+    :exited(code) => :exited(FailureCode.of(code) else panic("a failure's code is from 1 to 255"))
     :killed(number) => :killed(FatalSignal.of(number) else panic("only these signals can kill"))
     :gone | :timed_out => panic("the command is waited for once, and until it ends")
   }

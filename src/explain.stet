@@ -2,10 +2,17 @@
 import time
 import ./attempt { Failure }
 import ./ledger { Decision, Ledger }
+import ./limits { Limits }
 
 // `ledger` is as it stands after the decision.
-pub fn decision(number: Int, failure: Failure, decided: Decision, ledger: Ledger) -> Text {
-  var facts = "attempt {number} {failure.ending.describe()}"
+pub fn decision(
+  number: Int,
+  failure: Failure,
+  decided: Decision,
+  ledger: Ledger,
+  limits: Limits,
+) -> Text {
+  var facts = "attempt {number} {failure.ending.describe(limits)}"
   index = failure.class_index else return "{facts}, which matches no class: stopping"
   if failure.phrase is some(phrase) { facts.add(" and said \"{phrase}\"") }
 
@@ -25,8 +32,8 @@ pub fn decision(number: Int, failure: Failure, decided: Decision, ledger: Ledger
   "{facts}, which is class {class.name}: {verdict}"
 }
 
-pub fn survivor(number: Int, failure: Failure) -> Text {
-  "attempt {number} {failure.ending.describe()}: stopping, because it left a process that can't be killed"
+pub fn survivor(number: Int, failure: Failure, limits: Limits) -> Text {
+  "attempt {number} {failure.ending.describe(limits)}: stopping, because it left a process that can't be killed"
 }
 
 fn describe_wait(wait: Duration, failure: Failure) -> Text {

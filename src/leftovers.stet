@@ -1,4 +1,4 @@
-// The processes that an attempt leaves running when its command exits.
+// The processes that an attempt leaves running when its command exits or is cut off.
 //
 // This program is a subreaper, so each of them becomes its child when its own parent ends, even if
 // it has started a session of its own.
@@ -70,38 +70,59 @@ pub fn Leftovers.are_gone(edit self) -> Bool {
 }
 
 // Returns when they're all gone, or when some can't be killed. A signal that's refused leaves its
-// process in the list, where `are_gone` sees it.
-pub fn Leftovers.stop(edit self) {
+// process in the list, where `are_gone` sees it. A `command` is stopped along with them.
+pub fn Leftovers.stop(edit self, command: exec.ChildId? = none) {
+  var asked = @signal_all(command, request_to_end)
   grace_end = Clock.monotonic() + @grace
-  var asked = @ask_all()
 
   // Each one's own children turn up once it has ended, so this has to keep looking.
-  while not @are_gone() and Clock.monotonic() < grace_end + kill_time {
+  while @any_remain(command) and Clock.monotonic() < grace_end {
     for pid in @running() {
-      if asked.add(pid) { ask_child(pid) }
-      if Clock.monotonic() >= grace_end { _ = Exec.signal_adopted(pid, :kill) }
+      if asked.add(pid) { signal_child(pid, request_to_end) }
     }
 
     if tasks.sleep(poll_interval) is not :woke { return }
   }
+
+  if not @any_remain(command) { return }
+  _ = @signal_all(command, [:kill])
+  kill_end = Clock.monotonic() + kill_time
+  while tasks.sleep(poll_interval) is :woke
+      and @any_remain(command)
+      and Clock.monotonic() < kill_end {
+    for pid in @running() { signal_child(pid, [:kill]) }
+  }
 }
 
-// Asks the whole tree to end, since a parent may be waiting for its child, and returns their IDs.
-// It's listed first, which spares the helpers that they start to clean up. Parents are asked before
-// their children, or a script would go on to its next command.
-fn Leftovers.ask_all(self) -> Set<Int> {
+// The command is looked at first, since its children are only listed once it has ended.
+pub fn Leftovers.any_remain(edit self, command: exec.ChildId?) -> Bool {
+  is_running = command is some(child) and not Exec.has_ended(child)
+  not @are_gone() or is_running
+}
+
+// Signals the whole tree, since a parent may be waiting for its child, and returns their IDs.
+// It's listed first, which spares the helpers that they start to clean up. Parents are signaled
+// before their children, or a script would go on to its next command.
+fn Leftovers.signal_all(self, command: exec.ChildId?, signals: [SignalKind]) -> Set<Int> {
   children = @running()
-  below = descendants(children)
-  for pid in children { ask_child(pid) }
+  var roots = copy children
+  if command is some(child) and not Exec.has_ended(child) { roots.push(Exec.pid(child)) }
+  below = descendants(roots)
+
+  if command is some(child) {
+    for signal in signals { _ = Exec.signal(child, signal, false) }
+  }
+
+  for pid in children { signal_child(pid, signals) }
   for pid, start_time in below {
-    for signal in request_to_end { _ = ProcessControl.signal_exact(pid, start_time, signal) }
+    for signal in signals { _ = ProcessControl.signal_exact(pid, start_time, signal) }
   }
 
   Set.of(children + below.keys())
 }
 
-fn ask_child(pid: Int) {
-  for signal in request_to_end { _ = Exec.signal_adopted(pid, signal) }
+fn signal_child(pid: Int, signals: [SignalKind]) {
+  for signal in signals { _ = Exec.signal_adopted(pid, signal) }
 }
 
 fn Leftovers.running(self) -> List<Int> { adopted().filter(pid => not @strangers.has(pid)) }

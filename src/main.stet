@@ -1,4 +1,4 @@
-// retry run --policy FILE [--deadline TIME] [--grace TIME] PROGRAM [ARGUMENT...]
+// retry run --policy FILE [--deadline TIME] [--timeout TIME] [--grace TIME] PROGRAM [ARGUMENT...]
 // retry check --policy FILE
 import cli
 import exec
@@ -13,6 +13,7 @@ import ./feeder
 import ./hiding
 import ./input { InputLost }
 import ./leftovers { Leftovers }
+import ./limits { Limits, TimeLimit }
 import ./policy { Policy }
 import ./retries
 import ./supervisor { Supervisor, handled_signals }
@@ -25,12 +26,11 @@ type Action =
 data RunOptions {
   policy: cli.File,      // the failure classes, in order
   deadline: TimeLimit?,  // start no attempt once this much time has passed, as in 10m
+  timeout: TimeLimit?,   // cut off an attempt whose command has run for this long
   // how long to wait for a failed attempt's late error output (1s if it's less),
-  // and then how long what it left running has to obey SIGTERM
+  // and then how long what it left running, or what's cut off, has to obey SIGTERM
   grace: Delay = 5s,
 }
-
-type TimeLimit = Duration where it > 0s, "has to be above zero"
 
 data CheckOptions {
   policy: cli.File,  // the failure classes, in order
@@ -41,6 +41,7 @@ Action is cli.Cli
 RunOptions is cli.Cli {
   policy as "-p --policy FILE"
   deadline as "-d --deadline TIME"
+  timeout as "--timeout TIME"
   grace as "--grace TIME"
 }
 
@@ -90,15 +91,16 @@ fn perform(action: Action, edit errors: ErrorStream) -> u8 {
   claim if succeeds and action is :run(_, _, _) { last run returned code and result == code }
 
   // The command is run under the policy that was loaded, and only after the warnings about it.
-  claim before retries.run(_, used, _, _, _) {
+  claim before retries.run(_, used, _, _, _, _) {
     last load returned rules and used == rules and warn_about_hiding(rules: used) called
   }
 
-  // Its deadline is the one on the command line.
-  claim before retries.run(_, _, used, _, _) {
+  // Its deadline and its limits are the ones on the command line.
+  claim before retries.run(_, _, used, limited, _, _) {
     action is :run(_, _, options)
       and last Deadline.after(options.deadline) returned deadline
       and identical(used, deadline)
+      and limited.timeout == options.timeout
   }
 
   match action {
@@ -113,6 +115,7 @@ fn perform(action: Action, edit errors: ErrorStream) -> u8 {
         exec.any_program(program.setting(), arguments.texts()),
         rules,
         deadline,
+        Limits { timeout: options.timeout },
         options.grace,
         edit errors,
       )
@@ -148,12 +151,13 @@ fn run(
   command: Command,
   rules: Policy,
   deadline: Deadline,
+  limits: Limits,
   grace: Delay,
   edit errors: ErrorStream,
 ) -> u8 {
   // However the attempts end, it looks once more for a request to stop.
-  claim after retries.run(_, _, _, _, _) returned _ { Supervisor.is_stopping called }
-  claim after retries.run(_, _, _, _, _) failed _ { Supervisor.is_stopping called }
+  claim after retries.run(_, _, _, _, _, _) returned _ { Supervisor.is_stopping called }
+  claim after retries.run(_, _, _, _, _, _) failed _ { Supervisor.is_stopping called }
 
   // The exit code is 0 exactly when the command has succeeded.
   claim (result == 0) == retries.run returned :succeeded
@@ -161,7 +165,7 @@ fn run(
   (exit_code, stop_signal) = sockets.receive_signals(handled_signals, signals => {
     var supervisor = Supervisor.new(signals, Leftovers.track(grace))
     code = exit_code_of(
-      retries.run(command, rules, deadline, edit supervisor, edit errors)
+      retries.run(command, rules, deadline, limits, edit supervisor, edit errors)
     ) catch e {
       (failure_code, message) = match e {
         Trouble(trouble) => describe(trouble, command)

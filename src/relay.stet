@@ -51,8 +51,9 @@ pub fn Relay.run_until_canceled(edit self, edit errors: ErrorStream) {
   _ = tasks.sleep(forever)
 }
 
-// Call this when the command has exited. Processes that it left running may keep the pipe open.
-// It reads ahead of a slow reader, so that the last words aren't stuck in a tee when time is up.
+// Call this when the command has exited or is being stopped. Other processes may keep the pipe
+// open. It reads ahead of a slow reader, so that the last words aren't stuck in a tee when time is
+// up.
 pub fn Relay.settle(edit self, time: Duration, edit errors: ErrorStream) {
   tasks.limit_waits(time, () => @run(edit errors, max_backlog: 4 * pipe_capacity))
 }

@@ -33,6 +33,27 @@ pub fn Supervisor.attend<R: Owned>(edit self, child: exec.ChildId, work: fn() ->
   })
 }
 
+// Stops the child and all that it started, and meanwhile passes each request to stop on to it.
+// Whatever this fails to stop is found by the check after the attempt.
+pub fn Supervisor.cut_off(edit self, child: exec.ChildId) {
+  signals = @signals
+  (_, first_request) = tasks.race(
+    () => @leftovers.stop(child) catch _ {},
+    () => {
+      var first: SignalKind? = none
+      while signals.next() is some(signal) {
+        if signal is :chld { continue }  // `stop` does its own reaping.
+        first = first else signal
+        pass_on(signal, child)
+      }
+
+      first
+    },
+  )
+
+  if first_request is some(signal) { @handle(signal) }
+}
+
 // Runs `work`, and cancels it if this program is asked to stop, or has been already.
 pub fn Supervisor.until_stopped<R: Owned>(edit self, work: fn() -> R) -> R {
   tasks.cancel_when_with(edit self, work, (edit supervisor) => {

@@ -40,7 +40,7 @@ pub fn run(
   edit supervisor: Supervisor,
   edit errors: ErrorStream,
 ) -> Failure? {
-  // The only other processes are the cat and the feeder that may follow a success.
+  // The only other processes are the cat and the feeder that may outlive this program.
   claim start.calls.size <= 1
   claim never uses exec.start except [start, Relay.hand_over, feeder.start]
 
@@ -135,7 +135,9 @@ pub fn run(
     }
   }
 
+  // A survivor would see its input end when this program does. No retry will need the recording.
   has_survivor = supervisor.leftovers.any_remain(child.id())
+  if has_survivor and not input.hand_over(feed) { errors.say(feeder.warning) }
 
   // The classifier has had what was read while the command ran, and all that came after.
   prove relay.classifier.output() == all_read()

@@ -72,8 +72,8 @@ pub fn Input.feed_during<R: Owned>(edit self, feed: net.Conn?, work: fn() -> R) 
   })
 }
 
-// Call this after a success. If anything still holds the pipe from `connect`, leaves a feeder to
-// give it the rest. Returns false if the rest is lost.
+// Call this after the last attempt. If anything still holds the pipe from `connect`, leaves a
+// feeder to give it the rest. Returns false if the rest is lost.
 pub fn Input.hand_over(edit self, feed: net.Conn?) -> Bool {
   :stream(recording) = edit self else return true
   pipe = feed?.id() else panic("a recording is played into a pipe")

@@ -8,6 +8,7 @@ import ./feeder
 import ./input { Input, InputLost }
 import ./leftovers { Leftovers }
 import ./limits { Limit, Limits }
+import ./output { Output }
 import ./phrases { Phrase, mentions }
 import ./pipes { all_read }
 import ./policy { Policy }
@@ -37,6 +38,7 @@ pub fn run(
   policy: Policy,
   limits: Limits,
   edit input: Input,
+  edit output: Output,
   edit supervisor: Supervisor,
   edit errors: ErrorStream,
 ) -> Failure? {
@@ -64,7 +66,7 @@ pub fn run(
   }
 
   // What's read is the command's error output, and the pipe is drained once the command has ended.
-  claim never uses Net.read except [pipes.next, feeder.start]
+  claim never uses Net.read except [pipes.next, feeder.start, Output.read]
   claim before pipes.next(from, _) {
     any Exec.stream(_, which) returned conn { which is :error and conn == from }
   }
@@ -99,40 +101,38 @@ pub fn run(
       }
   }
 
-  (child, feed) = input.connect(stream => start(command, stream))
+  (child, feed) = input.connect(stream => start(command, stream, edit output))
   pipe = Exec.stream(child, :error) else panic("the error output is a pipe")
   var relay = Relay.new(pipe, policy)
   event = supervisor.attend(child.id(), () => {
-    input.feed_during(feed, () => watch.run(child, limits, edit relay, edit errors))
+    input.feed_during(feed, () => watch.run(child, limits, edit relay, edit output, edit errors))
   })
 
-  ended_at = Clock.monotonic()
-  ending: Ending = match event {
-    :ended(:exited(0)) => {
+  if event is :ended(:exited(0)) {
+    output.pass_on_during(() => {
       if not input.hand_over(feed) { errors.say(feeder.warning) }
       relay.settle(settle_time, edit errors)
       _ = supervisor.until_stopped(() => errors.flush())
-      relay.hand_over(edit errors)
-      return none
-    }
-    :ended(end) => {
-      await_late_output(ended_at, edit relay, edit supervisor, edit errors)
-      clean_up(edit relay, edit supervisor.leftovers, edit errors)
-      ending_of(end)
-    }
-    :reached(limit) => {
-      errors.say("the attempt {limits.describe(limit)}: cutting it off")
-      cut_off(child.id(), edit relay, edit supervisor, edit errors)
-      await_late_output(ended_at, edit relay, edit supervisor, edit errors)
-      relay.finish(edit errors)
-      :cut_off(limit)
-    }
-    // Only an input that can't be read cuts the watch short.
-    :canceled => {
-      _ = exec.stop(child, :term, supervisor.leftovers.grace)
-      clean_up(edit relay, edit supervisor.leftovers, edit errors)
-      fail InputLost {}
-    }
+    })
+
+    output.drain()
+    relay.hand_over(edit errors)
+    return none
+  }
+
+  if event is :reached(limit) {
+    errors.say("the attempt {limits.describe(limit)}: cutting it off")
+  }
+
+  output.pass_on_during(() => wind_up(event, child, edit relay, edit supervisor, edit errors))
+  output.drain()
+  output.close()
+  relay.finish(edit errors)
+
+  ending: Ending = match event {
+    :ended(end) => ending_of(end)
+    :reached(limit) => :cut_off(limit)
+    :canceled => fail InputLost {}  // Only an input that can't be read cuts the watch short.
   }
 
   // A survivor would see its input end when this program does. No retry will need the recording.
@@ -151,12 +151,14 @@ pub fn run(
   Failure { ending, class_index, phrase, requested_wait: relay.requested_wait(), has_survivor }
 }
 
-fn start(command: Command, input: exec.Stdio) -> exec.Child {
+fn start(command: Command, input: exec.Stdio, edit output: Output) -> exec.Child {
+  pipe = output.connect() catch reason { fail Trouble.not_started(reason) }
+
   // The command stays in this program's process group, so it can ask for a password on the
   // terminal, and Ctrl-Z suspends both.
   options = exec.Start {
     input,
-    output: :inherit,
+    output: if pipe is some(write_end) { :conn(write_end.id()) } else { :inherit },
     error: :pipe,
     group: :inherit,
     passes_inherited_fds: true,
@@ -166,6 +168,33 @@ fn start(command: Command, input: exec.Stdio) -> exec.Child {
     :started(child) => child
     :not_runnable => fail Trouble.not_runnable
     :failed(reason) => fail Trouble.not_started(reason)
+  }
+}
+
+// Stops all that's left of a failed attempt, and reads its last error output.
+fn wind_up(
+  event: watch.Event,
+  child: exec.Child,
+  edit relay: Relay,
+  edit supervisor: Supervisor,
+  edit errors: ErrorStream,
+) {
+  claim relay.classifier.output() == (old relay.classifier).output() + all_read()
+
+  failed_at = Clock.monotonic()
+  match event {
+    :ended(_) => {
+      await_late_output(failed_at, edit relay, edit supervisor, edit errors)
+      clean_up(edit relay, edit supervisor.leftovers, edit errors)
+    }
+    :reached(_) => {
+      cut_off(child.id(), edit relay, edit supervisor, edit errors)
+      await_late_output(failed_at, edit relay, edit supervisor, edit errors)
+    }
+    :canceled => {
+      _ = exec.stop(child, :term, supervisor.leftovers.grace)
+      clean_up(edit relay, edit supervisor.leftovers, edit errors)
+    }
   }
 }
 
@@ -218,8 +247,6 @@ fn clean_up(edit relay: Relay, edit leftovers: Leftovers, edit errors: ErrorStre
       (edit left) => left.stop() catch _ {},
     )
   }
-
-  relay.finish(edit errors)
 }
 
 fn ending_of(end: exec.StopResult) -> Ending {

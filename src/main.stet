@@ -1,4 +1,5 @@
-// retry run --policy FILE [--deadline TIME] [--timeout TIME] [--grace TIME] PROGRAM [ARGUMENT...]
+// retry run --policy FILE [--deadline TIME] [--timeout TIME] [--silence TIME] [--grace TIME]
+//   PROGRAM [ARGUMENT...]
 // retry check --policy FILE
 import cli
 import exec
@@ -14,6 +15,7 @@ import ./hiding
 import ./input { InputLost }
 import ./leftovers { Leftovers }
 import ./limits { Limits, TimeLimit }
+import ./output { Output }
 import ./policy { Policy }
 import ./retries
 import ./supervisor { Supervisor, handled_signals }
@@ -27,6 +29,7 @@ data RunOptions {
   policy: cli.File,      // the failure classes, in order
   deadline: TimeLimit?,  // start no attempt once this much time has passed, as in 10m
   timeout: TimeLimit?,   // cut off an attempt whose command has run for this long
+  silence: TimeLimit?,   // cut off an attempt that has written no output or errors for this long
   // how long to wait for a failed attempt's late error output (1s if it's less),
   // and then how long what it left running, or what's cut off, has to obey SIGTERM
   grace: Delay = 5s,
@@ -42,6 +45,7 @@ RunOptions is cli.Cli {
   policy as "-p --policy FILE"
   deadline as "-d --deadline TIME"
   timeout as "--timeout TIME"
+  silence as "--silence TIME"
   grace as "--grace TIME"
 }
 
@@ -91,16 +95,17 @@ fn perform(action: Action, edit errors: ErrorStream) -> u8 {
   claim if succeeds and action is :run(_, _, _) { last run returned code and result == code }
 
   // The command is run under the policy that was loaded, and only after the warnings about it.
-  claim before retries.run(_, used, _, _, _, _) {
+  claim before retries.run(_, used, _, _, _, _, _) {
     last load returned rules and used == rules and warn_about_hiding(rules: used) called
   }
 
   // Its deadline and its limits are the ones on the command line.
-  claim before retries.run(_, _, used, limited, _, _) {
+  claim before retries.run(_, _, used, limited, _, _, _) {
     action is :run(_, _, options)
       and last Deadline.after(options.deadline) returned deadline
       and identical(used, deadline)
       and limited.timeout == options.timeout
+      and limited.silence == options.silence
   }
 
   match action {
@@ -115,7 +120,7 @@ fn perform(action: Action, edit errors: ErrorStream) -> u8 {
         exec.any_program(program.setting(), arguments.texts()),
         rules,
         deadline,
-        Limits { timeout: options.timeout },
+        Limits { timeout: options.timeout, silence: options.silence },
         options.grace,
         edit errors,
       )
@@ -156,16 +161,17 @@ fn run(
   edit errors: ErrorStream,
 ) -> u8 {
   // However the attempts end, it looks once more for a request to stop.
-  claim after retries.run(_, _, _, _, _, _) returned _ { Supervisor.is_stopping called }
-  claim after retries.run(_, _, _, _, _, _) failed _ { Supervisor.is_stopping called }
+  claim after retries.run(_, _, _, _, _, _, _) returned _ { Supervisor.is_stopping called }
+  claim after retries.run(_, _, _, _, _, _, _) failed _ { Supervisor.is_stopping called }
 
   // The exit code is 0 exactly when the command has succeeded.
   claim (result == 0) == retries.run returned :succeeded
 
   (exit_code, stop_signal) = sockets.receive_signals(handled_signals, signals => {
     var supervisor = Supervisor.new(signals, Leftovers.track(grace))
+    var output = if limits.silence is none { Output.untouched() } else { Output.relayed() }
     code = exit_code_of(
-      retries.run(command, rules, deadline, limits, edit supervisor, edit errors)
+      retries.run(command, rules, deadline, limits, edit output, edit supervisor, edit errors)
     ) catch e {
       (failure_code, message) = match e {
         Trouble(trouble) => describe(trouble, command)
@@ -177,7 +183,7 @@ fn run(
       failure_code
     }
 
-    _ = supervisor.until_stopped(() => errors.flush())
+    _ = supervisor.until_stopped(() => output.flush_with(edit errors))
     (code, if supervisor.is_stopping() { supervisor.stop_signal } else { none })
   }) catch reason {
     errors.say(lost_track(reason))

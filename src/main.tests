@@ -58,15 +58,17 @@ test "a mistake on the command line isn't taken for the command's exit code" {
     expect run_command("run -p policy --chek deploy").exit_code == 125
     expect run_command("run -p policy -d 0s deploy").exit_code == 125
     expect run_command("run -p policy --timeout 0s deploy").exit_code == 125
+    expect run_command("run -p policy --silence 0s deploy").exit_code == 125
     expect run_command("--feed-leftovers").exit_code == 125
     expect run_command("--help").stdout.contains("usage")
   })
 }
 
-test "the help says what the grace covers" {
+test "the help says what the grace covers, and has both limits" {
   with_tool(() => {
     help = run_command("run --help").stdout
     expect help.contains("late error output") and help.contains("SIGTERM")
+    expect help.contains("--timeout TIME") and help.contains("--silence TIME")
   })
 }
 
@@ -467,6 +469,35 @@ test "there's no retry, and no endless wait, if the command can't be killed" {
     process = start_command("run -p policy --timeout 30s deploy")
     expect process.wait_for_exit(41s) == 124 and Exec.calls.size == 1
     expect process.stderr().ends_with("because it left a process that can't be killed\n")
+  })
+}
+
+test "the limit that's reached first decides, or the timeout in a tie" {
+  (options, verdict, seconds) = each(
+    ("--silence 10s", "was silent for 10s, which is class quiet", 20),
+    ("--silence 10s --timeout 11s", "was silent for 10s, which is class quiet", 20),
+    ("--silence 10s --timeout 10s", "timed out after 10s, which is class slow", 20),
+    ("--silence 10s --timeout 9s", "timed out after 9s, which is class slow", 18),
+  )
+
+  with_tool(() => {
+    write_file("policy", hangs_policy)
+    Exec.register("deploy", hangs())
+    began = Clock.monotonic()
+    result = run_command("run -p policy {options} deploy")
+    expect result.exit_code == 124 and (Clock.monotonic() - began).seconds() == seconds
+    expect result.stderr.contains("attempt 2 {verdict}")
+  })
+}
+
+test "a byte of error output starts the silence afresh" {
+  with_tool(() => {
+    deploy_does([
+      Script { steps: [:sleep(9s), :stderr("."), :sleep(9s), :stderr("."), :sleep(1h)] },
+    ])
+    began = Clock.monotonic()
+    expect run_command("run -p policy --silence 10s deploy").exit_code == 124
+    expect (Clock.monotonic() - began).seconds() == 28
   })
 }
 

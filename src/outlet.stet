@@ -7,6 +7,8 @@ pub type Outlet {
   stream: exec.Stream,
   pub readonly conn: net.ConnId?,  // none if the system only offers blocking writes
   backlog: List<u8> = [],
+  last_sent: MonotonicTime = MonotonicTime.distant_past(),
+  pub readonly is_refusing: Bool = false,  // whether the latest write failed
 }
 
 pub fn Outlet.new(stream: exec.Stream) -> Outlet {
@@ -29,6 +31,13 @@ pub fn Outlet.flush(edit self, max_backlog: Size = 0) -> Bool {
   true
 }
 
+pub fn Outlet.is_behind(self) -> Bool { not @backlog.is_empty() }
+
+// When it last had anything to write, which is `now` if its reader is holding something up.
+pub fn Outlet.idle_since(self, now: MonotonicTime) -> MonotonicTime {
+  if @is_behind() { now } else { @last_sent }
+}
+
 pub fn Outlet.take_backlog(edit self) -> List<u8> { replace(edit @backlog, []) }
 
 // If nobody can be told, the bytes are dropped.
@@ -38,18 +47,25 @@ fn Outlet.send(edit self) {
       _ = Stderr.write(@backlog)
     } else {
       Stdout.write(@backlog)
-      _ = Stdout.flush()
+      @is_refusing = Stdout.flush() is :failed(_)
     }
 
     @backlog.clear()
+    @last_sent = Clock.monotonic()
     return
   }
 
+  @is_refusing = false
   while not @backlog.is_empty() {
     match Net.write_some(conn, @backlog) {
       :sent(0) => return
       :sent(count) => @backlog.remove_range(0, count)
-      :closed | :secured => @backlog.clear()
+      :closed | :secured => {
+        @is_refusing = true
+        @backlog.clear()
+      }
     }
   }
+
+  @last_sent = Clock.monotonic()
 }

@@ -4,12 +4,9 @@ import net
 import tasks
 import ./classes { Classifier, Delay }
 import ./error_stream { ErrorStream }
-import ./pipes { all_read }
+import ./pipes { all_read, pipe_capacity }
 import ./policy { Policy }
 import ./requests { Requests, all_markers, honors }
-
-// The most that Linux lets an ordinary process make a pipe hold.
-const pipe_capacity = 1 << 20
 
 pub type Relay {
   pub readonly pipe: net.ConnId?,  // none once it has ended
@@ -56,6 +53,15 @@ pub fn Relay.run_until_canceled(edit self, edit errors: ErrorStream) {
 // up.
 pub fn Relay.settle(edit self, time: Duration, edit errors: ErrorStream) {
   tasks.limit_waits(time, () => @run(edit errors, max_backlog: 4 * pipe_capacity))
+}
+
+// Passes on a piece that's in the pipe already, unless the reader is behind.
+pub fn Relay.catch_up(edit self, edit errors: ErrorStream) {
+  if @pipe is some(pipe)
+      and not errors.outlet.is_behind()
+      and pipes.next(pipe, should_wait: false) is :piece(piece) {
+    @pass_on(piece, edit errors)
+  }
 }
 
 // Reads what's in the pipe already, and closes it.

@@ -9,6 +9,7 @@ import ./input { Input }
 import ./ledger { Ledger, delay_after }
 import ./leftovers { Leftovers }
 import ./limits { Limits }
+import ./output { Output }
 import ./policy { Policy }
 import ./supervisor { Supervisor }
 
@@ -26,13 +27,14 @@ pub fn run(
   policy: Policy,
   deadline: Deadline,
   limits: Limits,
+  edit output: Output,
   edit supervisor: Supervisor,
   edit errors: ErrorStream,
 ) -> Outcome {
   claim never uses exec.start except [attempt.run]
 
   // Each failure is put to the ledger as it was classified, under the user's own policy.
-  claim before attempt.run(_, used, limited, _, _, _) { used == policy and limited == limits }
+  claim before attempt.run(_, used, limited, _, _, _, _) { used == policy and limited == limits }
   claim before Ledger.decide(ledger, class_index, requested, _) {
     ledger.classes == policy.classes
       and last attempt.run returned some(failure)
@@ -41,7 +43,7 @@ pub fn run(
   }
 
   // Every attempt but the first was granted by a decision of its own, and follows the whole wait.
-  claim before attempt.run(_, _, _, _, _, _) {
+  claim before attempt.run(_, _, _, _, _, _, _) {
     Ledger.decide.calls.size == attempt.run.calls.size
       and Supervisor.sleep.calls.size == attempt.run.calls.size
       and (attempt.run.calls.size == 0
@@ -67,12 +69,12 @@ pub fn run(
 
   // Nothing of the previous attempt is left.
   claim never uses Leftovers.track
-  claim before attempt.run(_, _, _, _, _, _) {
+  claim before attempt.run(_, _, _, _, _, _, _) {
     attempt.run.calls.size == 0 or last Leftovers.are_gone returned true
   }
 
   // The deadline is checked for each attempt, after its wait.
-  claim before attempt.run(_, _, _, _, _, _) {
+  claim before attempt.run(_, _, _, _, _, _, _) {
     last Deadline.has_passed(deadline) returned false
       and Deadline.has_passed.calls.size == attempt.run.calls.size + 1
   }
@@ -98,7 +100,15 @@ pub fn run(
       break
     }
 
-    failure = attempt.run(command, policy, limits, edit input, edit supervisor, edit errors) else {
+    failure = attempt.run(
+      command,
+      policy,
+      limits,
+      edit input,
+      edit output,
+      edit supervisor,
+      edit errors,
+    ) else {
       if number > 1 { errors.say("attempt {number} succeeded") }
       return :succeeded
     }
@@ -113,7 +123,7 @@ pub fn run(
     decision = ledger.decide(failure.class_index, failure.requested_wait, deadline.time_left())
     errors.say(explain.decision(number, failure, decision, ledger, limits))
     :retry(wait) = decision else break
-    if not supervisor.until_stopped(() => errors.flush()) { break }
+    if not supervisor.until_stopped(() => output.flush_with(edit errors)) { break }
     if not supervisor.sleep(wait) { break }
     number += 1
   }

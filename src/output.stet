@@ -1,0 +1,104 @@
+// The command's standard output. It only comes through this program if silence has to be noticed.
+import exec
+import io
+import net
+import tasks
+import ./error_stream { ErrorStream }
+import ./outlet { Outlet }
+import ./pipes { pipe_capacity, read_size }
+
+pub type Output {
+  pub readonly outlet: Outlet?,  // none if the command writes to this program's own output
+  pipe: net.Conn? = none,        // from the latest attempt, until it has ended
+  is_to_pipe: Bool = false,
+}
+
+pub fn Output.untouched() -> Output { Output { outlet: none } }
+
+pub fn Output.relayed() -> Output {
+  kind = io.stat("/dev/stdout")?.kind catch _ { none }
+  Output { outlet: Outlet.new(:output), is_to_pipe: kind is some(:pipe) }
+}
+
+// Returns the pipe that the next attempt should write to, unless its output is untouched.
+pub fn Output.connect(edit self) -> net.Conn? {
+  conn = (try @outlet).conn
+  match Exec.pipe() {
+    :ok(read_end, write_end) => {
+      // If the reader has gone already, even the command's first write has to fail.
+      is_closed = @is_to_pipe and conn is some(own) and Net.peek(own) is not :quiet
+      if not is_closed { @pipe = read_end }
+      write_end
+    }
+    :failed(reason) => fail reason
+  }
+}
+
+// Runs `work`, and meanwhile passes the output on.
+pub fn Output.pass_on_during<R: Owned, E>(edit self, work: fn() -> R fails E) -> R {
+  conn = (@outlet else return work()).conn
+
+  // A socket would also seem closed if its reader had only stopped sending.
+  watched = if @is_to_pipe { conn } else { none }
+  tasks.cancel_when_with(edit self, work, (edit output) => {
+    if watched is some(own) {
+      (_, end) = tasks.race(() => output.run_until_canceled(), () => Net.wait_for_close(own))
+      if end is :closed { output.close() }
+    }
+
+    output.run_until_canceled()
+  })
+}
+
+// Passes on a piece that's in the pipe already, unless the reader is behind.
+pub fn Output.catch_up(edit self) {
+  if @outlet is some(outlet) and not outlet.is_behind() { _ = @read(should_wait: false) }
+}
+
+// Reads what's in the pipe already. Call this when the command has ended.
+pub fn Output.drain(edit self) {
+  var total = 0
+  while total < pipe_capacity and @read(should_wait: false) is some(count) { total += count }
+}
+
+// Whatever writes to the pipe after this finds it broken.
+pub fn Output.close(edit self) { @pipe = none }
+
+// Flushes both streams at once, since their reader may want either first. Returns false if it's
+// canceled first, which loses nothing.
+pub fn Output.flush_with(edit self, edit errors: ErrorStream) -> Bool {
+  @pass_on_during(() => errors.flush()) and @flush()
+}
+
+fn Output.flush(edit self) -> Bool {
+  edit outlet = @outlet else return true
+  was_behind = outlet.is_behind()
+  if not outlet.flush() { return false }
+  if was_behind and outlet.is_refusing { @close() }
+  true
+}
+
+fn Output.run_until_canceled(edit self) {
+  while @flush() and @read(should_wait: true) is not none {}
+  _ = tasks.sleep(forever)
+}
+
+// Passes one piece on, and returns its size. It doesn't use `pipes.next`, since all that's read by
+// that counts toward the class.
+fn Output.read(edit self, should_wait: Bool) -> Int? {
+  pipe = (try @pipe).id()
+  var piece = List<u8>()
+  piece.reserve(read_size)
+  has_ended = if should_wait {
+    Net.read(pipe, edit piece, read_size) is :closed | :malformed
+  } else {
+    Net.read_some(pipe, edit piece, read_size) is :closed | :broken
+  }
+
+  if has_ended { @close() }
+  if piece.is_empty() { return none }
+  edit outlet = @outlet else panic("only an output that's relayed has a pipe")
+  outlet.add(piece)
+  if outlet.is_refusing { @close() }
+  piece.size
+}

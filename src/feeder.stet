@@ -4,6 +4,9 @@
 //
 // The feeder's standard input is this program's, and its output is the attempt's pipe. The recorded
 // part comes over a socket, on which the feeder then answers that it has taken over.
+//
+// A feeder can carry the command's standard output in the same way, from its pipe to this
+// program's.
 import exec
 import io
 import net
@@ -23,19 +26,27 @@ pub fn start(pipe: net.ConnId, take recorded: List<List<u8>>, has_ended: Bool) -
   // It only reads the feeder's answer, and so it takes nothing from the command's error output.
   claim before Net.read(from, _, _) { last Sockets.pair returned :ok(own, _) and from == own.id() }
 
-  :ok(socket, other_end) = Sockets.pair() else return false
-
   // Whoever reads this program's errors would have to wait for a feeder that held them open. So it
   // only does if it may have to warn, and reading a pipe can't fail.
   is_pipe = (io.stat("/dev/stdin")?.kind catch _ { none }) is some(:pipe)
-  options = exec.Start {
+  streams = exec.Start {
     input: if has_ended { :discard } else { :inherit },
     output: :conn(pipe),
     error: if has_ended or is_pipe { :discard } else { :inherit },
-    extra_fds: [other_end.id()],
-    group: :new_session,
   }
 
+  launch(streams, recorded)
+}
+
+// Starts a feeder that writes `unwritten` to standard output, and then the rest of any `source`.
+pub fn start_for_output(source: net.ConnId?, take unwritten: List<u8>) -> Bool {
+  input: exec.Stdio = if source is some(pipe) { :conn(pipe) } else { :discard }
+  launch(exec.Start { input, output: :inherit }, [unwritten])
+}
+
+fn launch(streams: exec.Start, take recorded: List<List<u8>>) -> Bool {
+  :ok(socket, other_end) = Sockets.pair() else return false
+  options = exec.Start { ..streams, extra_fds: [other_end.id()], group: :new_session }
   command = exec.any_program("/proc/self/exe", [argument])
   if exec.start_detached(command, options) is not :started(_) { return false }
   for piece in take recorded {
@@ -65,6 +76,8 @@ pub fn run(socket: net.Conn) -> u8 {
     if Net.write(pipe, piece) is not :sent { return 0 }
   }
 
+  // A socket would also seem closed if its reader had only stopped sending.
+  if (io.stat("/dev/stdout")?.kind catch _ { none }) is some(:socket) { return copy_input(pipe) }
   tasks.cancel_when(() => copy_input(pipe), () => { _ = Net.wait_for_close(pipe) })
 }
 

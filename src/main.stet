@@ -64,7 +64,7 @@ type BadPolicy { message: Text }
 fn main() -> u8 {
   // Every attempt is made by one call of `retries.run`, and so its claims cover them all.
   claim retries.run.calls.size <= 1
-  claim never uses exec.start except [retries.run]
+  claim never uses exec.start except [retries.run, feeder.start_for_output]
 
   claim every perform(_, _) returned code { result == code }
 
@@ -184,6 +184,8 @@ fn run(
     }
 
     _ = supervisor.until_stopped(() => output.flush_with(edit errors))
+    output.hand_over(edit errors)
+    _ = supervisor.until_stopped(() => errors.flush())
     (code, if supervisor.is_stopping() { supervisor.stop_signal } else { none })
   }) catch reason {
     errors.say(lost_track(reason))

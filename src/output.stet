@@ -4,6 +4,7 @@ import io
 import net
 import tasks
 import ./error_stream { ErrorStream }
+import ./feeder
 import ./outlet { Outlet }
 import ./pipes { pipe_capacity, read_size }
 
@@ -68,6 +69,18 @@ pub fn Output.close(edit self) { @pipe = none }
 // canceled first, which loses nothing.
 pub fn Output.flush_with(edit self, edit errors: ErrorStream) -> Bool {
   @pass_on_during(() => errors.flush()) and @flush()
+}
+
+// Call this last. Leaves a feeder behind if the reader hasn't taken everything, or if what a
+// success left running may write more.
+pub fn Output.hand_over(edit self, edit errors: ErrorStream) {
+  edit outlet = @outlet else return
+  if @pipe is none and not outlet.is_behind() { return }
+  if not feeder.start_for_output(@pipe?.id(), outlet.take_backlog()) {
+    errors.say("warning: the rest of the command's standard output is lost")
+  }
+
+  @close()
 }
 
 fn Output.flush(edit self) -> Bool {

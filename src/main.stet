@@ -164,13 +164,13 @@ fn run(
   claim after retries.run(_, _, _, _, _, _, _) returned _ { Supervisor.is_stopping called }
   claim after retries.run(_, _, _, _, _, _, _) failed _ { Supervisor.is_stopping called }
 
-  // The exit code is 0 exactly when the command has succeeded.
-  claim (result == 0) == retries.run returned :succeeded
+  // The exit code is 0 exactly when the command has succeeded, and its output wasn't lost here.
+  claim (result == 0) == (retries.run returned :succeeded and Output.loss returned none)
 
   (exit_code, stop_signal) = sockets.receive_signals(handled_signals, signals => {
     var supervisor = Supervisor.new(signals, Leftovers.track(grace))
     var output = if limits.silence is none { Output.untouched() } else { Output.relayed() }
-    code = exit_code_of(
+    var code = exit_code_of(
       retries.run(command, rules, deadline, limits, edit output, edit supervisor, edit errors)
     ) catch e {
       (failure_code, message) = match e {
@@ -185,6 +185,13 @@ fn run(
 
     _ = supervisor.until_stopped(() => output.flush_with(edit errors))
     output.hand_over(edit errors)
+
+    // The command couldn't know, so it may have succeeded.
+    if output.loss() is some(reason) {
+      errors.say("can't write standard output: {reason}")
+      if code == 0 { code = own_failure }
+    }
+
     _ = supervisor.until_stopped(() => errors.flush())
     (code, if supervisor.is_stopping() { supervisor.stop_signal } else { none })
   }) catch reason {

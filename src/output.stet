@@ -2,6 +2,7 @@
 import exec
 import io
 import net
+import system
 import tasks
 import ./error_stream { ErrorStream }
 import ./feeder
@@ -81,6 +82,15 @@ pub fn Output.hand_over(edit self, edit errors: ErrorStream) {
   }
 
   @close()
+}
+
+// Why some of the output couldn't be written, if that wasn't just that its reader had gone.
+pub fn Output.loss(self) -> system.FsError? {
+  if @outlet is not none and Stdout.flush() is :failed(reason) and reason is not :closed {
+    reason
+  } else {
+    none
+  }
 }
 
 fn Output.flush(edit self) -> Bool {

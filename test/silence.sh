@@ -79,3 +79,9 @@ expect_text err SIGPIPE
 expect_text err SIGPIPE
 "$PROGRAM" run -p once --silence 1m yes 2> err | head -n 1 > out
 expect_text err SIGPIPE
+
+# Output that's lost to a full disk isn't taken for a success. A reader that has gone is no loss.
+expect_exit 125 sh -c '"$PROGRAM" run -p once --silence 1m echo backup > /dev/full'
+expect_text err "can't write standard output: the disk is full"
+expect_exit 141 sh -c '"$PROGRAM" run -p once --silence 1m yes > /dev/full'
+expect_exit 0 bash -o pipefail -c '"$PROGRAM" run -p once --silence 1m seq 18000 | sleep 1'

@@ -50,11 +50,19 @@ pub fn run(
   claim if succeeds and result is not none { Leftovers.are_gone called }
   claim before Leftovers.are_gone(_) { exec.wait_for_end called }
 
+  // Unless there's a survivor, the command has ended and nothing that it started is left.
+  claim if succeeds and result is some(failure) and not failure.has_survivor {
+    last Exec.has_ended returned true and last Leftovers.are_gone returned true
+  }
+
+  // It's cut off exactly when it has reached one of the limits.
+  claim before watch.run(_, used, _, _, _) { used == limits }
+  claim before cut_off(_, _, _, _) { last watch.run returned :reached(_) }
+  claim after watch.run(_, _, _, _, _) returned :reached(_) { cut_off called }
+
   // It has succeeded exactly when it exited with 0 and wasn't cut off. Any other failure has the
   // command's own ending.
-  claim if succeeds {
-    (result?.ending is some(:cut_off(_))) == Supervisor.cut_off called
-  }
+  claim if succeeds { (result?.ending is some(:cut_off(_))) == cut_off called }
 
   claim if succeeds {
     match result?.ending {
@@ -179,7 +187,7 @@ fn wind_up(
   edit supervisor: Supervisor,
   edit errors: ErrorStream,
 ) {
-  claim relay.classifier.output() == (old relay.classifier).output() + all_read()
+  claim relay.continues(old relay)
 
   failed_at = Clock.monotonic()
   match event {
@@ -206,7 +214,7 @@ fn await_late_output(
   edit supervisor: Supervisor,
   edit errors: ErrorStream,
 ) {
-  claim relay.classifier.output() == (old relay.classifier).output() + all_read()
+  claim relay.continues(old relay)
 
   relay.settle(failed_at + settle_time - Clock.monotonic(), edit errors)
   extra_time = failed_at + supervisor.leftovers.grace - Clock.monotonic()
@@ -222,7 +230,7 @@ fn cut_off(
   edit supervisor: Supervisor,
   edit errors: ErrorStream,
 ) {
-  claim relay.classifier.output() == (old relay.classifier).output() + all_read()
+  claim relay.continues(old relay)
 
   tasks.cancel_when_with(
     edit supervisor,
@@ -235,7 +243,7 @@ fn cut_off(
 }
 
 fn clean_up(edit relay: Relay, edit leftovers: Leftovers, edit errors: ErrorStream) {
-  claim relay.classifier.output() == (old relay.classifier).output() + all_read()
+  claim relay.continues(old relay)
 
   if not leftovers.are_gone() {
     errors.say("stopping what the failed attempt left running")

@@ -96,6 +96,11 @@ pub fn Leftovers.stop(edit self, command: exec.ChildId? = none) {
 
 // The command is looked at first, since its children are only listed once it has ended.
 pub fn Leftovers.any_remain(edit self, command: exec.ChildId?) -> Bool {
+  claim if succeeds { Leftovers.are_gone called }
+  claim if succeeds and not result {
+    (command is none or last Exec.has_ended returned true) and last Leftovers.are_gone returned true
+  }
+
   is_running = command is some(child) and not Exec.has_ended(child)
   not @are_gone() or is_running
 }

@@ -30,6 +30,15 @@ pub type Relay {
     @pipe == old @pipe or pipes.next returned :ended
   }
 
+// Whether it's the `earlier` relay, with all that has been read since.
+pub spec fn Relay.continues(self, earlier: Relay) -> Bool {
+  @classifier.output() == earlier.classifier.output() + all_read()
+    and (@pipe is none or @pipe == earlier.pipe)
+    and @classifier.classes == earlier.classifier.classes
+    and @requests.markers == earlier.requests.markers
+    and @requests.waits.began == earlier.requests.waits.began
+}
+
 pub fn Relay.new(pipe: net.ConnId, policy: Policy) -> Relay {
   claim result.classifier.classes == policy.classes and result.classifier.output().size == 0
   claim result.requests.markers == all_markers(policy.wait_markers)

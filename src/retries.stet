@@ -70,7 +70,8 @@ pub fn run(
   // Nothing of the previous attempt is left.
   claim never uses Leftovers.track
   claim before attempt.run(_, _, _, _, _, _, _) {
-    attempt.run.calls.size == 0 or last Leftovers.are_gone returned true
+    attempt.run.calls.size == 0
+      or (last Exec.has_ended returned true and last Leftovers.are_gone returned true)
   }
 
   // The deadline is checked for each attempt, after its wait.
@@ -93,6 +94,7 @@ pub fn run(
   var ledger = Ledger.new(policy.classes), number = 1, outcome = Outcome.never_ran
   while not supervisor.is_stopping() {
     invariant every index, account in ledger.accounts { account.retries_used == failures_in(index) }
+    invariant ledger.retries_used() == attempt.run.calls.size
 
     // A wait can last longer than was planned, as when this program is suspended.
     if deadline.has_passed() {

@@ -566,6 +566,9 @@ test "a whole run matches a simple model" (
 // The simulated machine takes a little less than this to start a process.
 const process_start_time = 10ms
 
+// After a cut, retry lists the processes, and then looks every 10 ms to see if they've gone.
+const cut_off_time = 20ms
+
 test "a run under a drawn policy matches the model, attempt by attempt" (_round: u64) {
   story = Story.draw()
   scenarios.run(
@@ -586,7 +589,8 @@ test "a run under a drawn policy matches the model, attempt by attempt" (_round:
       expect starts.size == expected.starts.size
       for at in 1..starts.size {
         planned = expected.starts[at] - expected.starts[at - 1]
-        expect planned <= starts[at] - starts[at - 1] <= planned + process_start_time
+        slack = process_start_time + if story.hangs_at(at - 1) { cut_off_time } else { 0s }
+        expect planned <= starts[at] - starts[at - 1] <= planned + slack
       }
     },
   )

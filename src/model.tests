@@ -11,7 +11,18 @@ table End | condition: Str   | code: u8 | signal: SignalKind? = none {
   hangup  | "signal 1"       | 129      | :hup
   kill    | "signal KILL"    | 137      | :kill
   term    | "signal sigterm" | 143      | :term
+  timeout | "limit timeout"  | 124
+  silence | "limit silence"  | 124
 }
+
+// Both are longer than an attempt that doesn't hang can take.
+const timeout = 20s
+const silence = 5s
+
+// Each cut takes a moment, and more of them could use up the room that's left before a deadline.
+const max_hangs = 3
+
+fn End.is_hang(self) -> Bool { self is :timeout | :silence }
 
 // A class that has no `retries` is permanent.
 data Rule {
@@ -40,7 +51,12 @@ pub fn Story.draw() -> Story {
     rules.push(Rule { ..draw_rule(), ends: [], phrases: [], retries: 8 })
   }
 
-  attempts = List.filled_by(sim.one_of([0, 1, 3, 6, 9, 12]), _ => draw_attempt())
+  var attempts = List<Attempt>()
+  hangs = sim.one_of([0, max_hangs])
+  for _ in 0..sim.one_of([0, 1, 3, 6, 9, 12]) {
+    attempts.push(draw_attempt(may_hang: attempts.count(attempt => attempt.end.is_hang()) < hangs))
+  }
+
   unlimited = Story { rules, attempts, deadline: none }
   if Sim.below(2) == 0 { return unlimited }
 
@@ -66,7 +82,7 @@ fn draw_rule() -> Rule {
   }
 }
 
-fn draw_attempt() -> Attempt {
+fn draw_attempt(may_hang: Bool) -> Attempt {
   message = sim.one_of(["", "BUSY", "too busy\n", "bus y", "timed out", "503: busy this time"])
   (request, requested) = sim.one_of([
     ("", 0s),
@@ -78,7 +94,7 @@ fn draw_attempt() -> Attempt {
   errors = message + request
   cut = Sim.below(errors.size + 1)
   Attempt {
-    end: sim.one_of(End.all),
+    end: sim.one_of(End.all.filter(end => may_hang or not end.is_hang())),
     pieces: [errors[..cut], errors[cut..]],
     pause: sim.one_of([500ms, 2s, 0s]),
     requested,
@@ -103,7 +119,16 @@ pub fn Story.policy(self) -> Text {
   lines.join("\n")
 }
 
-pub fn Story.options(self) -> Text { @deadline.map(length => "--deadline {length}") else "" }
+pub fn Story.options(self) -> Text {
+  deadline = @deadline.map(length => "--deadline {length}") else ""
+  if @attempts.any(attempt => attempt.end.is_hang()) {
+    "{deadline} --timeout {timeout} --silence {silence}"
+  } else {
+    deadline
+  }
+}
+
+pub fn Story.hangs_at(self, index: Size) -> Bool { @attempts[index].end.is_hang() }
 
 // Plays the command, after `earlier` attempts.
 pub fn Story.act(self, earlier: Size) -> u8 {
@@ -111,6 +136,11 @@ pub fn Story.act(self, earlier: Size) -> u8 {
   for piece in attempt.pieces {
     _ = Stderr.write(piece)
     _ = Timer.sleep(attempt.pause)
+  }
+
+  while attempt.end.is_hang() {
+    _ = Stderr.write("\n")
+    if Timer.sleep(if attempt.end is :timeout { 3s } else { 1h }) is not :woke { return 0 }
   }
 
   signal = attempt.end.signal else return attempt.end.code
@@ -127,12 +157,17 @@ pub fn Story.expected_run(self) -> Run {
     run.classes.push("{position}")
 
     delay = @rules[position].delays().get(earlier) else return run
-    now += attempt.pause * attempt.pieces.size + max(delay, attempt.requested)
+    now += attempt.length() + max(delay, attempt.requested)
     if now >= (@deadline else forever) { return run }
     run.starts.push(now)
   }
 
   Run { ..run, exit_code: 0 }
+}
+
+fn Attempt.length(self) -> Duration {
+  if @end is :timeout { return timeout }
+  @pause * @pieces.size + if @end is :silence { silence } else { 0s }
 }
 
 fn Rule.fits(self, attempt: Attempt) -> Bool {

@@ -32,12 +32,13 @@ This is example.policy. Values are quoted as in a shell, and `#` begins a commen
       signal KILL
       retries 1
 
-The first class that matches a failure decides, and a failure that matches none isn't retried. A class matches if the attempt ended with one of its exit codes or signals, and its error output has one of its phrases. Leave either kind out to accept anything.
+The first class that matches a failure decides, and a failure that matches none isn't retried. A class matches if the attempt ended with one of its exit codes, signals or limits, and its error output has one of its phrases. Leave either kind out to accept anything.
 
 | Line | Meaning |
 |-|-|
 | `exit 1 64-78` | Exit codes. A script whose own child was killed exits with 128 plus the signal. |
 | `signal KILL 11` | Signals that killed the command itself. STOP, TSTP, TTIN, TTOU, CONT, CHLD, URG and WINCH can't kill, so a policy that lists one is refused. |
+| `limit timeout silence` | Limits at which the attempt was cut off. Such an attempt matches no `exit` or `signal` line, not even `exit 124` or `signal TERM`. |
 | `phrase "text"` | Text anywhere in the attempt's error output. The case of ASCII letters is ignored. |
 | `permanent` | Never retry. Each class has either this or `retries`. |
 | `retries 3` | The allowance: how many of this class's failures are retried in the whole run |
@@ -78,13 +79,17 @@ A timestamp or an HTTP date is read whatever punctuation follows it. Other text 
 - A time has to be shorter than 128 bytes, from its first digit or letter, and counting a sign after its `UTC`. The rest of a longer one isn't read.
 
 ## Running
-- **The deadline.** No attempt starts after `--deadline`, and if a wait would reach it, retry stops at once. A running attempt may finish. To limit one, run it under `timeout`, and give exit code 124 a class. If it reads the terminal, use `timeout --foreground`.
+- **The deadline.** No attempt starts after `--deadline`, and if a wait would reach it, retry stops at once. A running attempt may finish.
+- **Limits.** `--timeout 10m` limits how long the command runs. `--silence 30s` limits how long the attempt goes without writing a byte to standard output or error output. Both start afresh with each attempt, end when the command itself does, and still apply after a request to stop. Time in which your own reader holds the output up isn't silence, but counts toward the timeout. Time under Ctrl-Z counts toward both.
+- **A command looks silent while it buffers its output or waits for input,** such as a password. Many buffer their output when it's a pipe, as it is under `--silence`, so try `stdbuf -oL` or `python3 -u`.
+- **Cutting off.** At a limit, retry says so. The command and all that it started get SIGTERM at once, and SIGKILL after `--grace`. If one is still there 5s later, there's no retry, and it's given the rest of a piped input. The attempt has failed by the limit that it reached first, or by the timeout in a tie, even if it then exits with 0. What it writes while it's being stopped counts, but a filter of its own is stopped with it. A stalled reader doesn't delay the cut, unless it's a paused terminal that belongs to another user.
+- **Standard output** is untouched without `--silence`. With it, it's a pipe, even on a terminal, which is passed on whole and in order and isn't searched. A retry waits until your reader has taken it. If the reader closes it, the command meets a broken pipe. So it does if it can't be written, as on a full disk, and a success then exits with 125. A process named `exe --feed-leftovers` stays behind to pass on what a success's leftovers write, or what a stalled reader hasn't taken at a request to stop.
 - **Late error output.** After a failure, the error output is read until it closes, or for as long as `--grace` (5s) and at least a second. So give a slow filter, as in `exec 2> >(stamp)`, a grace that's long enough. What it still holds after that may be lost, and a later class may then retry a permanent failure. A silent process that keeps the output open costs the whole wait too. A request to stop cuts it to its first second. retry reads at most 4 MiB ahead of its own reader, so a stalled reader can use the time up.
 - **Processes left running** by a failed attempt get SIGTERM after that wait, and SIGKILL after another whole `--grace`. If one can't be killed, there's no retry. A successful attempt's are left alone. A child that retry inherited, as after `helper & exec retry …`, is spared, but its orphan may be stopped as if the attempt had left it.
 - **Signals.** SIGTERM, SIGINT, SIGHUP and SIGQUIT reach the command, and end the retries. In a terminal's foreground, SIGINT and SIGQUIT only reach it if they come from the keyboard, so there `kill -INT` only ends the retries.
 - **Input.** Every attempt gets the same standard input, unless that's a terminal or another character device, or a file that changes. A pipe is read ahead and kept in memory. So, as with ssh, add `< /dev/null` inside `… | while read`.
 - **Input after a success.** What the attempt leaves running gets all the rest of a piped input, including what earlier attempts read. A process named `exe --feed-leftovers` stays behind to feed it, until the input ends or nothing holds it any more. retry only waits to give that process what it has in memory, which takes about a second for each gigabyte. If the rest can't be handed on, there's a warning, and the exit code is still 0.
-- **The exit code** is the last attempt's, or 128 plus its signal. It's 125 if retry itself failed, 126 if the command can't be run and 127 if it wasn't found.
+- **The exit code** is the last attempt's, or 128 plus its signal, or 124 if it was cut off. It's 125 if retry itself failed, 126 if the command can't be run and 127 if it wasn't found.
 
 ## What's proved
 The numbers are those of the rules in NOTES.md. A proof says nothing of a run that panics or never ends, and it believes what the system answers.
@@ -92,15 +97,18 @@ The numbers are those of the rules in NOTES.md. A proof says nothing of a run th
 **The class (1, 10).** A failure's class is the first that matches how the command ended and all that was read from its error output, however that was split into reads. After a failed command has ended, its pipe is read until it's empty or closed, or has given another megabyte. An explanation only quotes a phrase that was read.
 - Only tested: how long retry waits for late output from leftovers, and that output is passed on.
 
+**Limits (13, 14).** An attempt is only cut off if the command was still running when retry found one of the command line's limits reached, and never sooner than that limit's length after it began. Once retry finds that, it always goes on to the step that cuts it off. Given how long the attempt has run and been quiet, a limit is found exactly if one is reached, and it's the earlier one, or the timeout in a tie. A cut-off attempt is never a success, and is classed by its limit and not by how the command then ended.
+- Only tested: measuring the silence, that retry looks as soon as a limit is due, the signals that stop the attempt, and passing standard output on.
+
 **Allowances (2, 3).** A permanent or unmatched failure is never retried, and no class is retried more often than its allowance. Any other failure is granted a retry, unless its wait would reach the deadline. Every attempt but the first was granted for the failure before it.
 - Only tested: that a run goes on to decide and to retry, unless a signal, a leftover or the deadline stops it.
 
-**One attempt at a time, and the deadline (4, 5).** These are checked at run time, and it's proved that the checks are made and obeyed. Each retry follows the end of the last command, and then a list of retry's children that has only those that it began with. Each attempt follows a reading of the clock, made after its wait, that was before the command line's deadline.
+**One attempt at a time, and the deadline (4, 5).** These are checked at run time, and it's proved that the checks are made and obeyed. Each retry follows the system's word that the last command has ended, and a list of retry's children that has only those that it began with. Each attempt follows a reading of the clock, made after its wait, that was before the command line's deadline.
 - Only tested: that whatever an attempt leaves running turns up in that list, stopping it, and that nothing waits between that reading and the start. Starting a process takes a moment, in which the deadline can still pass.
 
 **Delays (6).** A class's first delay is the policy's. Each next one is the last times its growth, rounded up to a microsecond, as far as its ceiling. So a delay never shrinks, and other classes and requested waits don't change it. Every retry follows a whole sleep of exactly that delay or the requested wait, whichever is longer.
 
-**Warnings (7).** There's one warning for each class that has no failure left to decide, even if it takes several earlier classes to hide it, and none for any other. Every exit code from 1 to 255 and every signal that a policy may list counts as a possible failure. Each class that a warning blames is earlier and decides some of the hidden class's failures, and between them they match them all. `check` exits with 1 exactly when a policy that it could read has such a class, and `run` warns before its first attempt.
+**Warnings (7).** There's one warning for each class that has no failure left to decide, even if it takes several earlier classes to hide it, and none for any other. Every exit code from 1 to 255, every signal that a policy may list and both limits count as possible failures, whatever options are given. Each class that a warning blames is earlier and decides some of the hidden class's failures, and between them they match them all. `check` exits with 1 exactly when a policy that it could read has such a class, and `run` warns before its first attempt.
 - Only tested: that those are the signals that can kill, putting the blamed classes' names into the sentence, and writing it out.
 
 **Requested waits (8, 9, 12).** Where the output is split never changes the wait that's found. That's the shortest wait which honors the time after every wording in all that was read. Of reading one such time, these are proved:
@@ -113,6 +121,6 @@ The rest is only tested, on drawn times of every form: the length of each unit, 
 **Input after a success (11).** Each success is followed by a step that hands the input over, and by a warning unless that step reports that all is well.
 - Only tested: that step itself, and that the rest arrives once and in order.
 
-**The exit code.** A run only exits with 0 if its last attempt did. The rest is only tested.
+**The exit code.** A run only exits with 0 if its last attempt did, and wasn't cut off. The rest is only tested.
 
-Reading the policy, the wording of messages, signals, standard input and the rest of what touches the system are only tested. src/main.tests runs the program on a simulated machine, and compares it with a model on drawn policies, failures, signals and deadlines. The scripts in test/ use real processes, signals, pipes and a terminal.
+Reading the policy, the wording of messages, signals, standard input and the rest of what touches the system are only tested. src/main.tests runs the program on a simulated machine, and compares it with a model on drawn policies, failures, signals, hangs and deadlines. The scripts in test/ use real processes, signals, pipes and a terminal.

@@ -112,6 +112,7 @@ fn Relay.run(edit self, edit errors: ErrorStream, max_backlog: Size) {
 
   while errors.flush(max_backlog) and @pipe is some(pipe) {
     invariant @pipe is none or @pipe == old @pipe
+    invariant @classifier.output() == (old @classifier).output() + all_read()
 
     match pipes.next(pipe, should_wait: true) {
       :piece(piece) => @pass_on(piece, edit errors)

@@ -1,7 +1,7 @@
 # Notes
 
 ## Open questions about the spec
-None.
+- What should happen if the command asks for a longer wait than `--max-wait`? The ticket doesn't say. Retrying sooner would break rule 6, and waiting would break rule 15, so retry stops and says why. If it should wait as asked, rule 15 needs that exception.
 
 ## Rules that must always hold
 1. The first class that matches my command's failure decides what happens, however its error output was split across reads.
@@ -18,6 +18,7 @@ None.
 12. A time with an offset straight after `UTC` or `GMT` is never read as if it had none.
 13. An attempt is cut off only when it has reached one of my limits, and one that reaches a limit is always cut off.
 14. An attempt that was cut off is never reported as a success, or classed by the exit code or signal that it then ended with.
+15. With `--max-wait`, retry never waits longer than that before a retry.
 
 ## Other rules
 - The deadline doesn't stop an attempt that's running, since a deployment that's cut off halfway can do more harm than a late one.
@@ -29,7 +30,10 @@ None.
 - A command requests a wait by writing `Retry-After:` and a time to its error output. A policy can add other wordings.
 - Rule 9 covers no other joined number. So `06-Jan-2027` is ignored, while `06-Okt-2027`, `6th-Jan-2027` and `2027-Q1` are seconds, as is the 30 of `at 14:30` with `wait-after "at 14"`.
 - A length is only read in the forms that README.md gives. A zone in brackets isn't read, even if it has an offset, so rule 12 doesn't cover it.
-- A requested wait has no ceiling but the deadline.
+- A requested wait is never shortened. If it would reach the deadline or is longer than `--max-wait`, retry stops at once, with the attempt's exit code. If both are so, it names the deadline.
+- With `--max-wait`, a class's delay, in rule 6 too, is the policy's or that time, whichever is shorter. That's what is set against the deadline.
+- A delay that was shortened is explained as `(held to --max-wait)`, unless the command asked for that wait. One that just equals `--max-wait` wasn't shortened.
+- The wait for late error output, the grace, and time in which my reader holds output up are no part of rule 15's wait, and aren't shortened.
 - A failure that no class matches isn't retried. A last class with no conditions catches everything.
 - A class needs one of its exit codes, signals or limits, if it lists any, and one of its phrases, if it lists any.
 - If standard input is a pipe, a retry reads the same bytes again, since one that got only the unread rest could succeed at half a job. So retry reads the pipe even if the command wouldn't have.

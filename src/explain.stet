@@ -1,7 +1,7 @@
 // Words each decision for the user.
 import time
 import ./attempt { Failure }
-import ./ledger { Decision, Ledger }
+import ./ledger { Decision, Ledger, Reason }
 import ./limits { Limits }
 
 // `ledger` is as it stands after the decision.
@@ -20,12 +20,12 @@ pub fn decision(
   used = ledger.accounts[index].retries_used
   allowed = if class.treatment is :retry(allowance) { allowance.retries } else { 0 }
   verdict = match decided {
-    :retry(wait) => "retry {used} of {allowed} in {describe_wait(wait, failure)}"
+    :retry(wait, reason) => "retry {used} of {allowed} in {describe_wait(wait, reason)}"
     :permanent => "stopping, because it's permanent"
     :allowance_spent =>
       "stopping, because its allowance of {allowed.with_noun("retry", "retries")} is spent"
-    :too_late(wait) =>
-      "stopping, because a retry in {describe_wait(wait, failure)} would miss the deadline"
+    :too_late(wait, reason) =>
+      "stopping, because a retry in {describe_wait(wait, reason)} would miss the deadline"
     :unmatched => panic("this failure has a class")
   }
 
@@ -36,11 +36,10 @@ pub fn survivor(number: Int, failure: Failure, limits: Limits) -> Text {
   "attempt {number} {failure.ending.describe(limits)}: stopping, because it left a process that can't be killed"
 }
 
-fn describe_wait(wait: Duration, failure: Failure) -> Text {
+fn describe_wait(wait: Duration, reason: Reason) -> Text {
   length = time.format_duration(wait.round_up(1ms))
-  if wait > 0s and wait == failure.requested_wait {
-    "{length} (as the command asked)"
-  } else {
-    length
+  match reason {
+    :policy => length
+    :request => "{length} (as the command asked)"
   }
 }

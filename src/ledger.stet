@@ -1,12 +1,15 @@
 // Counts each class's retries, and decides whether to try again and when.
 import ./classes { Allowance, Class, Delay }
 
+// What set the length of a wait.
+pub type Reason = policy | request
+
 pub type Decision =
-  | retry(wait: Delay)
+  | retry(wait: Delay, Reason)
   | unmatched
   | permanent
   | allowance_spent
-  | too_late(wait: Delay)
+  | too_late(wait: Delay, Reason)
 
 pub data Account { retries_used: Size, next_delay: Delay }
 
@@ -82,26 +85,26 @@ pub fn Ledger.decide(
     } else if account.retries_used == allowed_retries(@classes[index]) {
       result is :allowance_spent
     } else if time_left is some(left) and wait >= left {
-      result == :too_late(wait)
+      result is :too_late(length, _) and length == wait
     } else {
-      result == :retry(wait)
+      result is :retry(length, _) and length == wait
     }
   }
 
   // Every retry is charged to the failure's own class, and nothing else changes an account.
   claim every index in 0..@accounts.size {
-    if result is :retry(_) and class_index == index {
+    if result is :retry(_, _) and class_index == index {
       @accounts[index].retries_used == (old @accounts)[index].retries_used + 1
     } else {
       @accounts[index] == (old @accounts)[index]
     }
   }
 
-  claim @retries_used() == (old self).retries_used() + if result is :retry(_) { 1 } else { 0 }
+  claim @retries_used() == (old self).retries_used() + if result is :retry(_, _) { 1 } else { 0 }
 
   // A service that asked for a rest gets all of it, and nobody waits for a retry that can't start.
-  claim if result is :retry(wait) { wait >= requested }
-  claim if result is :retry(wait) and time_left is some(left) { wait < left }
+  claim if result is :retry(wait, _) { wait >= requested }
+  claim if result is :retry(wait, _) and time_left is some(left) { wait < left }
 
   index = class_index else return :unmatched
   :retry(allowance) = @classes[index].treatment else return :permanent
@@ -109,14 +112,15 @@ pub fn Ledger.decide(
   if retries_used >= allowance.retries { return :allowance_spent }
 
   wait = max(next_delay, requested)
-  if time_left is some(left) and wait >= left { return :too_late(wait) }
+  reason: Reason = if wait > 0s and wait == requested { :request } else { :policy }
+  if time_left is some(left) and wait >= left { return :too_late(wait, reason) }
 
   @accounts[index] = Account {
     retries_used: retries_used + 1,
     next_delay: grow(next_delay, allowance),
   }
 
-  :retry(wait)
+  :retry(wait, reason)
 }
 
 // It rounds up, so that even a tiny delay grows.

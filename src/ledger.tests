@@ -4,30 +4,30 @@ fn ledger_of(allowances: [Allowance]) -> Ledger {
 
 test "a delay grows up to its maximum, until the allowance is spent" {
   var ledger = ledger_of([Allowance { retries: 4, first_delay: 2s, growth: 1.5, max_delay: 5s }])
-  for wait in [2s, 3s, 4.5s, 5s] { expect ledger.decide(0, 0s, none) == :retry(wait) }
+  for wait in [2s, 3s, 4.5s, 5s] { expect ledger.decide(0, 0s, none) == :retry(wait, :policy) }
   expect ledger.decide(0, 0s, none) == :allowance_spent
 }
 
 test "each class keeps its own count and delay when failures alternate" {
   var ledger = ledger_of([Allowance { retries: 2 }, Allowance { retries: 3, first_delay: 1m }])
-  expect ledger.decide(0, 0s, none) == :retry(1s)
-  expect ledger.decide(1, 0s, none) == :retry(1m)
-  expect ledger.decide(0, 0s, none) == :retry(2s)
-  expect ledger.decide(1, 0s, none) == :retry(2m)
+  expect ledger.decide(0, 0s, none) == :retry(1s, :policy)
+  expect ledger.decide(1, 0s, none) == :retry(1m, :policy)
+  expect ledger.decide(0, 0s, none) == :retry(2s, :policy)
+  expect ledger.decide(1, 0s, none) == :retry(2m, :policy)
   expect ledger.decide(0, 0s, none) == :allowance_spent
 }
 
 test "a requested wait can lengthen one delay, even past the maximum, but not shorten it" {
   var ledger = ledger_of([Allowance { retries: 3, max_delay: 10s }])
-  expect ledger.decide(0, 1h, none) == :retry(1h)
-  expect ledger.decide(0, 1ms, none) == :retry(2s)
+  expect ledger.decide(0, 1h, none) == :retry(1h, :request)
+  expect ledger.decide(0, 1ms, none) == :retry(2s, :policy)
 }
 
 test "a wait that ends at the deadline or after it is too late" {
   var ledger = ledger_of([Allowance { retries: 3 }])
-  expect ledger.decide(0, 0s, each(1s, 0s, -1h)) == :too_late(1s)
-  expect ledger.decide(0, 1m, 30s) == :too_late(1m)
-  expect ledger.decide(0, 0s, 1001ms) == :retry(1s)
+  expect ledger.decide(0, 0s, each(1s, 0s, -1h)) == :too_late(1s, :policy)
+  expect ledger.decide(0, 1m, 30s) == :too_late(1m, :request)
+  expect ledger.decide(0, 0s, 1001ms) == :retry(1s, :policy)
 }
 
 test "a permanent or unmatched failure isn't retried, even if it asks to be" {
@@ -40,5 +40,5 @@ test "a delay that keeps growing doesn't overflow" {
   allowance = Allowance { retries: 101, growth: 90_000_000_000_000_000 }
   var ledger = ledger_of([allowance])
   for _ in 0..100 { _ = ledger.decide(0, 0s, none) }
-  expect ledger.decide(0, 0s, none) == :retry(forever)
+  expect ledger.decide(0, 0s, none) == :retry(forever, :policy)
 }

@@ -47,7 +47,7 @@ pub fn run(
     Ledger.decide.calls.size == attempt.run.calls.size
       and Supervisor.sleep.calls.size == attempt.run.calls.size
       and (attempt.run.calls.size == 0
-        or (last Ledger.decide returned :retry(wait)
+        or (last Ledger.decide returned :retry(wait, _)
           and last Supervisor.sleep(_, wait) returned true))
   }
 
@@ -124,7 +124,7 @@ pub fn run(
     if supervisor.is_stopping() { break }
     decision = ledger.decide(failure.class_index, failure.requested_wait, deadline.time_left())
     errors.say(explain.decision(number, failure, decision, ledger, limits))
-    :retry(wait) = decision else break
+    :retry(wait, _) = decision else break
     if not supervisor.until_stopped(() => output.flush_with(edit errors)) { break }
     if not supervisor.sleep(wait) { break }
     number += 1

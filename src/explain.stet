@@ -41,5 +41,6 @@ fn describe_wait(wait: Duration, reason: Reason) -> Text {
   match reason {
     :policy => length
     :request => "{length} (as the command asked)"
+    :max_wait => "{length} (held to --max-wait)"
   }
 }

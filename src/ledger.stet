@@ -2,7 +2,7 @@
 import ./classes { Allowance, Class, Delay }
 
 // What set the length of a wait.
-pub type Reason = policy | request
+pub type Reason = policy | request | max_wait
 
 pub type Decision =
   | retry(wait: Delay, Reason)
@@ -38,8 +38,13 @@ pub proof fn delays_back_off(allowance: Allowance, retries: Size) {
   claim if allowance.growth > 1 and 0 < delay < allowance.max_delay.micros() { next > delay }
 }
 
-// It has an account for each class, in the same order.
-pub type Ledger { pub readonly classes: List<Class>, pub readonly accounts: List<Account> }
+// It has an account for each class, in the same order. Their delays are the policy's, and are only
+// held to `max_wait` as they're used.
+pub type Ledger {
+  pub readonly classes: List<Class>,
+  pub readonly accounts: List<Account>,
+  pub readonly max_wait: Delay?,
+}
   claim @accounts.size == @classes.size
   // No class exceeds its allowance.
   claim every index in 0..@classes.size {
@@ -55,15 +60,15 @@ pub type Ledger { pub readonly classes: List<Class>, pub readonly accounts: List
 
 pub spec fn Ledger.retries_used(self) -> Int { @accounts.sum(account => account.retries_used) }
 
-pub fn Ledger.new(classes: [Class]) -> Ledger {
-  claim result.classes == classes and result.retries_used() == 0
+pub fn Ledger.new(classes: [Class], max_wait: Delay?) -> Ledger {
+  claim result.classes == classes and result.max_wait == max_wait and result.retries_used() == 0
 
   accounts = classes.map(class => Account {
     retries_used: 0,
     next_delay: if class.treatment is :retry(allowance) { allowance.first_delay } else { 0s },
   })
 
-  Ledger { classes, accounts }
+  Ledger { classes, accounts, max_wait }
 }
 
 // Decides about a failure in the class at `class_index`. `requested` is the wait that the command
@@ -75,11 +80,12 @@ pub fn Ledger.decide(
   time_left: Duration?,
 ) -> Decision {
   require if class_index is some(index) { index < @classes.size }
-  claim @classes == old @classes
+  claim @classes == old @classes and @max_wait == old @max_wait
   claim (result is :unmatched) == (class_index is none)
   claim if class_index is some(index) {
     account = (old @accounts)[index]
-    wait = max(account.next_delay, requested)
+    delay = min(account.next_delay, @max_wait else account.next_delay)
+    wait = max(delay, requested)
     if @classes[index].treatment is :permanent {
       result is :permanent
     } else if account.retries_used == allowed_retries(@classes[index]) {
@@ -111,8 +117,7 @@ pub fn Ledger.decide(
   Account { retries_used, next_delay } = @accounts[index]
   if retries_used >= allowance.retries { return :allowance_spent }
 
-  wait = max(next_delay, requested)
-  reason: Reason = if wait > 0s and wait == requested { :request } else { :policy }
+  (wait, reason) = choose_wait(next_delay, requested, @max_wait)
   if time_left is some(left) and wait >= left { return :too_late(wait, reason) }
 
   @accounts[index] = Account {
@@ -121,6 +126,12 @@ pub fn Ledger.decide(
   }
 
   :retry(wait, reason)
+}
+
+fn choose_wait(delay: Delay, requested: Delay, max_wait: Delay?) -> (Delay, Reason) {
+  held = if max_wait is some(ceiling) { min(delay, ceiling) } else { delay }
+  if requested > 0s and requested >= held { return (requested, :request) }
+  (held, if held < delay { :max_wait } else { :policy })
 }
 
 // It rounds up, so that even a tiny delay grows.

@@ -1,5 +1,8 @@
-fn ledger_of(allowances: [Allowance]) -> Ledger {
-  Ledger.new(allowances.map(allowance => Class { name: "", treatment: :retry(allowance) }))
+fn ledger_of(allowances: [Allowance], max_wait: Delay? = none) -> Ledger {
+  Ledger.new(
+    allowances.map(allowance => Class { name: "", treatment: :retry(allowance) }),
+    max_wait,
+  )
 }
 
 test "a delay grows up to its maximum, until the allowance is spent" {
@@ -30,8 +33,20 @@ test "a wait that ends at the deadline or after it is too late" {
   expect ledger.decide(0, 0s, 1001ms) == :retry(1s, :policy)
 }
 
+test "only a delay that's longer than the longest wait is held to it" {
+  (first_delay, expected) = each(
+    (5s - 1us, Decision.retry(5s - 1us, :policy)),
+    (5s, Decision.retry(5s, :policy)),
+    (5s + 1us, Decision.retry(5s, :max_wait)),
+    (forever, Decision.retry(5s, :max_wait)),
+  )
+
+  var ledger = ledger_of([Allowance { retries: 1, first_delay }], max_wait: 5s)
+  expect ledger.decide(0, 0s, 5s + 1us) == expected
+}
+
 test "a permanent or unmatched failure isn't retried, even if it asks to be" {
-  var ledger = Ledger.new([Class { name: "", treatment: :permanent }])
+  var ledger = Ledger.new([Class { name: "", treatment: :permanent }], none)
   expect ledger.decide(0, 5s, none) == :permanent
   expect ledger.decide(none, 5s, none) == :unmatched
 }

@@ -1,5 +1,5 @@
 // retry run --policy FILE [--deadline TIME] [--timeout TIME] [--silence TIME] [--grace TIME]
-//   PROGRAM [ARGUMENT...]
+//   [--max-wait TIME] PROGRAM [ARGUMENT...]
 // retry check --policy FILE
 import cli
 import exec
@@ -33,6 +33,7 @@ data RunOptions {
   // how long to wait for a failed attempt's late error output (1s if it's less),
   // and then how long what it left running, or what's cut off, has to obey SIGTERM
   grace: Delay = 5s,
+  max_wait: Delay?,  // shorten any delay before a retry to this
 }
 
 data CheckOptions {
@@ -47,6 +48,7 @@ RunOptions is cli.Cli {
   timeout as "--timeout TIME"
   silence as "--silence TIME"
   grace as "--grace TIME"
+  max_wait as "--max-wait TIME"
 }
 
 CheckOptions is cli.Cli { policy as "-p --policy FILE" }
@@ -95,17 +97,18 @@ fn perform(action: Action, edit errors: ErrorStream) -> u8 {
   claim if succeeds and action is :run(_, _, _) { last run returned code and result == code }
 
   // The command is run under the policy that was loaded, and only after the warnings about it.
-  claim before retries.run(_, used, _, _, _, _, _) {
+  claim before retries.run(_, used, _, _, _, _, _, _) {
     last load returned rules and used == rules and warn_about_hiding(rules: used) called
   }
 
-  // Its deadline and its limits are the ones on the command line.
-  claim before retries.run(_, _, used, limited, _, _, _) {
+  // Its deadline, its limits and its longest wait are the ones on the command line.
+  claim before retries.run(_, _, used, limited, max_wait, _, _, _) {
     action is :run(_, _, options)
       and last Deadline.after(options.deadline) returned deadline
       and identical(used, deadline)
       and limited.timeout == options.timeout
       and limited.silence == options.silence
+      and max_wait == options.max_wait
   }
 
   match action {
@@ -121,6 +124,7 @@ fn perform(action: Action, edit errors: ErrorStream) -> u8 {
         rules,
         deadline,
         Limits { timeout: options.timeout, silence: options.silence },
+        options.max_wait,
         options.grace,
         edit errors,
       )
@@ -157,12 +161,13 @@ fn run(
   rules: Policy,
   deadline: Deadline,
   limits: Limits,
+  max_wait: Delay?,
   grace: Delay,
   edit errors: ErrorStream,
 ) -> u8 {
   // However the attempts end, it looks once more for a request to stop.
-  claim after retries.run(_, _, _, _, _, _, _) returned _ { Supervisor.is_stopping called }
-  claim after retries.run(_, _, _, _, _, _, _) failed _ { Supervisor.is_stopping called }
+  claim after retries.run(_, _, _, _, _, _, _, _) returned _ { Supervisor.is_stopping called }
+  claim after retries.run(_, _, _, _, _, _, _, _) failed _ { Supervisor.is_stopping called }
 
   // The exit code is 0 exactly when the command has succeeded, and its output wasn't lost here.
   claim (result == 0) == (retries.run returned :succeeded and Output.loss returned none)
@@ -171,7 +176,16 @@ fn run(
     var supervisor = Supervisor.new(signals, Leftovers.track(grace))
     var output = if limits.silence is none { Output.untouched() } else { Output.relayed() }
     var code = exit_code_of(
-      retries.run(command, rules, deadline, limits, edit output, edit supervisor, edit errors)
+      retries.run(
+        command,
+        rules,
+        deadline,
+        limits,
+        max_wait,
+        edit output,
+        edit supervisor,
+        edit errors,
+      )
     ) catch e {
       (failure_code, message) = match e {
         Trouble(trouble) => describe(trouble, command)

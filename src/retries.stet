@@ -1,7 +1,7 @@
 // The loop that runs attempts until one succeeds, or another would be pointless.
 import exec
 import ./attempt
-import ./classes { Ending }
+import ./classes { Delay, Ending }
 import ./deadline { Deadline }
 import ./error_stream { ErrorStream }
 import ./explain
@@ -22,11 +22,16 @@ spec fn failures_in(index: Int) -> Int {
   })
 }
 
+spec fn held_to(max_wait: Delay?, micros: Int) -> Int {
+  if max_wait is some(ceiling) and micros > ceiling.micros() { ceiling.micros() } else { micros }
+}
+
 pub fn run(
   command: Command,
   policy: Policy,
   deadline: Deadline,
   limits: Limits,
+  max_wait: Delay?,
   edit output: Output,
   edit supervisor: Supervisor,
   edit errors: ErrorStream,
@@ -57,14 +62,17 @@ pub fn run(
   }
 
   // A retry is within the allowance of its failure's class. Its wait is the one that was requested,
-  // or the delay that's due after the class's earlier failures, whichever is longer.
+  // or the delay that's due after the class's earlier failures and within `max_wait`, whichever is
+  // longer.
   claim before Supervisor.sleep(_, wait) {
     last attempt.run returned some(failure)
       and failure.class_index is some(index)
       and policy.classes.get(index)?.treatment is some(:retry(allowance))
       and failures_in(index) <= allowance.retries
-      and wait.micros()
-        == max(failure.requested_wait.micros(), delay_after(allowance, failures_in(index) - 1))
+      and wait.micros() == max(
+        failure.requested_wait.micros(),
+        held_to(max_wait, delay_after(allowance, failures_in(index) - 1)),
+      )
   }
 
   // Nothing of the previous attempt is left.
@@ -91,7 +99,7 @@ pub fn run(
   claim if succeeds { (result is :succeeded) == last attempt.run returned none }
 
   var input = Input.open()
-  var ledger = Ledger.new(policy.classes), number = 1, outcome = Outcome.never_ran
+  var ledger = Ledger.new(policy.classes, max_wait), number = 1, outcome = Outcome.never_ran
   while not supervisor.is_stopping() {
     invariant every index, account in ledger.accounts { account.retries_used == failures_in(index) }
     invariant ledger.retries_used() == attempt.run.calls.size

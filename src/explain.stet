@@ -26,6 +26,8 @@ pub fn decision(
       "stopping, because its allowance of {allowed.with_noun("retry", "retries")} is spent"
     :too_late(wait, reason) =>
       "stopping, because a retry in {describe_wait(wait, reason)} would miss the deadline"
+    :request_too_long(wait) =>
+      "stopping, because a retry in {describe_wait(wait, :request)} would exceed --max-wait"
     :unmatched => panic("this failure has a class")
   }
 

@@ -10,6 +10,7 @@ pub type Decision =
   | permanent
   | allowance_spent
   | too_late(wait: Delay, Reason)
+  | request_too_long(wait: Delay)
 
 pub data Account { retries_used: Size, next_delay: Delay }
 
@@ -92,6 +93,8 @@ pub fn Ledger.decide(
       result is :allowance_spent
     } else if time_left is some(left) and wait >= left {
       result is :too_late(length, _) and length == wait
+    } else if @max_wait is some(ceiling) and requested > ceiling {
+      result == :request_too_long(requested)
     } else {
       result is :retry(length, _) and length == wait
     }
@@ -119,6 +122,9 @@ pub fn Ledger.decide(
 
   (wait, reason) = choose_wait(next_delay, requested, @max_wait)
   if time_left is some(left) and wait >= left { return :too_late(wait, reason) }
+
+  // Any retry would come either sooner than the command asked, or later than the user allows.
+  if @max_wait is some(ceiling) and requested > ceiling { return :request_too_long(requested) }
 
   @accounts[index] = Account {
     retries_used: retries_used + 1,

@@ -33,7 +33,9 @@ data RunOptions {
   // how long to wait for a failed attempt's late error output (1s if it's less),
   // and then how long what it left running, or what's cut off, has to obey SIGTERM
   grace: Delay = 5s,
-  max_wait: Delay?,  // shorten any delay before a retry to this
+  // the longest wait before a retry: a longer delay is shortened to this,
+  // and if the command asks for a longer wait, it isn't retried
+  max_wait: Delay?,
 }
 
 data CheckOptions {

@@ -601,6 +601,29 @@ test "--max-wait 0s retries at once, after a cut too, and leaves the grace whole
   })
 }
 
+test "under --max-wait, a requested wait is honored whole or there's no retry" {
+  (requested, max_wait, attempts, seconds, verdict) = each(
+    ("4", "5s", 2, 5, "retry 1 of 2 in 5s (held to --max-wait)"),
+    ("5", "5s", 2, 5, "retry 1 of 2 in 5s (as the command asked)"),
+    ("11m", "12m", 2, 660, "retry 1 of 2 in 11m0s (as the command asked)"),
+    ("0", "0s", 2, 0, "retry 1 of 2 in 0s (held to --max-wait)"),
+    ("2020-01-06T09:00:00Z", "5s", 2, 5, "retry 1 of 2 in 5s (held to --max-wait)"),
+    ("1", "0s", 1, 0, "a retry in 1s (as the command asked) would exceed --max-wait"),
+    ("5.000001", "5s", 1, 0, "a retry in 5.001s (as the command asked) would exceed --max-wait"),
+    ("2099-01-06T09:00:00Z", "5s", 1, 0, "(as the command asked) would miss the deadline"),
+  )
+
+  with_tool(() => {
+    write_file("policy", patient_policy)
+    deploy_does([fails_with(75, "Retry-After: {requested}\n")])
+    began = Clock.monotonic()
+    result = run_command("run -p policy --max-wait {max_wait} --deadline 1h deploy")
+    expect Exec.calls.size == attempts and (Clock.monotonic() - began).seconds() == seconds
+    expect result.exit_code == if attempts == 1 { 75 } else { 0 }
+    expect result.stderr.contains("{verdict}\n")
+  })
+}
+
 test "a retry gets all of the input, including what arrives late" {
   with_tool(() => {
     deploy_does([Script { code: 1, steps: [:read_until("one")] }, Script { steps: [:read_to_end] }])

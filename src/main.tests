@@ -707,6 +707,7 @@ test "a run under a drawn policy matches the model, attempt by attempt" (_round:
       expected = story.expected_run()
       expect result.exit_code == expected.exit_code
       expect result.stderr.lines().filter_map(line => named_class(line)) == expected.classes
+      expect result.stderr.count("(held to --max-wait)") == expected.held_delays
 
       starts = result.stdout.lines().map(line => (line.to_int() else panic("it's a time")) * 1us)
       expect starts.size == expected.starts.size

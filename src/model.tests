@@ -38,10 +38,16 @@ data Rule {
 data Attempt { end: End, pieces: List<Text>, pause: Duration, requested: Duration }
 
 // The command succeeds once it has had all these failures.
-pub type Story { rules: List<Rule>, attempts: List<Attempt>, deadline: Duration? }
+pub type Story {
+  rules: List<Rule>,
+  attempts: List<Attempt>,
+  deadline: Duration?,
+  max_wait: Duration?,
+}
 
 // `starts` has the time of each attempt, and `classes` the class of each failure that has one.
-pub data Run { starts: List<Duration>, classes: List<Text>, exit_code: Int }
+// `held_delays` counts the explanations that say "held to --max-wait".
+pub data Run { starts: List<Duration>, classes: List<Text>, exit_code: Int, held_delays: Int = 0 }
 
 pub fn Story.draw() -> Story {
   var rules = List.filled_by(1 + Sim.below(4), _ => draw_rule())
@@ -57,7 +63,8 @@ pub fn Story.draw() -> Story {
     attempts.push(draw_attempt(may_hang: attempts.count(attempt => attempt.end.is_hang()) < hangs))
   }
 
-  unlimited = Story { rules, attempts, deadline: none }
+  max_wait: Duration? = if Sim.below(2) == 0 { none } else { sim.one_of([0s, 250ms, 1.5s, 3s, 5s]) }
+  unlimited = Story { rules, attempts, deadline: none, max_wait }
   if Sim.below(2) == 0 { return unlimited }
 
   // A deadline comes either as an attempt is due, or just late enough that starting all the
@@ -121,10 +128,11 @@ pub fn Story.policy(self) -> Text {
 
 pub fn Story.options(self) -> Text {
   deadline = @deadline.map(length => "--deadline {length}") else ""
+  max_wait = @max_wait.map(length => "--max-wait {length}") else ""
   if @attempts.any(attempt => attempt.end.is_hang()) {
-    "{deadline} --timeout {timeout} --silence {silence}"
+    "{deadline} {max_wait} --timeout {timeout} --silence {silence}"
   } else {
-    deadline
+    "{deadline} {max_wait}"
   }
 }
 
@@ -157,7 +165,12 @@ pub fn Story.expected_run(self) -> Run {
     run.classes.push("{position}")
 
     delay = @rules[position].delays().get(earlier) else return run
-    now += attempt.length() + max(delay, attempt.requested)
+    ceiling = @max_wait else forever
+    if attempt.requested > ceiling { return run }
+    is_as_asked = attempt.requested > 0s and attempt.requested == ceiling
+    if delay > ceiling and not is_as_asked { run.held_delays += 1 }
+
+    now += attempt.length() + max(min(delay, ceiling), attempt.requested)
     if now >= (@deadline else forever) { return run }
     run.starts.push(now)
   }

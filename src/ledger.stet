@@ -115,6 +115,9 @@ pub fn Ledger.decide(
   claim if result is :retry(wait, _) { wait >= requested }
   claim if result is :retry(wait, _) and time_left is some(left) { wait < left }
 
+  // Nobody sits through a longer wait than they allowed, whatever the policy or the command says.
+  claim if result is :retry(wait, _) and @max_wait is some(ceiling) { wait <= ceiling }
+
   index = class_index else return :unmatched
   :retry(allowance) = @classes[index].treatment else return :permanent
   Account { retries_used, next_delay } = @accounts[index]

@@ -42,6 +42,7 @@ pub fn run(
   claim before attempt.run(_, used, limited, _, _, _, _) { used == policy and limited == limits }
   claim before Ledger.decide(ledger, class_index, requested, _) {
     ledger.classes == policy.classes
+      and ledger.max_wait == max_wait
       and last attempt.run returned some(failure)
       and class_index == failure.class_index
       and requested == failure.requested_wait
@@ -73,6 +74,15 @@ pub fn run(
         failure.requested_wait.micros(),
         held_to(max_wait, delay_after(allowance, failures_in(index) - 1)),
       )
+  }
+
+  // No wait is longer than the user allowed, or shorter than the command asked.
+  claim before Supervisor.sleep(_, wait) {
+    if max_wait is some(ceiling) { wait <= ceiling }
+  }
+
+  claim before Supervisor.sleep(_, wait) {
+    last attempt.run returned some(failure) and wait >= failure.requested_wait
   }
 
   // Nothing of the previous attempt is left.

@@ -46,7 +46,7 @@ The first class that matches a failure decides, and a failure that matches none 
 | `wait-after "text"` | Before the first class: another way for the command to say `Retry-After:` |
 
 ## Requested waits
-A command requests a wait by writing `Retry-After:`, or one of the policy's wordings, and then a time to its error output. The retry comes after that wait or the class's delay, whichever is longer. The wait has no ceiling but the deadline, so with none, a Unix time such as `Retry-After: 1799218800` is a wait of 57 years. The time is on the same line, and spaces, tabs, `:`, `=` and quotes may come before it. The case of letters is ignored.
+A command requests a wait by writing `Retry-After:`, or one of the policy's wordings, and then a time to its error output. The retry comes after that wait or the class's delay, whichever is longer. It's never shortened: if it would reach the deadline or exceed `--max-wait`, there's no retry. With neither option, a Unix time such as `Retry-After: 1799218800` is a wait of 57 years. The time is on the same line, and spaces, tabs, `:`, `=` and quotes may come before it. The case of letters is ignored.
 
 | Form | Examples |
 |-|-|
@@ -80,6 +80,8 @@ A timestamp or an HTTP date is read whatever punctuation follows it. Other text 
 
 ## Running
 - **The deadline.** No attempt starts after `--deadline`, and if a wait would reach it, retry stops at once. A running attempt may finish.
+- **The longest wait.** With `--max-wait 5s`, retry never waits longer than that before a retry. It takes any time from `0s` up. Each delay, even a class's first, is the policy's or that time, whichever is shorter, and that's what is set against the deadline. One that was shortened is explained as `retry 1 of 2 in 5s (held to --max-wait)`, unless the command asked for just that wait. The wait for late error output, the grace, and time in which your reader holds output up are no part of this wait, and aren't shortened.
+- **If the command asks for longer than `--max-wait`,** retry stops at once with the attempt's exit code, since it never retries sooner than it was asked to. It says `a retry in 30s (as the command asked) would exceed --max-wait`, or names the deadline if that would be missed too.
 - **Limits.** `--timeout 10m` limits how long the command runs. `--silence 30s` limits how long the attempt goes without writing a byte to standard output or error output. Both start afresh with each attempt, end when the command itself does, and still apply after a request to stop. Time in which your own reader holds the output up isn't silence, but counts toward the timeout. Time under Ctrl-Z counts toward both.
 - **A command looks silent while it buffers its output or waits for input,** such as a password. Many buffer their output when it's a pipe, as it is under `--silence`, so try `stdbuf -oL` or `python3 -u`.
 - **Cutting off.** At a limit, retry says so. The command and all that it started get SIGTERM at once, and SIGKILL after `--grace`. If one is still there 5s later, there's no retry, and it's given the rest of a piped input. The attempt has failed by the limit that it reached first, or by the timeout in a tie, even if it then exits with 0. What it writes while it's being stopped counts, but a filter of its own is stopped with it. A stalled reader doesn't delay the cut, unless it's a paused terminal that belongs to another user.
@@ -100,13 +102,14 @@ The numbers are those of the rules in NOTES.md. A proof says nothing of a run th
 **Limits (13, 14).** An attempt is only cut off if the command was still running when retry found one of the command line's limits reached, and never sooner than that limit's length after it began. Once retry finds that, it always goes on to the step that cuts it off. Given how long the attempt has run and been quiet, a limit is found exactly if one is reached, and it's the earlier one, or the timeout in a tie. A cut-off attempt is never a success, and is classed by its limit and not by how the command then ended.
 - Only tested: measuring the silence, that retry looks as soon as a limit is due, the signals that stop the attempt, and passing standard output on.
 
-**Allowances (2, 3).** A permanent or unmatched failure is never retried, and no class is retried more often than its allowance. Any other failure is granted a retry, unless its wait would reach the deadline. Every attempt but the first was granted for the failure before it.
+**Allowances (2, 3).** A permanent or unmatched failure is never retried, and no class is retried more often than its allowance. Any other failure is granted a retry, unless its wait would reach the deadline or it asks for longer than `--max-wait`. Every attempt but the first was granted for the failure before it.
 - Only tested: that a run goes on to decide and to retry, unless a signal, a leftover or the deadline stops it.
 
 **One attempt at a time, and the deadline (4, 5).** These are checked at run time, and it's proved that the checks are made and obeyed. Each retry follows the system's word that the last command has ended, and a list of retry's children that has only those that it began with. Each attempt follows a reading of the clock, made after its wait, that was before the command line's deadline.
 - Only tested: that whatever an attempt leaves running turns up in that list, stopping it, and that nothing waits between that reading and the start. Starting a process takes a moment, in which the deadline can still pass.
 
-**Delays (6).** A class's first delay is the policy's. Each next one is the last times its growth, rounded up to a microsecond, as far as its ceiling. So a delay never shrinks, and other classes and requested waits don't change it. Every retry follows a whole sleep of exactly that delay or the requested wait, whichever is longer.
+**Delays (6, 15).** A class's first delay is the policy's. Each next one is the last times its growth, rounded up to a microsecond, as far as its ceiling. So a delay never shrinks, and other classes and requested waits don't change it. That delay is then held to the command line's `--max-wait`, if there is one. Every retry follows one whole sleep of exactly the result or the requested wait, whichever is longer. The sleep that retry asks the system for is never longer than `--max-wait`, or shorter than the requested wait.
+- Only tested: the reason that an explanation gives in brackets, and that `--max-wait` leaves the grace and the wait for late error output whole.
 
 **Warnings (7).** There's one warning for each class that has no failure left to decide, even if it takes several earlier classes to hide it, and none for any other. Every exit code from 1 to 255, every signal that a policy may list and both limits count as possible failures, whatever options are given. Each class that a warning blames is earlier and decides some of the hidden class's failures, and between them they match them all. `check` exits with 1 exactly when a policy that it could read has such a class, and `run` warns before its first attempt.
 - Only tested: that those are the signals that can kill, putting the blamed classes' names into the sentence, and writing it out.

@@ -99,8 +99,8 @@ The numbers are those of the rules in NOTES.md. A proof says nothing of a run th
 **The class (1, 10).** A failure's class is the first that matches how the command ended and all that was read from its error output, however that was split into reads. After a failed command has ended, its pipe is read until it's empty or closed, or has given another megabyte. An explanation only quotes a phrase that was read.
 - Only tested: how long retry waits for late output from leftovers, and that output is passed on.
 
-**Limits (13, 14).** An attempt is only cut off if the command was still running when retry found one of the command line's limits reached, and never sooner than that limit's length after it began. Once retry finds that, it always goes on to the step that cuts it off. Given how long the attempt has run and been quiet, a limit is found exactly if one is reached, and it's the earlier one, or the timeout in a tie. A cut-off attempt is never a success, and is classed by its limit and not by how the command then ended.
-- Only tested: measuring the silence, that retry looks as soon as a limit is due, the signals that stop the attempt, and passing standard output on.
+**Limits (13, 14).** retry sets about cutting an attempt off exactly when its measurements show that one of your limits is reached, and the command is still running. By then the attempt has run for at least that limit's length. Of two limits, the one that was reached first counts, or the timeout in a tie. A cut-off attempt is never a success, and is classed by its limit and not by how the command then ended.
+- Only tested: that retry notices a limit when it's due, measuring the silence, the signals that stop the attempt, and passing standard output on.
 
 **Allowances (2, 3).** A permanent or unmatched failure is never retried, and no class is retried more often than its allowance. Any other failure is granted a retry, unless its wait would reach the deadline or it asks for longer than `--max-wait`. Every attempt but the first was granted for the failure before it.
 - Only tested: that a run goes on to decide and to retry, unless a signal, a leftover or the deadline stops it.
@@ -108,22 +108,23 @@ The numbers are those of the rules in NOTES.md. A proof says nothing of a run th
 **One attempt at a time, and the deadline (4, 5).** These are checked at run time, and it's proved that the checks are made and obeyed. Each retry follows the system's word that the last command has ended, and a list of retry's children that has only those that it began with. Each attempt follows a reading of the clock, made after its wait, that was before the command line's deadline.
 - Only tested: that whatever an attempt leaves running turns up in that list, stopping it, and that nothing waits between that reading and the start. Starting a process takes a moment, in which the deadline can still pass.
 
-**Delays (6, 15).** A class's first delay is the policy's. Each next one is the last times its growth, rounded up to a microsecond, as far as its ceiling. So a delay never shrinks, and other classes and requested waits don't change it. That delay is then held to the command line's `--max-wait`, if there is one. Every retry follows one whole sleep of exactly the result or the requested wait, whichever is longer. The sleep that retry asks the system for is never longer than `--max-wait`, or shorter than the requested wait.
-- Only tested: the reason that an explanation gives in brackets, and that `--max-wait` leaves the grace and the wait for late error output whole.
+**Delays (6, 15).** A class's first delay is the policy's. Each next one is the last times its growth, rounded up to a microsecond, as far as its ceiling. So a delay never shrinks, and other classes and requested waits don't change it. A delay that's longer than `--max-wait` is shortened to it. The wait that retry chooses is that delay or the requested wait, whichever is longer, and is never longer than `--max-wait`. No retry comes before that whole wait has passed.
+- Only tested: that retry waits no longer than it chose to, the reason that an explanation gives in brackets, and that `--max-wait` leaves the grace and the wait for late error output whole.
 
 **Warnings (7).** There's one warning for each class that has no failure left to decide, even if it takes several earlier classes to hide it, and none for any other. Every exit code from 1 to 255, every signal that a policy may list and both limits count as possible failures, whatever options are given. Each class that a warning blames is earlier and decides some of the hidden class's failures, and between them they match them all. `check` exits with 1 exactly when a policy that it could read has such a class, and `run` warns before its first attempt.
 - Only tested: that those are the signals that can kill, putting the blamed classes' names into the sentence, and writing it out.
 
-**Requested waits (8, 9, 12).** Where the output is split never changes the wait that's found. That's the shortest wait which honors the time after every wording in all that was read. Of reading one such time, these are proved:
+**Requested waits (8, 9, 12).** Where the output is split never changes the wait that's found. It's the longest of the requests that could be read. Of reading one request, these are proved:
 - If it begins with a number that's joined by `-`, `:` or `/` to more digits, a month's English name or an ISO week, it's never taken for a length.
 - A valid timestamp that ends in `Z` or an offset such as `+01:00` is read as written, whatever punctuation follows it.
-- A whole number with one word or none is multiplied by the unit that the whole word names, or else is seconds. That's if no digit, space, `,`, `-`, `:`, `/` or decimal point comes next.
+- A whole number is in the unit that the letters after it name, as in `2 minutes`, or else is seconds. That's if no digit, space, `,`, `-`, `:`, `/` or decimal point comes next. Only A to Z count as letters, so `12 day_limit=5` is taken for 12 days, which REVIEWS.md lists as a bug.
 
 The rest is only tested, on drawn times of every form: the length of each unit, turning seconds into a wait, fractions, lengths in several parts or with more text after them, other zones, offsets after `UTC` or `GMT`, HTTP dates, which characters may come before a time, and the limit of 128 bytes.
 
-**Input after a success (11).** Each success is followed by a step that hands the input over, and by a warning unless that step reports that all is well.
-- Only tested: that step itself, and that the rest arrives once and in order.
+**Input after a success (11).** After a success there's a warning, unless the step that hands the input over has reported that all is well.
+- Only tested: that the rest of the input is handed over, and arrives once and in order.
 
-**The exit code.** A run only exits with 0 if its last attempt did, and wasn't cut off. The rest is only tested.
+**The exit code.** Once its options and its policy are accepted, a run only exits with 0 if its last attempt did, and wasn't cut off.
+- Only tested: every other exit code, including 125 for a bad option or policy.
 
-Reading the policy, the wording of messages, signals, standard input and the rest of what touches the system are only tested. src/main.tests runs the program on a simulated machine, and compares it with a model on drawn policies, failures, signals, hangs and deadlines. The scripts in test/ use real processes, signals, pipes and a terminal.
+Reading the options and the policy, the wording of messages, signals, standard input and the rest of what touches the system are only tested. src/main.tests runs the program on a simulated machine, and compares it with a model on drawn policies, failures, signals, hangs and deadlines. The scripts in test/ use real processes, signals, pipes and a terminal.

@@ -1,7 +1,7 @@
 # Notes
 
 ## Open questions about the spec
-- What should happen if the command asks for a longer wait than `--max-wait`? The ticket doesn't say. Retrying sooner would break rule 6, and waiting would break rule 15, so retry stops and says why. If it should wait as asked, rule 15 needs that exception.
+None.
 
 ## Rules that must always hold
 1. The first class that matches my command's failure decides what happens, however its error output was split across reads.

@@ -1,7 +1,10 @@
 #!/usr/bin/env python3
 """Checks that a command isn't run again if its arguments name a pipe that it may have read."""
+import fcntl
 import os
+import random
 import signal
+import socket
 import subprocess
 
 PROGRAM = os.environ["PROGRAM"]
@@ -46,6 +49,67 @@ def test_a_file_an_output_pipe_and_a_piped_policy_allow_a_retry():
     assert shell(line) == (0, ["292", *RETRIED])
 
 
+def open_one_of_each_kind():
+    """Returns each descriptor, and whether it's a pipe that's open for reading."""
+    os.mkfifo("fifo")
+    read_end, write_end = os.pipe()
+    kinds = [
+        (read_end, True),
+        (os.open("fifo", os.O_RDONLY | os.O_NONBLOCK), True),
+        (os.open("fifo", os.O_RDWR), True),
+        (write_end, False),
+        (os.open("fifo", os.O_WRONLY), False),
+        (os.open("fifo", os.O_PATH), False),
+        (os.open("policy", os.O_RDONLY), False),
+        (os.memfd_create("deleted"), False),
+        (os.open(".", os.O_RDONLY), False),
+        (os.open(os.devnull, os.O_RDONLY), False),
+        (socket.socket(socket.AF_UNIX).detach(), False),
+    ]
+
+    # They're kept clear of the numbers that retry gets them at.
+    return [(fcntl.fcntl(fd, fcntl.F_DUPFD_CLOEXEC, 700), is_spent) for fd, is_spent in kinds]
+
+
+def test_it_stops_exactly_if_an_argument_names_an_inherited_pipe_that_it_can_read(draw):
+    # Some begin like others, and retry has descriptors of its own at the low ones that are free.
+    numbers = [3, 4, 5, 6, 9, 10, 12, 30, 63, 630]
+    inherited = {number: draw.choice(KINDS) for number in draw.sample(numbers, draw.randrange(9))}
+    inherited[0] = KINDS[0]  # A piped standard input is played again.
+
+    arguments, spent = [], []
+    for _ in range(draw.randrange(4)):
+        argument = draw.choice(["", "--file=", "@", "file://", "é\udcff", "/dev/fd/", "/dev/fd/x "])
+        for _ in range(draw.randrange(4)):
+            number = draw.choice([0, 1, 2, 10**30, *numbers])
+            path = draw.choice(["/dev/fd/", "/proc/self/fd/"]) + str(number)
+            argument += path + draw.choice(["", ",", " ", ".json", "'", "\n"])
+            if number > 2 and number in inherited and inherited[number][1]:
+                spent.append(path)
+        arguments.append(argument)
+
+    command = [PROGRAM, "run", "-p", "policy", "sh", "-c", "echo ran; exit 75", *arguments]
+    reader, writer = os.pipe()
+    actions = [(os.POSIX_SPAWN_DUP2, writer, number) for number in [1, 2]]
+    actions += [(os.POSIX_SPAWN_CLOSE, number) for number in numbers]
+    actions += [(os.POSIX_SPAWN_DUP2, fd, number) for number, (fd, _) in inherited.items()]
+    pid = os.posix_spawn(PROGRAM, command, os.environ, file_actions=actions)
+    os.close(writer)
+    with open(reader) as output:
+        lines = output.read().splitlines()
+
+    assert os.waitstatus_to_exitcode(os.waitpid(pid, 0)[1]) == 75
+    if spent:
+        assert lines == ["ran", refusal(spent[0])], (arguments, lines)
+    else:
+        assert lines[:3] == ["ran", RETRIED[0], "ran"], (arguments, lines)
+
+
+KINDS = open_one_of_each_kind()
+for seed in range(400):
+    test_it_stops_exactly_if_an_argument_names_an_inherited_pipe_that_it_can_read(
+        random.Random(seed)
+    )
 test_a_first_attempt_may_succeed_or_stop_for_another_reason()
 test_a_file_an_output_pipe_and_a_piped_policy_allow_a_retry()
 test_a_retry_does_not_succeed_on_a_pipe_that_is_used_up()

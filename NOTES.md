@@ -19,6 +19,7 @@ None.
 13. An attempt is cut off only when it has reached one of my limits, and one that reaches a limit is always cut off.
 14. An attempt that was cut off is never reported as a success, or classed by the exit code or signal that it then ended with.
 15. With `--max-wait`, retry never waits longer than that before a retry.
+16. A command whose arguments name an inherited pipe that's open for reading, as `/dev/fd/N` or `/proc/self/fd/N` with N above 2, is never run twice.
 
 ## Other rules
 - The deadline doesn't stop an attempt that's running, since a deployment that's cut off halfway can do more harm than a late one.
@@ -37,6 +38,7 @@ None.
 - A failure that no class matches isn't retried. A last class with no conditions catches everything.
 - A class needs one of its exit codes, signals or limits, if it lists any, and one of its phrases, if it lists any.
 - If standard input is a pipe, a retry reads the same bytes again, since one that got only the unread rest could succeed at half a job. So retry reads the pipe even if the command wouldn't have.
+- For rule 16, N is all the digits that follow, a named pipe is a pipe and a socket isn't, and it doesn't matter whether the attempt read any of it. Any other reason to stop is given in its place. If the system won't say whether such a descriptor is a pipe, nothing is run and the exit code is 125.
 - What a failed attempt leaves running never sees a piped input end early. It waits for more until it's stopped. If it can't be killed, it's given the rest, as after a success.
 - The process that feeds input after a success has a session of its own, so the terminal's signals miss it. It only keeps standard error open if the input is a socket, which may still fail. If it's killed, the input ends early with no warning.
 - A failed attempt's standard output is passed on too. Without `--silence` it isn't read at all. The command's standard error is a pipe, even on a terminal.

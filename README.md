@@ -90,6 +90,7 @@ A timestamp or an HTTP date is read whatever punctuation follows it. Other text 
 - **Processes left running** by a failed attempt get SIGTERM after that wait, and SIGKILL after another whole `--grace`. If one can't be killed, there's no retry. A successful attempt's are left alone. A child that retry inherited, as after `helper & exec retry …`, is spared, but its orphan may be stopped as if the attempt had left it.
 - **Signals.** SIGTERM, SIGINT, SIGHUP and SIGQUIT reach the command, and end the retries. In a terminal's foreground, SIGINT and SIGQUIT only reach it if they come from the keyboard, so there `kill -INT` only ends the retries.
 - **Input.** Every attempt gets the same standard input, unless that's a terminal or another character device, or a file that changes. A pipe is read ahead and kept in memory. So, as with ssh, add `< /dev/null` inside `… | while read`.
+- **A pipe in the arguments,** as from `<(…)`, can't be read again. So there's no retry if one of the command's arguments contains `/dev/fd/N` or `/proc/self/fd/N`, where N is above 2 and is an inherited pipe that's open for reading. Where it would have retried, retry ends with the attempt's exit code, and names the first such path: `stopping, because /dev/fd/63 is a pipe that can't be read again`. Use standard input or a file instead. Other pipes aren't noticed, such as a named pipe that's given by its name, or one that the command finds through `<&3` or a variable.
 - **Input after a success.** What the attempt leaves running gets all the rest of a piped input, including what earlier attempts read. A process named `exe --feed-leftovers` stays behind to feed it, until the input ends or nothing holds it any more. retry only waits to give that process what it has in memory, which takes about a second for each gigabyte. If the rest can't be handed on, there's a warning, and the exit code is still 0.
 - **The exit code** is the last attempt's, or 128 plus its signal, or 124 if it was cut off. It's 125 if retry itself failed, 126 if the command can't be run and 127 if it wasn't found.
 
@@ -102,8 +103,8 @@ The numbers are those of the rules in NOTES.md. A proof says nothing of a run th
 **Limits (13, 14).** retry sets about cutting an attempt off exactly when its measurements show that one of your limits is reached, and the command is still running. By then the attempt has run for at least that limit's length. Of two limits, the one that was reached first counts, or the timeout in a tie. A cut-off attempt is never a success, and is classed by its limit and not by how the command then ended.
 - Only tested: that retry notices a limit when it's due, measuring the silence, the signals that stop the attempt, and passing standard output on.
 
-**Allowances (2, 3).** A permanent or unmatched failure is never retried, and no class is retried more often than its allowance. Any other failure is granted a retry, unless its wait would reach the deadline or it asks for longer than `--max-wait`. Every attempt but the first was granted for the failure before it.
-- Only tested: that a run goes on to decide and to retry, unless a signal, a leftover or the deadline stops it.
+**Allowances (2, 3, 16).** A permanent or unmatched failure is never retried, and no class is retried more often than its allowance. Any other failure is granted a retry, unless its wait would reach the deadline, it asks for longer than `--max-wait`, or a pipe was found in the command's arguments. A command in which one was found is never run twice. Every attempt but the first was granted for the failure before it.
+- Only tested: finding such a pipe, and that a run goes on to decide and to retry, unless a signal, a leftover or the deadline stops it.
 
 **One attempt at a time, and the deadline (4, 5).** These are checked at run time, and it's proved that the checks are made and obeyed. Each retry follows the system's word that the last command has ended, and a list of retry's children that has only those that it began with. Each attempt follows a reading of the clock, made after its wait, that was before the command line's deadline.
 - Only tested: that whatever an attempt leaves running turns up in that list, stopping it, and that nothing waits between that reading and the start. Starting a process takes a moment, in which the deadline can still pass.

@@ -2,6 +2,9 @@ stet 55 sha384:26ddffcae810c9e652173bd82c143449b901fbec22662ef3d37be99e9c436ea6b
 
 // All that this program may access. If its code needs more, stet check says what to add.
 limits src/main.stet
-  may read $--policy, /dev/stdin, /dev/stdout, /proc
+  // It reads the policy, its standard streams and /proc. But it also has to follow a link in
+  // /proc/self/fd to tell whether that's a pipe, and a named pipe may be anywhere.
+  may read anything
+  only src/piped_arguments may use Path.any_links
   may edit /dev/tty
   may run anything

@@ -28,6 +28,7 @@ pub fn decision(
       "stopping, because a retry in {describe_wait(wait, reason)} would miss the deadline"
     :request_too_long(wait) =>
       "stopping, because a retry in {describe_wait(wait, :request)} would exceed --max-wait"
+    :pipe_spent(path) => "stopping, because {path} is a pipe that can't be read again"
     :unmatched => panic("this failure has a class")
   }
 

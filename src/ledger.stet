@@ -11,6 +11,7 @@ pub type Decision =
   | allowance_spent
   | too_late(wait: Delay, Reason)
   | request_too_long(wait: Delay)
+  | pipe_spent(path: Text)
 
 pub data Account { retries_used: Size, next_delay: Delay }
 
@@ -45,6 +46,7 @@ pub type Ledger {
   pub readonly classes: List<Class>,
   pub readonly accounts: List<Account>,
   pub readonly max_wait: Delay?,
+  pub readonly pipe: Text?,  // the path of one that the command's arguments name
 }
   claim @accounts.size == @classes.size
   // No class exceeds its allowance.
@@ -61,15 +63,16 @@ pub type Ledger {
 
 pub spec fn Ledger.retries_used(self) -> Int { @accounts.sum(account => account.retries_used) }
 
-pub fn Ledger.new(classes: [Class], max_wait: Delay?) -> Ledger {
-  claim result.classes == classes and result.max_wait == max_wait and result.retries_used() == 0
+pub fn Ledger.new(classes: [Class], max_wait: Delay?, take pipe: Text?) -> Ledger {
+  claim result.classes == classes and result.max_wait == max_wait and result.pipe == old pipe
+  claim result.retries_used() == 0
 
   accounts = classes.map(class => Account {
     retries_used: 0,
     next_delay: if class.treatment is :retry(allowance) { allowance.first_delay } else { 0s },
   })
 
-  Ledger { classes, accounts, max_wait }
+  Ledger { classes, accounts, max_wait, pipe }
 }
 
 // Decides about a failure in the class at `class_index`. `requested` is the wait that the command
@@ -81,7 +84,7 @@ pub fn Ledger.decide(
   time_left: Duration?,
 ) -> Decision {
   require if class_index is some(index) { index < @classes.size }
-  claim @classes == old @classes and @max_wait == old @max_wait
+  claim @classes == old @classes and @max_wait == old @max_wait and @pipe == old @pipe
   claim (result is :unmatched) == (class_index is none)
   claim if class_index is some(index) {
     account = (old @accounts)[index]
@@ -95,6 +98,8 @@ pub fn Ledger.decide(
       result is :too_late(length, _) and length == wait
     } else if @max_wait is some(ceiling) and requested > ceiling {
       result == :request_too_long(requested)
+    } else if @pipe is some(path) {
+      result == :pipe_spent(path)
     } else {
       result is :retry(length, _) and length == wait
     }
@@ -128,6 +133,8 @@ pub fn Ledger.decide(
 
   // Any retry would come either sooner than the command asked, or later than the user allows.
   if @max_wait is some(ceiling) and requested > ceiling { return :request_too_long(requested) }
+
+  if @pipe is some(path) { return :pipe_spent(path) }
 
   @accounts[index] = Account {
     retries_used: retries_used + 1,

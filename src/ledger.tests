@@ -1,7 +1,8 @@
-fn ledger_of(allowances: [Allowance], max_wait: Delay? = none) -> Ledger {
+fn ledger_of(allowances: [Allowance], max_wait: Delay? = none, pipe: Text? = none) -> Ledger {
   Ledger.new(
     allowances.map(allowance => Class { name: "", treatment: :retry(allowance) }),
     max_wait,
+    pipe,
   )
 }
 
@@ -46,9 +47,19 @@ test "only a delay that's longer than the longest wait is held to it" {
 }
 
 test "a permanent or unmatched failure isn't retried, even if it asks to be" {
-  var ledger = Ledger.new([Class { name: "", treatment: :permanent }], none)
+  var ledger = Ledger.new([Class { name: "", treatment: :permanent }], none, none)
   expect ledger.decide(0, 5s, none) == :permanent
   expect ledger.decide(none, 5s, none) == :unmatched
+}
+
+test "a pipe is only the reason to stop where there would have been a retry" {
+  allowances = [Allowance { retries: 1 }, Allowance { retries: 0 }]
+  var ledger = ledger_of(allowances, max_wait: 5s, pipe: "/dev/fd/63")
+  expect ledger.decide(none, 0s, none) == :unmatched
+  expect ledger.decide(1, 0s, none) == :allowance_spent
+  expect ledger.decide(0, 0s, 1s) == :too_late(1s, :policy)
+  expect ledger.decide(0, 6s, none) == :request_too_long(6s)
+  expect ledger.decide(0, 0s, none) == :pipe_spent("/dev/fd/63")
 }
 
 test "a delay that keeps growing doesn't overflow" {

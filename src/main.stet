@@ -192,6 +192,7 @@ fn run(
       (failure_code, message) = match e {
         Trouble(trouble) => describe(trouble, command)
         InputLost(_) => (own_failure, "stopping, because standard input can't be read")
+        io.Error(error) => (own_failure, "can't tell whether an argument is a pipe: {error}")
         system.FsError(reason) => (own_failure, lost_track(reason))
       }
 

@@ -10,6 +10,7 @@ import ./ledger { Ledger, delay_after }
 import ./leftovers { Leftovers }
 import ./limits { Limits }
 import ./output { Output }
+import ./piped_arguments { first_pipe }
 import ./policy { Policy }
 import ./supervisor { Supervisor }
 
@@ -43,6 +44,8 @@ pub fn run(
   claim before Ledger.decide(ledger, class_index, requested, _) {
     ledger.classes == policy.classes
       and ledger.max_wait == max_wait
+      and last first_pipe(command) returned pipe
+      and ledger.pipe == pipe
       and last attempt.run returned some(failure)
       and class_index == failure.class_index
       and requested == failure.requested_wait
@@ -85,6 +88,11 @@ pub fn run(
     last attempt.run returned some(failure) and wait >= failure.requested_wait
   }
 
+  // A command is only run again if no pipe was found in its arguments.
+  claim before attempt.run(used, _, _, _, _, _, _) {
+    attempt.run.calls.size == 0 or last first_pipe(used) returned none
+  }
+
   // Nothing of the previous attempt is left.
   claim never uses Leftovers.track
   claim before attempt.run(_, _, _, _, _, _, _) {
@@ -109,7 +117,8 @@ pub fn run(
   claim if succeeds { (result is :succeeded) == last attempt.run returned none }
 
   var input = Input.open()
-  var ledger = Ledger.new(policy.classes, max_wait), number = 1, outcome = Outcome.never_ran
+  var ledger = Ledger.new(policy.classes, max_wait, first_pipe(command))
+  var number = 1, outcome = Outcome.never_ran
   while not supervisor.is_stopping() {
     invariant every index, account in ledger.accounts { account.retries_used == failures_in(index) }
     invariant ledger.retries_used() == attempt.run.calls.size

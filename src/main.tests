@@ -384,6 +384,34 @@ test "a request to stop isn't lost when a leftover can't be killed" {
   })
 }
 
+test "SIGUSR1 reaches a healthy command, which finishes and has its say" {
+  with_tool(() => {
+    deploy_does([Script { steps: [:sleep(3s), :stderr("finished")], ignores_signals: true }])
+    process = start_command("run -p policy deploy")
+    wait(100ms)
+    process.signal(:usr1)
+    expect process.wait_for_exit(1m) == 0 and process.stderr() == "finished"
+    expect Exec.signals == [:usr1]
+  })
+}
+
+test "a command that dies of SIGUSR2 is classed as usual, and SIGALRM does nothing in the wait" {
+  with_tool(() => {
+    write_file("policy", "class poked\n signal USR2\n retries 1\n delay 2s")
+    deploy_does([Script { steps: [:sleep(5s)] }, Script { steps: [:sleep(300ms)] }])
+    process = start_command("run -p policy deploy")
+    wait(100ms)
+    process.signal(:usr2)
+    wait(1s)
+    process.signal(:alrm)
+    expect process.wait_for_exit(1m) == 0
+    expect process.stderr().lines() == [
+      "retry: attempt 1 was killed by SIGUSR2, which is class poked: retry 1 of 1 in 2s",
+      "retry: attempt 2 succeeded",
+    ]
+  })
+}
+
 fn hangs() -> Script { Script { steps: [:sleep(1h)] } }
 
 test "an attempt that times out is cut off and explained, and each has the whole timeout" {

@@ -1,5 +1,6 @@
 // These tests run the real main on a simulated machine.
 import exec { Orphan, Script }
+import sim
 import time
 import unix { SignalKind }
 import server/scenarios { CommandResult, main_host, run_command, start_command, wait, write_file }
@@ -486,6 +487,51 @@ test "a request to stop, before or after the cut, reaches the command and ends t
     process.signal(:hup)
     expect process.wait_for_exit(36s - moment) == 129 and Exec.calls.size == 1
     expect Exec.signals.has(:hup) and Exec.signals.last() == :kill
+  })
+}
+
+// Sends a signal in the middle of each 10 s of a run, and returns its explanations.
+fn signal_each_stage(signals: [SignalKind?]) -> Text {
+  write_file("policy", "class any\n retries 2\n delay 10s\n growth 1")
+  deploy_does([
+    Script { code: 1, steps: [:sleep(10s), :stderr("busy")], ignores_signals: true },
+    Script { ..hangs(), ignores_signals: true },
+    Script { steps: [:sleep(10s), :stderr("done")], ignores_signals: true },
+  ])
+
+  process = start_command("run -p policy --grace 10s --timeout 20s deploy")
+  wait(5s)
+  Exec.orphans.push(Orphan { pid: 900, is_running: true, ignores_signals: true })
+  for signal in signals {
+    expect process.exit_code() is none
+    if signal is some(kind) { process.signal(kind) }
+    wait(10s)
+  }
+
+  expect process.exit_code() == 0
+  process.stderr()
+}
+
+test "a signal that's no request to stop reaches a running command, and changes nothing else" (
+  _round: u64,
+) {
+  named: List<SignalKind> = [:usr1, :usr2, :alrm, :vtalrm, :prof, :xcpu, :io, :pwr]
+  real_time = SignalKind.all.filter(kind => kind.number >= 34)
+
+  // The stages are an attempt, its leftover's grace, a wait, an attempt that takes two, its own
+  // grace, a wait and the last attempt.
+  signals = List.filled_by(8, _ => sim.one_of<SignalKind?>([
+    none,
+    sim.one_of(named),
+    sim.one_of(real_time),
+  ]))
+
+  var undisturbed = ""
+  with_tool(() => { undisturbed = signal_each_stage(signals.map(_ => none)) })
+  with_tool(() => {
+    expect signal_each_stage(signals) == undisturbed
+    expect Exec.signals.filter(kind => kind is not :term | :cont | :kill)
+      == [0, 3, 4, 5, 7].filter_map(stage => signals[stage])
   })
 }
 

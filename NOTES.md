@@ -20,6 +20,7 @@ None.
 14. An attempt that was cut off is never reported as a success, or classed by the exit code or signal that it then ended with.
 15. With `--max-wait`, retry never waits longer than that before a retry.
 16. A command whose arguments name an inherited pipe that's open for reading, as `/dev/fd/N` or `/proc/self/fd/N` with N above 2, is never run twice.
+17. SIGUSR1, USR2, ALRM, VTALRM, PROF, XCPU, IO, PWR and the real-time signals never make retry cut off an attempt, lose its output or end the run.
 
 ## Other rules
 - The deadline doesn't stop an attempt that's running, since a deployment that's cut off halfway can do more harm than a late one.
@@ -54,6 +55,7 @@ None.
 - A failed attempt's leftovers are stopped even if no retry follows. Children that this process already had, such as the tee in `2> >(tee log)`, are spared, but orphans of theirs can't be told from the command's, and may be stopped. Work that the command hands to a daemon isn't followed.
 - After a request to stop, the command gets as long as it needs, within my limits. Unless it succeeds, retry then ends by that signal. Either way, a stalled reader of standard error gets 5 more seconds, and loses the rest. If retry is killed with SIGKILL, so is the command, but not its children, and any of them may first see a piped input end early.
 - While retry is in a terminal's foreground, SIGINT and SIGQUIT are taken to come from the keyboard, which has signaled the command too, so they aren't sent again, and `kill -INT` only ends the retries. If the command has moved to a process group of its own, as `timeout` does, they're sent to that group.
+- Rule 17's signals are SIGRTMIN to SIGRTMAX and the eight that it names. They reach the command while it's being cut off too, but never what it started or left running. They do nothing from when `run` has read its options until the first attempt, or after the last, and don't end a feeder. Several of one kind that come together may be passed on as one, and a value that's sent with one isn't.
 - A file on standard input is given to each attempt from the caller's position, which doesn't move. If a pipe or a socket there fails, the attempt is stopped and the exit code is 125.
 - If standard error is closed or its disk is full, messages are dropped and the retries go on.
 - The command gets retry's environment, apart from variables whose names begin with STET_.

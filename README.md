@@ -89,6 +89,7 @@ A timestamp or an HTTP date is read whatever punctuation follows it. Other text 
 - **Late error output.** After a failure, the error output is read until it closes, or for as long as `--grace` (5s) and at least a second. So give a slow filter, as in `exec 2> >(stamp)`, a grace that's long enough. What it still holds after that may be lost, and a later class may then retry a permanent failure. A silent process that keeps the output open costs the whole wait too. A request to stop cuts it to its first second. retry reads at most 4 MiB ahead of its own reader, so a stalled reader can use the time up.
 - **Processes left running** by a failed attempt get SIGTERM after that wait, and SIGKILL after another whole `--grace`. If one can't be killed, there's no retry. A successful attempt's are left alone. A child that retry inherited, as after `helper & exec retry …`, is spared, but its orphan may be stopped as if the attempt had left it.
 - **Signals.** SIGTERM, SIGINT, SIGHUP and SIGQUIT reach the command, and end the retries. In a terminal's foreground, SIGINT and SIGQUIT only reach it if they come from the keyboard, so there `kill -INT` only ends the retries.
+- **Other signals.** SIGUSR1, USR2, ALRM, VTALRM, PROF, XCPU, IO, PWR and the real-time signals are passed on to the running command, and do nothing between attempts. They're no request to stop, and a command that dies of one is classed as usual. One that's sent to the whole process group may arrive twice.
 - **Input.** Every attempt gets the same standard input, unless that's a terminal or another character device, or a file that changes. A pipe is read ahead and kept in memory. So, as with ssh, add `< /dev/null` inside `… | while read`.
 - **A pipe in the arguments,** as from `<(…)`, can't be read again. So there's no retry if one of the command's arguments contains `/dev/fd/N` or `/proc/self/fd/N`, where N is above 2 and is an inherited pipe that's open for reading. Where it would have retried, retry ends with the attempt's exit code, and names the first such path: `stopping, because /dev/fd/63 is a pipe that can't be read again`. Use standard input or a file instead. Other pipes aren't noticed, such as a named pipe that's given by its name, or one that the command finds through `<&3` or a variable.
 - **Input after a success.** What the attempt leaves running gets all the rest of a piped input, including what earlier attempts read. A process named `exe --feed-leftovers` stays behind to feed it, until the input ends or nothing holds it any more. retry only waits to give that process what it has in memory, which takes about a second for each gigabyte. If the rest can't be handed on, there's a warning, and the exit code is still 0.
@@ -128,4 +129,4 @@ The rest is only tested, on drawn times of every form: the length of each unit, 
 **The exit code.** Once its options and its policy are accepted, a run only exits with 0 if its last attempt did, and wasn't cut off.
 - Only tested: every other exit code, including 125 for a bad option or policy.
 
-Reading the options and the policy, the wording of messages, signals, standard input and the rest of what touches the system are only tested. src/main.tests runs the program on a simulated machine, and compares it with a model on drawn policies, failures, signals, hangs and deadlines. The scripts in test/ use real processes, signals, pipes and a terminal.
+Reading the options and the policy, the wording of messages, signals (17), standard input and the rest of what touches the system are only tested. src/main.tests runs the program on a simulated machine, and compares it with a model on drawn policies, failures, signals, hangs and deadlines. The scripts in test/ use real processes, signals, pipes and a terminal.

@@ -18,7 +18,7 @@ import ./limits { Limits, TimeLimit }
 import ./output { Output }
 import ./policy { Policy }
 import ./retries
-import ./supervisor { Supervisor, handled_signals }
+import ./supervisor { Supervisor, handled_signals, survive_command_signals }
 
 // Retries a command according to the kind of failure that it had.
 type Action =
@@ -72,7 +72,10 @@ fn main() -> u8 {
 
   claim every perform(_, _) returned code { result == code }
 
-  if feeder.inherited_socket() is some(socket) { return feeder.run(socket) }
+  if feeder.inherited_socket() is some(socket) {
+    survive_command_signals()
+    return feeder.run(socket)
+  }
 
   action = cli.read<Action>("retry") catch e {
     return if cli.report(e) == 0 { 0 } else { own_failure }
@@ -118,6 +121,7 @@ fn perform(action: Action, edit errors: ErrorStream) -> u8 {
       if warn_about_hiding(load(options.policy.path()), edit errors) { 1 } else { 0 }
     }
     :run(program, arguments, options) => {
+      survive_command_signals()
       deadline = Deadline.after(options.deadline)
       rules = load(options.policy.path())
       _ = warn_about_hiding(rules, edit errors)

@@ -1,11 +1,25 @@
 // Acts on signals while the rest of the program waits.
 import exec
-import sockets { SignalQueue }
+import sockets { SignalQueue, Signals }
 import tasks
 import unix { SignalKind }
 import ./leftovers { Leftovers }
 
-pub const handled_signals: List<SignalKind> = [:term, :int, :hup, :quit, :chld]
+const stop_requests: List<SignalKind> = [:term, :int, :hup, :quit]
+
+// These are only passed on to a running command, and mean nothing to this program.
+const command_signals: List<SignalKind> = SignalKind.all.filter(kind => {
+  kind is :usr1 | :usr2 | :alrm | :vtalrm | :prof | :xcpu | :io | :pwr
+    or kind.number >= SignalKind.rt0.number
+})
+
+pub const handled_signals: List<SignalKind> = stop_requests + command_signals + [:chld]
+
+// From now on, the command's signals can't end this process, even before or after its supervisor
+// runs. Their queue is never read, and never released, which would leave a gap before the exit.
+pub fn survive_command_signals() {
+  _ = Signals.open_queue(command_signals) else panic("the main task can catch each of these")
+}
 
 pub type Supervisor {
   signals: read SignalQueue,
@@ -23,7 +37,7 @@ pub fn Supervisor.is_stopping(edit self) -> Bool {
   @stop_signal is not none
 }
 
-// Runs `work`, and meanwhile passes each request to stop on to the child.
+// Runs `work`, and meanwhile passes signals on to the child.
 pub fn Supervisor.attend<R: Owned>(edit self, child: exec.ChildId, work: fn() -> R) -> R {
   tasks.cancel_when_with(edit self, work, (edit supervisor) => {
     while supervisor.signals.next() is some(signal) {
@@ -33,7 +47,7 @@ pub fn Supervisor.attend<R: Owned>(edit self, child: exec.ChildId, work: fn() ->
   })
 }
 
-// Stops the child and all that it started, and meanwhile passes each request to stop on to it.
+// Stops the child and all that it started, and meanwhile passes signals on to it.
 // Whatever this fails to stop is found by the check after the attempt.
 pub fn Supervisor.cut_off(edit self, child: exec.ChildId) {
   signals = @signals
@@ -43,7 +57,7 @@ pub fn Supervisor.cut_off(edit self, child: exec.ChildId) {
       var first: SignalKind? = none
       while signals.next() is some(signal) {
         if signal is :chld { continue }  // `stop` does its own reaping.
-        first = first else signal
+        if stop_requests.has(signal) { first = first else signal }
         pass_on(signal, child)
       }
 
@@ -73,7 +87,7 @@ pub fn Supervisor.sleep(edit self, time: Duration) -> Bool {
 fn Supervisor.handle(edit self, signal: SignalKind) {
   if signal is :chld {
     @leftovers.reap() catch _ {}  // The check after the attempt reaps again, and reports a failure.
-  } else if @stop_signal is none {
+  } else if stop_requests.has(signal) and @stop_signal is none {
     @stop_signal = signal
   }
 }

@@ -28,6 +28,7 @@ def start(code, *options, policy="policy", stdin=subprocess.DEVNULL):
 def send_all(pid):
     for number in SIGNALS:
         os.kill(pid, number)
+        time.sleep(0.0001)  # Real-time signals pile up in the kernel if nothing can keep pace.
 
 
 def has_as_input(pid, pipe):

@@ -55,6 +55,23 @@ test "each form of time is read" {
   expect requested([output]) == wait
 }
 
+test "the start of the next word isn't taken for a unit" {
+  (output, wait) = each(
+    ("Retry-After: 30 us-east-1", 30s),
+    ("retry_after=12 day_limit=500", 12s),
+    ("retry_after=12 ms=5", 12s),
+    ("Retry-After: 30s, 7d41c8c is still deploying", 30s),
+    ("Retry-After: 30 détails", 30s),
+    ("Retry-After: 30 m5.large", 30s),
+    ("Retry-After: 1m30", 1m),
+    ("Retry-After: 1 hour, 2m30s", 1h + 150s),
+    ("Retry-After: 5 minutes…", 5m),
+    ("Retry-After: 5 minutes--sorry", 5m),
+  )
+
+  expect requested([output]) == wait
+}
+
 // The units that README.md gives, from the largest to the smallest.
 table Unit    | nanoseconds: Int       | names: Str {
   year        | 31_536_000_000_000_000 | "y"

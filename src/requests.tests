@@ -109,20 +109,83 @@ fn any_separator() -> Text {
   spaces_and_commas() + sim.one_of<Text>(["", " and{spaces_and_commas()}", ",and "])
 }
 
-test "a length is read as it's written" (parts: (Part, Part?, Part?, Part?), delivery: Delivery) {
+type Parts = (Part, Part?, Part?, Part?)
+
+fn any_name(unit: Unit) -> Text { sim.one_of(unit.names.words().list()) }
+
+// Returns one way to write the parts, and their length.
+fn write_length(parts: Parts) -> (Text, Duration) {
   var written = "", nanoseconds = i128(0)
   for index, part in [some(parts.0), parts.1, parts.2, parts.3].filter_map(part => part) {
     if index > 0 { written.add(any_separator()) }
-    name = sim.one_of(part.unit.names.words().list())
     fraction = if part.has_quarter { ".25" } else { "" }
-    written.add("{part.count}{fraction}{sim.one_of(["", " "])}{name}")
+    written.add("{part.count}{fraction}{sim.one_of(["", " "])}{any_name(part.unit)}")
 
     // Each part counts to the nearest microsecond.
     quarters = 4 * part.count + if part.has_quarter { 1 } else { 0 }
     nanoseconds += (i128(quarters) * i128(part.unit.nanoseconds) / 4 + 500) / 1000 * 1000
   }
 
-  expect requested_by(written + sim.one_of(endings), delivery) == Int(nanoseconds / 1000) * 1us
+  (written, Int(nanoseconds / 1000) * 1us)
+}
+
+test "a length is read as it's written" (parts: Parts, delivery: Delivery) {
+  (written, length) = write_length(parts)
+  expect requested_by(written + sim.one_of(endings), delivery) == length
+}
+
+// What makes the letters before it the start of a longer word.
+const word_rests = [
+  "x", "étails", "ключ", "語", "𐐨", "_", "_limit=500", "=5", "-east-1", "-été", "-𐐨", "5",
+  "5.large", "5 left", "41c8c", "41d8c", "41d8m_", "1.5s=2",
+]
+
+// What looks like one of those, but leaves a unit whole.
+const near_misses = [
+  "…",
+  "。",
+  "😀",
+  "\u{a0}x",
+  "-",
+  "-5",
+  "--sorry",
+  "-…",
+  "-_",
+  " _x",
+  " =5",
+  ".x",
+]
+
+test "after a space or a comma, the start of a word is never a unit" (
+  parts: Parts,
+  count: u16,
+  unit: Unit,
+  delivery: Delivery,
+) {
+  word = any_name(unit) + sim.one_of(word_rests)
+  expect requested_by("{count} {word}", delivery) == Int(count) * 1s
+
+  (written, length) = write_length(parts)
+  before = "{written}{sim.one_of([" ", ",", ", ", " and "])}{count}{sim.one_of(["", " "])}"
+  expect requested_by(before + word, delivery) == length
+}
+
+test "a unit stays one if no word goes on from it" (parts: Parts, delivery: Delivery) {
+  (written, length) = write_length(parts)
+  expect requested_by(written + sim.one_of(near_misses), delivery) == length
+}
+
+test "before any space or comma, a unit is one whatever follows it" {
+  rest = each("é", "_limit=500", "=5", "-east-1", "5", "5.large", "41c8c", "5 us-east-1")
+  expect requested(["Retry-After: 1h2m{rest}"]) == 62m
+}
+
+test "what follows a unit counts in the same way up to the limit of 128 bytes" {
+  for size in 120..128 {
+    written = "Retry-After: {"30".pad_end(size - 1)}m"
+    for rest in word_rests { expect requested([written + rest]) == 30s }
+    for rest in near_misses { expect requested([written + rest]) == 30m }
+  }
 }
 
 test "a number with no known unit is in seconds" (count: u16, delivery: Delivery) {

@@ -71,6 +71,12 @@ A timestamp or an HTTP date is read whatever punctuation follows it. Other text 
 - Nor is a number that's joined by `-`, `:` or `/` to a month's English name or to an ISO week, as in `06-Jan-2027` and `2027-W01-3`.
 - Those joins are counted from where the wording ends. So with `wait-after "at 14"`, `at 14:30` is 30 seconds.
 - Any other number with no known unit is seconds, as in `retry_after=12 limit=5`. That goes for the first number of `6 Jan 2027`, `06-Okt-2027`, `6th-Jan-2027`, `2027-Q1`, `5 pm`, `2 months` and `500µs` too.
+- After a time's first space or comma, letters aren't a unit if straight after them comes any of these:
+  - a letter of any alphabet (in UTF-8), `_` or `=`
+  - `-` and a letter
+  - a digit that begins no further part of the length
+
+  So `30 détails`, `30 us-east-1`, `30 m5.large` and `30s, 7d41c8c` are 30s, and `5 minutes-ish` is 5s. But `1m30` is a minute, and `1 hour, 2m30s` and `5 minutes…` are read whole.
 - No other way to write a length is read. So `5-minute`, or a tab between `5` and `minutes`, is 5 seconds, `1e3` is 1 second, and `.5s` is ignored.
 - A length ends before any later number that has no unit, so `30s, 2 tries left` is 30s. But `5 minutes, 2 days left` is over two days.
 - A `+` or `-` and a digit, straight after `UTC` or `GMT`, begin an offset. Unless it's written like `-05:00` or `-0500`, the time is ignored, as with `GMT-5`. An offset that's set apart, as in `GMT -0500`, isn't read, so that time is in UTC.
@@ -119,9 +125,9 @@ The numbers are those of the rules in NOTES.md. A proof says nothing of a run th
 **Requested waits (8, 9, 12).** Where the output is split never changes the wait that's found. It's the longest of the requests that could be read. Of reading one request, these are proved:
 - If it begins with a number that's joined by `-`, `:` or `/` to more digits, a month's English name or an ISO week, it's never taken for a length.
 - A valid timestamp that ends in `Z` or an offset such as `+01:00` is read as written, whatever punctuation follows it.
-- A whole number is in the unit that the letters after it name, as in `2 minutes`, or else is seconds. That's if no digit, space, `,`, `-`, `:`, `/` or decimal point comes next. Only A to Z count as letters, so `12 day_limit=5` is taken for 12 days, which REVIEWS.md lists as a bug.
+- A whole number is in the unit that the letters after it name, as in `2 minutes`, or else is seconds. It's seconds too if those letters follow a space and go on with `_`, `=` or another alphabet's letter, as in `12 day_limit=5`. That's if no digit, space, `,`, `-`, `:`, `/` or decimal point comes next.
 
-The rest is only tested, on drawn times of every form: the length of each unit, turning seconds into a wait, fractions, lengths in several parts or with more text after them, other zones, offsets after `UTC` or `GMT`, HTTP dates, which characters may come before a time, and the limit of 128 bytes.
+The rest is only tested, on drawn times of every form: the length of each unit, which characters are letters, turning seconds into a wait, fractions, lengths in several parts or with more text after them, other zones, offsets after `UTC` or `GMT`, HTTP dates, which characters may come before a time, and the limit of 128 bytes.
 
 **Input after a success (11).** After a success there's a warning, unless the step that hands the input over has reported that all is well.
 - Only tested: that the rest of the input is handed over, and arrives once and in order.

@@ -1,10 +1,14 @@
 // Reads one time that a command has written, which is a length or a date.
 import time
+import unicode
 
 part proofs/written_time
 
 // How many bytes of a time are read, not counting its lead-in. The longest form of date takes 39.
-pub const value_size = 128
+const time_size = 128
+
+// With room after those for a hyphen and the longest letter, which may show that a word goes on.
+pub const value_size = time_size + 5
 
 const digits = ascii_set("0123456789")
 const letters = ascii_set_where(c => c is 'a'..='z')
@@ -35,7 +39,7 @@ spec fn spells_month(value: [u8], at: Int, name: Str, size: Int) -> Bool {
   require 0 <= size <= name.size
 
   end = at + size
-  end < value_size
+  end < time_size
     and appears_at(value, name.bytes[..size].lower_ascii(), at)
     and (value.get(end) is not some('a'..='z')
       or (value.get(end) == 't' and value.get(end + 1) is some('0'..='9')))
@@ -43,7 +47,7 @@ spec fn spells_month(value: [u8], at: Int, name: Str, size: Int) -> Bool {
 
 // Whether `value` begins with the shape of an RFC 3339 timestamp that ends at `end`.
 spec fn has_timestamp(value: [u8], end: Int) -> Bool {
-  if not date_and_time_size < end <= min(value.size, value_size - 1) { return false }
+  if not date_and_time_size < end <= min(value.size, time_size - 1) { return false }
   zone_start = if value[date_and_time_size] == '.' {
     value.skip(date_and_time_size + 1, digits)
   } else {
@@ -59,8 +63,8 @@ spec fn has_timestamp(value: [u8], end: Int) -> Bool {
 }
 
 // If `value` begins with a whole number and at most one word, and nothing after them could go on
-// with the time, returns those two.
-spec fn simple_length(value: [u8]) -> ([u8], [u8])? {
+// with the time, returns those two and where they end.
+spec fn simple_length(value: [u8]) -> ([u8], [u8], Int)? {
   number_end = value.skip(0, digits)
   word_start = value.skip(number_end, " ")
   end = value.skip(word_start, letters)
@@ -70,8 +74,16 @@ spec fn simple_length(value: [u8]) -> ([u8], [u8])? {
     else => false
   }
 
-  if number_end == 0 or end >= value_size or may_go_on { return none }
-  (value[..number_end], value[word_start..end])
+  if number_end == 0 or end >= time_size or may_go_on { return none }
+  (value[..number_end], value[word_start..end], end)
+}
+
+// The unit of a simple length that ends at `end`. Letters that are apart from the number have none
+// if they're only the start of a word.
+spec fn unit_of(value: [u8], number: [u8], word: [u8], end: Int) -> F64? {
+  goes_on = value.get(end) is some('_' | '=')
+    or has_letter_at(value, if value.get(end) == '-' { end + 1 } else { end })
+  if end > number.size + word.size and goes_on { none } else { unit_seconds(word) }
 }
 
 // A number with no known unit is in seconds.
@@ -82,8 +94,10 @@ spec fn length_of(count: F64, unit: F64?) -> Duration {
 // Reads the time at the start of `value`, and ignores whatever follows it. `value` is the next
 // `value_size` bytes of the output in lower case, or fewer at its end.
 pub fn parse_request(value: [u8], now: Moment) -> Request? {
+  spec written = value.first_items(time_size)
+
   // A part of a date or of a time of day is never taken for a number of seconds.
-  claim if begins_with_part_of_date(value) { result is not some(:length(_)) }
+  claim if begins_with_part_of_date(written) { result is not some(:length(_)) }
 
   // A valid timestamp is read as it's written, whatever punctuation follows it.
   claim every end in 0..=value.size {
@@ -93,13 +107,14 @@ pub fn parse_request(value: [u8], now: Moment) -> Request? {
   }
 
   // A whole number is multiplied by the unit that its whole word names.
-  claim if simple_length(value) is some((number, word)) and number.to_float() is some(count) {
-    result == :length(length_of(count, unit_seconds(word)))
+  claim if simple_length(written) is some((number, word, end))
+      and number.to_float() is some(count) {
+    result == :length(length_of(count, unit_of(value, number, word, end)))
   }
 
-  (line, _) = without_cut_word(value).cut('\n')
-  proof if begins_with_part_of_date(value) { date_is_kept(value, line) }
-  proof if simple_length(value) is not none { length_is_kept(value, line) }
+  (line, _) = without_cut_word(value.first_items(time_size)).cut('\n')
+  proof if begins_with_part_of_date(written) { date_is_kept(written, line) }
+  proof if simple_length(written) is not none { length_is_kept(written, line) }
   prove every end in 0..=value.size {
     if has_timestamp(value, end) { has_timestamp(line, end) and line[..end] == value[..end] }
   }
@@ -108,15 +123,15 @@ pub fn parse_request(value: [u8], now: Moment) -> Request? {
     return :until(moment)
   }
 
-  :length(try parse_length(line))
+  :length(try parse_length(line, value))
 }
 
-// Drops a word that `value_size` may have cut short, since the "m" of "more" would be a unit.
+// Drops a word that `time_size` may have cut short, since the "m" of "more" would be a unit.
 fn without_cut_word(value: [u8]) -> [u8] {
   claim result.is_prefix_of(value)
-  claim every at in result.size..value.size { value.size >= value_size and value[at] is 'a'..='z' }
+  claim every at in result.size..value.size { value.size >= time_size and value[at] is 'a'..='z' }
 
-  if value.size < value_size { return value }
+  if value.size < time_size { return value }
   value[..value.find_last_where(byte => not letters.has(byte)).map(at => at + 1) else 0]
 }
 
@@ -191,7 +206,7 @@ fn leading_offset(text: [u8]) -> [u8] {
 // Whether the UTC or GMT before `at` goes on with an offset. A sign in the last byte that's read
 // counts as one, since a digit may follow it.
 fn has_offset_at(line: [u8], at: Size) -> Bool {
-  line.get(at) is some('+' | '-') and (has_digit_at(line, at + 1) or at + 1 == value_size)
+  line.get(at) is some('+' | '-') and (has_digit_at(line, at + 1) or at + 1 == time_size)
 }
 
 // Returns the offset whose sign is at `at`, if it's written as -05:00 or as -0500.
@@ -201,31 +216,51 @@ fn offset_at(line: [u8], at: Size) -> [u8]? {
 }
 
 // Reads "30", "1.5s", "1m30s" or "2 minutes and 5 seconds". A number by itself is in seconds.
-fn parse_length(text: [u8]) -> Duration? {
+// `value` is `text` with what comes after it.
+fn parse_length(text: [u8], value: [u8]) -> Duration? {
   claim if begins_with_part_of_date(text) { result is none }
-  claim if simple_length(text) is some((number, word)) and number.to_float() is some(count) {
-    result == length_of(count, unit_seconds(word))
+  claim if simple_length(text) is some((number, word, end)) and number.to_float() is some(count) {
+    result == length_of(count, unit_of(value, number, word, end))
   }
 
   var at: Size = 0
   first = try eat_number(text, edit at)
   prove if begins_with_part_of_date(text) { at == text.skip(0, digits) }
-  prove if simple_length(text) is some((number, _)) {
+  prove if simple_length(text) is some((number, _, _)) {
     number == text[..at] and number.to_float() is some(count) and identical(count, first)
   }
 
   if is_joined_to_more(text, at) { return none }
-  unit = eat_unit(text, edit at) else return from_seconds(first)
 
-  var total = from_seconds(first * unit)
-  spec first_part = (at, total)
+  // `sum` also has the parts that only count if another follows, as the 2m of "1h, 2m30s" does.
+  var total = from_seconds(first), sum = 0s, count = first
+  spec first_end = at
   loop {
-    invariant if simple_length(text) is not none { (at, total) == first_part }
+    invariant if simple_length(text) is not none {
+      at == first_end and total == from_seconds(first) and sum == 0s and identical(count, first)
+    }
+
+    sum += from_seconds(count * (eat_unit(text, edit at) else return total))
+    may_be_next_word = text[..at].has(' ') or text[..at].has(',')
+    prove if simple_length(text) is some((number, word, end)) {
+      at == end and may_be_next_word == (end > number.size + word.size)
+    }
+
+    if may_be_next_word and word_goes_on(value, at) { return total }
+    if not (may_be_next_word and has_digit_at(text, at)) { total = sum }
 
     at = text.skip(at, between_parts)
     if text[at..].starts_with("and") { at = text.skip(at + "and".size, between_parts) }
     count = eat_number(text, edit at) else return total
-    total += from_seconds(count * (eat_unit(text, edit at) else return total))
+  }
+}
+
+// Whether the letters before `at` are only the start of a word, as in "détails" or "us-east-1".
+fn word_goes_on(text: [u8], at: Size) -> Bool {
+  match text.get(at) {
+    some('_' | '=') => true
+    some('-') => has_letter_at(text, at + 1)
+    else => has_letter_at(text, at)
   }
 }
 
@@ -300,3 +335,7 @@ fn unit_seconds(name: [u8]) -> F64? {
 fn from_seconds(seconds: F64) -> Duration { Duration.from_float_seconds(seconds) else forever }
 
 fn has_digit_at(text: [u8], at: Size) -> Bool { text.get(at) is some('0'..='9') }
+
+fn has_letter_at(text: [u8], at: Int) -> Bool {
+  text.decode_char(at) is some((char, _)) and unicode.is_letter(char)
+}

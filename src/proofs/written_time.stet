@@ -5,7 +5,7 @@ part of written_time
 spec fn is_line_of(value: [u8], line: [u8]) -> Bool {
   line.is_prefix_of(value)
     and (value.get(line.size) == '\n'
-      or every at in line.size..value.size { value.size >= value_size and value[at] is 'a'..='z' })
+      or every at in line.size..value.size { value.size >= time_size and value[at] is 'a'..='z' })
 }
 
 proof fn date_is_kept(value: [u8], line: [u8]) {

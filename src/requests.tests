@@ -72,6 +72,22 @@ test "the start of the next word isn't taken for a unit" {
   expect requested([output]) == wait
 }
 
+test "a quoted header, a timestamp with its offset set apart, and µs are read" {
+  (output, wait) = each(
+    (`{"Retry-After": "30"}`, 30s),
+    ("\{'retry-after': '45', 'server': 'edge'}", 45s),
+    ("Retry-After: 2027-01-06 12:30:30 +0000 UTC", 1830s),
+    ("Retry-After: 2027-01-06 12:30:30.25 -0500 EST", 5h + 1830.25s),
+    ("Retry-After: 2027-01-06 12:30:30 -0130", 2h + 30s),
+    ("Retry-After: 2027-01-06 12:30:30 +0100 CET", 0s),
+    ("Retry-After: 500\u{b5}s", 500us),
+    ("Retry-After: 2500000 \u{3bc}s", 2.5s),
+    ("Retry-After: 2s 250000\u{b5}s", 2.25s),
+  )
+
+  expect requested([output]) == wait
+}
+
 // The units that README.md gives, from the largest to the smallest.
 table Unit    | nanoseconds: Int       | names: Str {
   year        | 31_536_000_000_000_000 | "y"

@@ -17,7 +17,13 @@ data Delivery { bytes_before: Filler, padding: Filler, bytes_after: Filler, piec
 
 // Returns the wait that's found when `written` follows one of the markers.
 fn requested_by(written: Str, delivery: Delivery) -> Duration {
-  marker = sim.one_of(["Retry-After:", "try again in", `"retry_after":`])
+  marker = sim.one_of([
+    "Retry-After:",
+    `"Retry-After":`,
+    "'retry-after':",
+    "try again in",
+    `"retry_after":`,
+  ])
   before = ".".repeat(delivery.bytes_before)
   after = "\n".repeat(delivery.bytes_after)
   padding = sim.one_of([" ", "\t", "="]).repeat(delivery.padding)
@@ -97,7 +103,7 @@ table Unit    | nanoseconds: Int       | names: Str {
   minute      | 60_000_000_000         | "m min mins minute minutes"
   second      | 1_000_000_000          | "s sec secs second seconds"
   millisecond | 1_000_000              | "ms msec msecs millis millisecond milliseconds"
-  microsecond | 1000                   | "us usec microsecond microseconds"
+  microsecond | 1000                   | "us \u{b5}s \u{3bc}s usec microsecond microseconds"
   nanosecond  | 1                      | "ns"
 }
 
@@ -276,21 +282,37 @@ fn any_date_and_zone(local: Moment) -> Text {
 
 type MinutesEast = Int where -1439 <= it <= 1439
 
+fn any_offset(east: MinutesEast) -> Text {
+  sign = if east == 0 { sim.one_of(["+", "-"]) } else if east > 0 { "+" } else { "-" }
+  hours = (east.abs() / 60).zero_pad(2)
+  "{sign}{hours}{sim.one_of([":", ""])}{(east.abs() % 60).zero_pad(2)}"
+}
+
 test "an offset straight after UTC or GMT is read, whatever punctuation follows it" (
   ahead: SecondsAhead,
   east: MinutesEast,
   delivery: Delivery,
 ) {
-  sign = if east == 0 { sim.one_of(["+", "-"]) } else if east > 0 { "+" } else { "-" }
-  hours = (east.abs() / 60).zero_pad(2)
-  offset = "{sign}{hours}{sim.one_of([":", ""])}{(east.abs() % 60).zero_pad(2)}"
-  written = any_date_and_zone(attempt_end + ahead * 1s + east * 1m) + offset
+  written = any_date_and_zone(attempt_end + ahead * 1s + east * 1m) + any_offset(east)
   expect requested_by(written + any_punctuated_ending(), delivery) == max(ahead * 1s, 0s)
 }
 
-test "a time is ignored if any other offset follows UTC or GMT" (delivery: Delivery) {
+test "a timestamp's offset may follow a space, and a zone's name after it changes nothing" (
+  ahead: SecondsAhead,
+  east: MinutesEast,
+  delivery: Delivery,
+) {
+  local = time.format_ms(attempt_end + ahead * 1s + east * 1m)
+  stamp = "{local[..10]}{sim.one_of(["T", " "])}{local[11..19]}{sim.one_of(["", ".000"])}"
+  name = sim.one_of(["", " UTC", " GMT", " EST", " -03", " UTC-8", " GMT+0100", " UTC m=+0.25"])
+  written = "{stamp} {any_offset(east)}{name}"
+  expect requested_by(written + any_punctuated_ending(), delivery) == max(ahead * 1s, 0s)
+}
+
+test "a time is ignored if any other offset follows UTC, GMT or a space" (delivery: Delivery) {
   amount = each("5", "05", "530", "5:30", "05:3", "05.30", "05000", "05:000", "24:00", "0560")
-  written = "{any_date_and_zone(attempt_end + 100h)}{sim.one_of(["+", "-"])}{amount}"
+  start = each<Text>(any_date_and_zone(attempt_end + 100h), "2099-01-07 10:00:00 ")
+  written = "{start}{sim.one_of(["+", "-"])}{amount}"
   expect requested_by(written + any_punctuated_ending(), delivery) == 0s
 }
 
@@ -345,6 +367,12 @@ test "what isn't a time in the future asks for no wait" {
       "waited 30 seconds",
       "Retry-After:",
       "Retry-After: soon",
+      `Retry-After"": 30`,
+      `"Retry-After" : 30`,
+      `"Retry-After" 30`,
+      "Retry-After: 2099-01-07 10:00:00  +0000",
+      "Retry-After: 2099-01-07 10:00:00 GMT",
+      "Retry-After: Wed, 07 Jan 2099 10:00:00 +0000",
       "Retry-After: -5",
       "Retry-After:\n30",
       "Retry-After: Wed, 06 Jan 2027 11:30:00 GMT",
@@ -368,6 +396,8 @@ test "text in no form of its own is read as README.md's limits say" {
     ("5-minute", 5s),
     ("5\tminutes", 5s),
     ("2 months", 2s),
+    ("500\u{b5}sec", 500s),
+    ("500 \u{3bc}m", 500s),
     ("1e3", 1s),
     (".5s", 0s),
     ("5 minutes, 2 days left", 48h + 5m),

@@ -1,7 +1,7 @@
 # Notes
 
 ## Open questions about the spec
-None.
+- May the offset that follows a space in a timestamp have a colon, as in `2027-01-06 04:00:00 -05:00`? The ticket says "an offset such as `-0500`", and adds no other forms. It's read, as both spellings are after `UTC`, since ignoring it would retry early. `-05` isn't.
 
 ## Rules that must always hold
 1. The first class that matches my command's failure decides what happens, however its error output was split across reads.
@@ -31,7 +31,7 @@ None.
 - An attempt is alive while something that it started is. What a failed attempt leaves running is stopped. What a successful one leaves running, such as a server, is left alone.
 - A command requests a wait by writing `Retry-After:` and a time to its error output. A policy can add other wordings.
 - Rule 9 covers no other joined number. So `06-Jan-2027` is ignored, while `06-Okt-2027`, `6th-Jan-2027` and `2027-Q1` are seconds, as is the 30 of `at 14:30` with `wait-after "at 14"`.
-- A length is only read in the forms that README.md gives. A zone in brackets isn't read, even if it has an offset, so rule 12 doesn't cover it.
+- A length is only read in the forms that README.md gives. A zone in brackets isn't read, even if it has an offset, so rule 12 doesn't cover it. A timestamp that has its own offset is read by that one, even if a zone's name like `UTC-8` follows.
 - A requested wait is never shortened. If it would reach the deadline or is longer than `--max-wait`, retry stops at once, with the attempt's exit code. If both are so, it names the deadline.
 - With `--max-wait`, a class's delay, in rule 6 too, is the policy's or that time, whichever is shorter. That's what is set against the deadline.
 - A delay that was shortened is explained as `(held to --max-wait)`, unless the command asked for that wait. One that just equals `--max-wait` wasn't shortened.

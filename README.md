@@ -46,19 +46,20 @@ The first class that matches a failure decides, and a failure that matches none 
 | `wait-after "text"` | Before the first class: another way for the command to say `Retry-After:` |
 
 ## Requested waits
-A command requests a wait by writing `Retry-After:`, or one of the policy's wordings, and then a time to its error output. The retry comes after that wait or the class's delay, whichever is longer. It's never shortened: if it would reach the deadline or exceed `--max-wait`, there's no retry. With neither option, a Unix time such as `Retry-After: 1799218800` is a wait of 57 years. The time is on the same line, and spaces, tabs, `:`, `=` and quotes may come before it. The case of letters is ignored.
+A command requests a wait by writing `Retry-After:`, or one of the policy's wordings, and then a time to its error output. The retry comes after that wait or the class's delay, whichever is longer. It's never shortened: if it would reach the deadline or exceed `--max-wait`, there's no retry. With neither option, a Unix time such as `Retry-After: 1799218800` is a wait of 57 years. One single or double quote may come between `Retry-After` and its colon, as in `{"Retry-After": "30"}`. The time is on the same line, and spaces, tabs, `:`, `=` and quotes may come before it. The case of letters is ignored.
 
 | Form | Examples |
 |-|-|
 | A number of seconds | `30`, `0.25` |
 | A length, in parts that may have spaces, commas or `and` between them | `1.5s`, `1m30s`, `2 minutes`, `1 second 250 millis`, `1 hour, 2 minutes and 5 seconds` |
 | An RFC 3339 timestamp. A space may stand for its `T`, and ` UTC` for its `Z`. | `2027-01-06T09:00:00Z`, `2027-01-06T10:00:00.5+01:00`, `2027-01-06 09:00:00 UTC` |
+| That timestamp with a space and an offset, like `-0500` or `+01:00`, for its `Z`. A zone's name after that changes nothing. | `2027-01-06 09:00:00 +0000 UTC`, `2027-01-06 04:00:00 -0500 EST` |
 | An HTTP date | `Wed, 06 Jan 2027 09:00:00 GMT`, `Wednesday, 06-Jan-27 09:00:00 GMT`, `Wed Jan  6 09:00:00 2027` |
-| Either of those with `UTC` or `GMT` for its zone, and an offset straight after that | `2027-01-06 09:00:00 UTC-05:00`, `Wed, 06 Jan 2027 09:00:00 GMT+0100` |
+| A timestamp or an HTTP date with `UTC` or `GMT` for its zone, and an offset straight after that | `2027-01-06 09:00:00 UTC-05:00`, `Wed, 06 Jan 2027 09:00:00 GMT+0100` |
 
 The units are:
 - `ns`
-- `us`, `usec`, `microsecond`, `microseconds`
+- `us`, `µs` (with U+00B5 or U+03BC), `usec`, `microsecond`, `microseconds`
 - `ms`, `msec`, `msecs`, `millis`, `millisecond`, `milliseconds`
 - `s`, `sec`, `secs`, `second`, `seconds`
 - `m`, `min`, `mins`, `minute`, `minutes`
@@ -70,7 +71,7 @@ A timestamp or an HTTP date is read whatever punctuation follows it. Other text 
 - A number that's joined straight to more digits by `-`, `:`, `,` or `/`, and doesn't begin a timestamp that can be read, is no request. So `2020-01-06`, a timestamp with no zone, `14:30`, `5-10 seconds` and `1,500 ms` are ignored.
 - Nor is a number that's joined by `-`, `:` or `/` to a month's English name or to an ISO week, as in `06-Jan-2027` and `2027-W01-3`.
 - Those joins are counted from where the wording ends. So with `wait-after "at 14"`, `at 14:30` is 30 seconds.
-- Any other number with no known unit is seconds, as in `retry_after=12 limit=5`. That goes for the first number of `6 Jan 2027`, `06-Okt-2027`, `6th-Jan-2027`, `2027-Q1`, `5 pm`, `2 months` and `500µs` too.
+- Any other number with no known unit is seconds, as in `retry_after=12 limit=5`. That goes for the first number of `6 Jan 2027`, `06-Okt-2027`, `6th-Jan-2027`, `2027-Q1`, `5 pm`, `2 months` and `500µsec` too.
 - After a time's first space or comma, letters aren't a unit if straight after them comes any of these:
   - a letter of any alphabet (in UTF-8), `_` or `=`
   - `-` and a letter
@@ -79,7 +80,7 @@ A timestamp or an HTTP date is read whatever punctuation follows it. Other text 
   So `30 détails`, `30 us-east-1`, `30 m5.large` and `30s, 7d41c8c` are 30s, and `5 minutes-ish` is 5s. But `1m30` is a minute, and `1 hour, 2m30s` and `5 minutes…` are read whole.
 - No other way to write a length is read. So `5-minute`, or a tab between `5` and `minutes`, is 5 seconds, `1e3` is 1 second, and `.5s` is ignored.
 - A length ends before any later number that has no unit, so `30s, 2 tries left` is 30s. But `5 minutes, 2 days left` is over two days.
-- A `+` or `-` and a digit, straight after `UTC` or `GMT`, begin an offset. Unless it's written like `-05:00` or `-0500`, the time is ignored, as with `GMT-5`. An offset that's set apart, as in `GMT -0500`, isn't read, so that time is in UTC.
+- A `+` or `-` and a digit, straight after `UTC` or `GMT`, begin an offset. Unless it's written like `-05:00` or `-0500`, the time is ignored, as with `GMT-5`. An offset that's set apart from them, as in `GMT -0500`, isn't read, so that time is in UTC.
 - The HTTP date that has no `GMT` is ignored if a word, a number or an offset comes next, since that may be another zone. `UTC` or `GMT` with an offset is the exception.
 - A zone in brackets isn't read, so `Wed Jan  6 09:00:00 2027 (PST)` is in UTC, and so is that date with `(GMT-0800)`.
 - A time has to be shorter than 128 bytes, from its first digit or letter, and counting a sign after its `UTC`. The rest of a longer one isn't read.
@@ -127,7 +128,7 @@ The numbers are those of the rules in NOTES.md. A proof says nothing of a run th
 - A valid timestamp that ends in `Z` or an offset such as `+01:00` is read as written, whatever punctuation follows it.
 - A whole number is in the unit that the letters after it name, as in `2 minutes`, or else is seconds. It's seconds too if those letters follow a space and go on with `_`, `=` or another alphabet's letter, as in `12 day_limit=5`. That's if no digit, space, `,`, `-`, `:`, `/` or decimal point comes next.
 
-The rest is only tested, on drawn times of every form: the length of each unit, which characters are letters, turning seconds into a wait, fractions, lengths in several parts or with more text after them, other zones, offsets after `UTC` or `GMT`, HTTP dates, which characters may come before a time, and the limit of 128 bytes.
+The rest is only tested, on drawn times of every form: the length of each unit, which characters are letters, turning seconds into a wait, fractions, lengths in several parts or with more text after them, other zones, offsets after a space, `UTC` or `GMT`, HTTP dates, which characters may come before a time, and the limit of 128 bytes.
 
 **Input after a success (11).** After a success there's a warning, unless the step that hands the input over has reported that all is well.
 - Only tested: that the rest of the input is handed over, and arrives once and in order.

@@ -6,11 +6,11 @@ import ./written_time { value_size }
 
 part proofs/requests
 
-const standard_marker: Phrase = "Retry-After:"
+const standard_markers: List<Phrase> = ["Retry-After:", "Retry-After\":", "Retry-After':"]
 const lead_in = ascii_set(" \t:=\"'")
 
 pub spec fn all_markers(others: [Phrase]) -> [List<u8>] {
-  (others + [standard_marker]).map(marker => marker.bytes.lower_ascii())
+  (others + standard_markers).map(marker => marker.bytes.lower_ascii())
 }
 
 // Whether `start` is the end of the lead-in after a marker that begins before `end`.
@@ -64,7 +64,7 @@ pub fn Requests.new(other_markers: [Phrase], now: Moment) -> Requests {
   claim result.markers == all_markers(other_markers)
   claim result.waits.began == now and result.output.size == 0
 
-  markers = (other_markers + [standard_marker]).map(marker => marker.bytes.lower_ascii())
+  markers = (other_markers + standard_markers).map(marker => marker.bytes.lower_ascii())
   Requests { markers, waits: Waits.new(now) }
 }
 
@@ -75,7 +75,7 @@ pub fn Requests.add(edit self, piece: [u8]) {
   spec before = self
   @unread.append(piece.lower_ascii())
   @output = proof_only(@output + piece.lower_ascii())
-  longest_marker = @markers.map(marker => marker.size).max() else panic("one marker is standard")
+  longest_marker = @markers.map(marker => marker.size).max() else panic("some markers are standard")
   end = max(@unread.size - longest_marker - value_size, 0)
   starts = time_starts(@unread, @markers, end, @resume_at)
   last_whole = @unread.size - value_size

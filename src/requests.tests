@@ -468,9 +468,9 @@ test "any bytes may follow a marker, and cutting them changes nothing" (
 test "only the end of the output is kept" {
   var requests = Requests.new([], Moment.epoch())
   for _ in 0..100 { requests.add("Retry-After: 1 ") }
-  expect requests.unread.size <= 145
+  expect requests.unread.size <= 146
 
   requests.add("Retry-After:")
   for _ in 0..100 { requests.add(" ".repeat(100)) }
-  expect requests.unread.size <= 145
+  expect requests.unread.size <= 146
 }

@@ -67,7 +67,8 @@ spec fn has_timestamp(value: [u8], end: Int) -> Bool {
 spec fn simple_length(value: [u8]) -> ([u8], [u8], Int)? {
   number_end = value.skip(0, digits)
   word_start = value.skip(number_end, " ")
-  end = value.skip(word_start, letters)
+  has_micro_sign = value[word_start..] is [0xc2, 0xb5, ..] | [0xce, 0xbc, ..]
+  end = value.skip(if has_micro_sign { word_start + 2 } else { word_start }, letters)
   may_go_on = match value.get(end) {
     some('0'..='9' | ' ' | ',' | '-' | ':' | '/') => true
     some('.') => value.get(end + 1) is some('0'..='9')
@@ -192,6 +193,7 @@ fn zone_at(line: [u8], at: Size) -> [u8]? {
     return offset_at(line, word_end)
   }
 
+  if text.starts_with(" ") and has_offset_at(line, at + 1) { return offset_at(line, at + 1) }
   if text.starts_with("z") or text.starts_with(" utc") { return "z".bytes }
   if text.first() is some('+' | '-') { leading_offset(text) } else { none }
 }
@@ -203,8 +205,8 @@ fn leading_offset(text: [u8]) -> [u8] {
   text[..if has_minutes { text.skip(end + 1, digits) } else { end }]
 }
 
-// Whether the UTC or GMT before `at` goes on with an offset. A sign in the last byte that's read
-// counts as one, since a digit may follow it.
+// Whether an offset begins at `at`. A sign in the last byte that's read counts as one, since a
+// digit may follow it.
 fn has_offset_at(line: [u8], at: Size) -> Bool {
   line.get(at) is some('+' | '-') and (has_digit_at(line, at + 1) or at + 1 == time_size)
 }
@@ -314,9 +316,11 @@ fn eat_number(text: [u8], edit at: Size) -> F64? {
   text[start..at].to_float()
 }
 
+// Its letters may begin with the micro sign, or with the Greek letter that looks the same.
 fn eat_unit(text: [u8], edit at: Size) -> F64? {
   start = text.skip(at, " ")
-  at = text.skip(start, letters)
+  has_micro_sign = text[start..].starts_with("\u{b5}") or text[start..].starts_with("\u{3bc}")
+  at = text.skip(if has_micro_sign { start + 2 } else { start }, letters)
   unit_seconds(text[start..at])
 }
 

@@ -1,0 +1,78 @@
+#!/usr/bin/env python3
+"""Times a retry whose reader holds the failed attempt's output up."""
+import os
+import signal
+import subprocess
+import tempfile
+import time
+from concurrent.futures import ThreadPoolExecutor
+
+PROGRAM = os.environ["PROGRAM"]
+signal.alarm(120)
+
+# Every wait is 4 s, and every stall at least 3 s, so a wait that began after one is later than this.
+WAIT = 4
+SLACK = 2.5
+
+
+def run(stall, stream=2, delay="10ms", request="", options=()):
+    """The first attempt writes more than a pipe holds, and the reader then stalls.
+
+    Returns the exit code, the explanations, and how long after that attempt the retry came, if it
+    did, and the run ended.
+    """
+    folder = tempfile.mkdtemp(dir=".")
+    with open(f"{folder}/policy", "w") as policy:
+        policy.write(f"class busy\n exit 75\n retries 1\n delay {delay}\n")
+
+    script = f"""[ -e failed ] && exec date +%s.%N > retried
+        seq 20000 >&{stream}; now=$(date +%s.%N); echo "{request}" >&2
+        echo $now > new; mv new failed; exit 75"""
+    wrapper = subprocess.Popen(
+        [PROGRAM, "run", "-p", "policy", *options, "sh", "-c", script],
+        cwd=folder,
+        stdin=subprocess.DEVNULL,
+        stdout=subprocess.PIPE,
+        stderr=subprocess.PIPE,
+    )
+    while (failed := time_in(f"{folder}/failed")) is None:
+        time.sleep(0.05)
+
+    time.sleep(max(failed + stall - time.time(), 0))
+    outputs = wrapper.communicate()
+    ended = time.time() - failed
+    assert outputs[stream - 1].startswith(b"".join(b"%d\n" % n for n in range(1, 20001)))
+    said = [line for line in outputs[1].decode().splitlines() if line.startswith("retry: ")]
+    retried = time_in(f"{folder}/retried")
+    return wrapper.returncode, said, retried and retried - failed, ended
+
+
+def time_in(path):
+    if os.path.exists(path):
+        with open(path) as file:
+            return float(file.read())
+
+
+def test_a_short_stall_does_not_make_the_retry_miss_the_deadline():
+    code, said, retried, _ = run(3, request="Retry-After: 4", options=["--deadline", "6s"])
+    assert said == [
+        "retry: attempt 1 exited with 75, which is class busy: "
+        "retry 1 of 1 in 4s (as the command asked)",
+        "retry: attempt 2 succeeded",
+    ], said
+    assert code == 0 and retried >= WAIT
+
+
+def test_a_stall_past_the_deadline_ends_the_run_when_it_ends():
+    code, said, retried, ended = run(7, request="Retry-After: 4", options=["--deadline", "6s"])
+    assert said[1:] == ["retry: stopping, because the deadline passed before attempt 2 could start"]
+    assert code == 75 and retried is None and ended < 7 + SLACK, ended
+
+
+with ThreadPoolExecutor(100) as pool:
+    tests = [
+        pool.submit(test_a_short_stall_does_not_make_the_retry_miss_the_deadline),
+        pool.submit(test_a_stall_past_the_deadline_ends_the_run_when_it_ends),
+    ]
+for test in tests:
+    test.result()

@@ -1,5 +1,6 @@
 #!/usr/bin/env python3
 """Times a retry whose reader holds the failed attempt's output up."""
+import itertools
 import os
 import signal
 import subprocess
@@ -10,7 +11,7 @@ from concurrent.futures import ThreadPoolExecutor
 PROGRAM = os.environ["PROGRAM"]
 signal.alarm(120)
 
-# Every wait is 4 s, and every stall at least 3 s, so a wait that began after one is later than this.
+# A stall is at least 3 s, so a wait that only began after one would overrun the slack.
 WAIT = 4
 SLACK = 2.5
 
@@ -69,10 +70,29 @@ def test_a_stall_past_the_deadline_ends_the_run_when_it_ends():
     assert code == 75 and retried is None and ended < 7 + SLACK, ended
 
 
+# The delay, the request and the options that make each kind of wait.
+WAITS = [
+    ("4s", "", []),
+    ("1h", "", ["--max-wait", "4s"]),
+    ("10ms", "Retry-After: 4", []),
+    ("10ms", "Retry-After: $(date -ud '+4 seconds' +%FT%T.%NZ)", []),
+]
+
+
+def test_the_retry_comes_when_the_wait_and_the_stall_are_over(wait, stream, stall):
+    delay, request, options = wait
+    relayed = ["--silence", "1m"] if stream == 1 else []
+    code, _, retried, _ = run(stall, stream, delay, request, options + relayed)
+    due = max(WAIT, stall)
+    assert code == 0 and due <= retried < due + SLACK, (wait, stream, stall, retried)
+
+
 with ThreadPoolExecutor(100) as pool:
     tests = [
         pool.submit(test_a_short_stall_does_not_make_the_retry_miss_the_deadline),
         pool.submit(test_a_stall_past_the_deadline_ends_the_run_when_it_ends),
     ]
+    for case in itertools.product(WAITS, [1, 2], [0, 3, 6]):
+        tests.append(pool.submit(test_the_retry_comes_when_the_wait_and_the_stall_are_over, *case))
 for test in tests:
     test.result()

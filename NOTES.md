@@ -21,6 +21,7 @@
 15. With `--max-wait`, retry never waits longer than that before a retry.
 16. A command whose arguments name an inherited pipe that's open for reading, as `/dev/fd/N` or `/proc/self/fd/N` with N above 2, is never run twice.
 17. SIGUSR1, USR2, ALRM, VTALRM, PROF, XCPU, IO, PWR and the real-time signals never make retry cut off an attempt, lose its output or end the run.
+18. A stalled reader never shortens a wait, and delays a retry only until it has caught up.
 
 ## Other rules
 - The deadline doesn't stop an attempt that's running, since a deployment that's cut off halfway can do more harm than a late one.
@@ -35,7 +36,7 @@
 - A requested wait is never shortened. If it would reach the deadline or is longer than `--max-wait`, retry stops at once, with the attempt's exit code. If both are so, it names the deadline.
 - With `--max-wait`, a class's delay, in rule 6 too, is the policy's or that time, whichever is shorter. That's what is set against the deadline.
 - A delay that was shortened is explained as `(held to --max-wait)`, unless the command asked for that wait. One that just equals `--max-wait` wasn't shortened.
-- The wait for late error output, the grace, and time in which my reader holds output up are no part of rule 15's wait, and aren't shortened.
+- The wait for late error output, the grace, and time in which my reader still holds output up once the wait is over are no part of rule 15's wait, and aren't shortened.
 - A failure that no class matches isn't retried. A last class with no conditions catches everything.
 - A class needs one of its exit codes, signals or limits, if it lists any, and one of its phrases, if it lists any.
 - If standard input is a pipe, a retry reads the same bytes again, since one that got only the unread rest could succeed at half a job. So retry reads the pipe even if the command wouldn't have.
@@ -47,7 +48,7 @@
 - If standard output can't be written under `--silence`, as on a full disk, the command meets a broken pipe, retry says so, and a run that would have exited with 0 exits with 125.
 - An attempt that exits with 0 and wasn't cut off has succeeded, whatever it wrote, and even after a request to stop. Nothing is printed if the first one succeeds.
 - A command that can't be started isn't retried, and no class applies.
-- Of several requested waits, the longest counts. A length runs from the end of the attempt, may exceed `max-delay` and doesn't change later delays. A request never earns a retry that the class doesn't allow.
+- Of several requested waits, the longest counts. A length runs from the decision, which follows the attempt's late error output and its leftovers' end. It may exceed `max-delay` and doesn't change later delays. A request never earns a retry that the class doesn't allow.
 - The deadline runs from the program's start, and counts time that the machine is suspended. If it passes before the first attempt, the exit code is 125.
 - What leftovers write while they're being stopped counts toward the class too. If they keep the error output open after a success, it's read for up to a second, and then a `cat` stays behind to copy it.
 - If a request to stop cuts the wait for late error output short, leftovers still get their whole grace after SIGTERM.

@@ -87,7 +87,8 @@ A timestamp or an HTTP date is read whatever punctuation follows it. Other text 
 
 ## Running
 - **The deadline.** No attempt starts after `--deadline`, and if a wait would reach it, retry stops at once. A running attempt may finish.
-- **The longest wait.** With `--max-wait 5s`, retry never waits longer than that before a retry. It takes any time from `0s` up. Each delay, even a class's first, is the policy's or that time, whichever is shorter, and that's what is set against the deadline. One that was shortened is explained as `retry 1 of 2 in 5s (held to --max-wait)`, unless the command asked for just that wait. The wait for late error output, the grace, and time in which your reader holds output up are no part of this wait, and aren't shortened.
+- **A stalled reader.** Every wait runs from when it's decided, even while your reader holds output up. The retry comes once the wait is over and your reader has caught up, unless the deadline has passed.
+- **The longest wait.** With `--max-wait 5s`, retry never waits longer than that before a retry. It takes any time from `0s` up. Each delay, even a class's first, is the policy's or that time, whichever is shorter, and that's what is set against the deadline. One that was shortened is explained as `retry 1 of 2 in 5s (held to --max-wait)`, unless the command asked for just that wait. The wait for late error output, the grace, and time in which your reader still holds output up after this wait are no part of it, and aren't shortened.
 - **If the command asks for longer than `--max-wait`,** retry stops at once with the attempt's exit code, since it never retries sooner than it was asked to. It says `a retry in 30s (as the command asked) would exceed --max-wait`, or names the deadline if that would be missed too.
 - **Limits.** `--timeout 10m` limits how long the command runs. `--silence 30s` limits how long the attempt goes without writing a byte to standard output or error output. Both start afresh with each attempt, end when the command itself does, and still apply after a request to stop. Time in which your own reader holds the output up isn't silence, but counts toward the timeout. Time under Ctrl-Z counts toward both.
 - **A command looks silent while it buffers its output or waits for input,** such as a password. Many buffer their output when it's a pipe, as it is under `--silence`, so try `stdbuf -oL` or `python3 -u`.
@@ -117,8 +118,8 @@ The numbers are those of the rules in NOTES.md. A proof says nothing of a run th
 **One attempt at a time, and the deadline (4, 5).** These are checked at run time, and it's proved that the checks are made and obeyed. Each retry follows the system's word that the last command has ended, and a list of retry's children that has only those that it began with. Each attempt follows a reading of the clock, made after its wait, that was before the command line's deadline.
 - Only tested: that whatever an attempt leaves running turns up in that list, stopping it, and that nothing waits between that reading and the start. Starting a process takes a moment, in which the deadline can still pass.
 
-**Delays (6, 15).** A class's first delay is the policy's. Each next one is the last times its growth, rounded up to a microsecond, as far as its ceiling. So a delay never shrinks, and other classes and requested waits don't change it. A delay that's longer than `--max-wait` is shortened to it. The wait that retry chooses is that delay or the requested wait, whichever is longer, and is never longer than `--max-wait`. No retry comes before that whole wait has passed.
-- Only tested: that retry waits no longer than it chose to, the reason that an explanation gives in brackets, and that `--max-wait` leaves the grace and the wait for late error output whole.
+**Delays (6, 15, 18).** A class's first delay is the policy's. Each next one is the last times its growth, rounded up to a microsecond, as far as its ceiling. So a delay never shrinks, and other classes and requested waits don't change it. A delay that's longer than `--max-wait` is shortened to it. The wait that retry chooses is that delay or the requested wait, whichever is longer, and is never longer than `--max-wait`. No retry comes before that whole wait has passed since it was decided.
+- Only tested: that retry waits no longer than it chose to or than a stalled reader takes, the reason that an explanation gives in brackets, and that `--max-wait` leaves the grace and the wait for late error output whole.
 
 **Warnings (7).** There's one warning for each class that has no failure left to decide, even if it takes several earlier classes to hide it, and none for any other. Every exit code from 1 to 255, every signal that a policy may list and both limits count as possible failures, whatever options are given. Each class that a warning blames is earlier and decides some of the hidden class's failures, and between them they match them all. `check` exits with 1 exactly when a policy that it could read has such a class, and `run` warns before its first attempt.
 - Only tested: that those are the signals that can kill, putting the blamed classes' names into the sentence, and writing it out.

@@ -57,7 +57,14 @@ pub fn run(
       and Supervisor.sleep.calls.size == attempt.run.calls.size
       and (attempt.run.calls.size == 0
         or (last Ledger.decide returned :retry(wait, _)
-          and last Supervisor.sleep(_, wait) returned true))
+          and last Supervisor.sleep(_, wait, _) returned true))
+  }
+
+  // A wait is never counted from before its decision.
+  claim before Supervisor.sleep(_, _, began) {
+    after Ledger.decide(_, _, _, _) returned _ {
+      any Clock.monotonic returned now { now == began }
+    }
   }
 
   // The ledger is never started afresh, so its counts cover the whole run.
@@ -68,7 +75,7 @@ pub fn run(
   // A retry is within the allowance of its failure's class. Its wait is the one that was requested,
   // or the delay that's due after the class's earlier failures and within `max_wait`, whichever is
   // longer.
-  claim before Supervisor.sleep(_, wait) {
+  claim before Supervisor.sleep(_, wait, _) {
     last attempt.run returned some(failure)
       and failure.class_index is some(index)
       and policy.classes.get(index)?.treatment is some(:retry(allowance))
@@ -80,11 +87,11 @@ pub fn run(
   }
 
   // No wait is longer than the user allowed, or shorter than the command asked.
-  claim before Supervisor.sleep(_, wait) {
+  claim before Supervisor.sleep(_, wait, _) {
     if max_wait is some(ceiling) { wait <= ceiling }
   }
 
-  claim before Supervisor.sleep(_, wait) {
+  claim before Supervisor.sleep(_, wait, _) {
     last attempt.run returned some(failure) and wait >= failure.requested_wait
   }
 
@@ -106,7 +113,9 @@ pub fn run(
       and Deadline.has_passed.calls.size == attempt.run.calls.size + 1
   }
 
-  claim before Supervisor.sleep(_, _) { Deadline.has_passed.calls.size == attempt.run.calls.size }
+  claim before Supervisor.sleep(_, _, _) {
+    Deadline.has_passed.calls.size == attempt.run.calls.size
+  }
 
   // It only gives up for lack of time by what's really left.
   claim before Ledger.decide(_, _, _, time_left) {
@@ -122,6 +131,15 @@ pub fn run(
   while not supervisor.is_stopping() {
     invariant every index, account in ledger.accounts { account.retries_used == failures_in(index) }
     invariant ledger.retries_used() == attempt.run.calls.size
+    invariant Ledger.decide.calls.size == attempt.run.calls.size
+      and Supervisor.sleep.calls.size == attempt.run.calls.size
+      and Deadline.has_passed.calls.size == attempt.run.calls.size
+    invariant attempt.run.calls.size == 0
+      or (ledger.pipe is none
+        and last Exec.has_ended returned true
+        and last Leftovers.are_gone returned true
+        and last Ledger.decide returned :retry(wait, _)
+        and last Supervisor.sleep(_, wait, _) returned true)
 
     // A wait can last longer than was planned, as when this program is suspended.
     if deadline.has_passed() {
@@ -150,10 +168,11 @@ pub fn run(
 
     if supervisor.is_stopping() { break }
     decision = ledger.decide(failure.class_index, failure.requested_wait, deadline.time_left())
+    decided_at = Clock.monotonic()
     errors.say(explain.decision(number, failure, decision, ledger, limits))
     :retry(wait, _) = decision else break
     if not supervisor.until_stopped(() => output.flush_with(edit errors)) { break }
-    if not supervisor.sleep(wait) { break }
+    if not supervisor.sleep(wait, began: decided_at) { break }
     number += 1
   }
 

@@ -77,11 +77,14 @@ pub fn Supervisor.until_stopped<R: Owned>(edit self, work: fn() -> R) -> R {
   })
 }
 
-// Returns whether it slept for the whole time.
-pub fn Supervisor.sleep(edit self, time: Duration) -> Bool {
-  claim result == Timer.sleep(time) returned :woke
+// Sleeps for what's left of a `time` that `began` earlier. Returns whether it slept for all of
+// that.
+pub fn Supervisor.sleep(edit self, time: Duration, began: MonotonicTime) -> Bool {
+  claim last Clock.monotonic returned now
+    and result == Timer.sleep(max(time - (now - began), 0s)) returned :woke
 
-  @until_stopped(() => Timer.sleep(time)) is :woke
+  time_left = max(time - (Clock.monotonic() - began), 0s)
+  @until_stopped(() => Timer.sleep(time_left)) is :woke
 }
 
 fn Supervisor.handle(edit self, signal: SignalKind) {

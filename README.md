@@ -53,7 +53,7 @@ A command requests a wait by writing `Retry-After:`, or one of the policy's word
 | A number of seconds | `30`, `0.25` |
 | A length, in parts that may have spaces, commas or `and` between them | `1.5s`, `1m30s`, `2 minutes`, `1 second 250 millis`, `1 hour, 2 minutes and 5 seconds` |
 | An RFC 3339 timestamp. A space may stand for its `T`, and ` UTC` for its `Z`. | `2027-01-06T09:00:00Z`, `2027-01-06T10:00:00.5+01:00`, `2027-01-06 09:00:00 UTC` |
-| That timestamp with a space and an offset, like `-0500` or `+01:00`, for its `Z`. A zone's name after that changes nothing. | `2027-01-06 09:00:00 +0000 UTC`, `2027-01-06 04:00:00 -0500 EST` |
+| That timestamp with a space and an offset, like `-0500` or `-05:00` but not `-05`, for its `Z`. A zone's name after that changes nothing. | `2027-01-06 09:00:00 +0000 UTC`, `2027-01-06 04:00:00 -0500 EST` |
 | An HTTP date | `Wed, 06 Jan 2027 09:00:00 GMT`, `Wednesday, 06-Jan-27 09:00:00 GMT`, `Wed Jan  6 09:00:00 2027` |
 | A timestamp or an HTTP date with `UTC` or `GMT` for its zone, and an offset straight after that | `2027-01-06 09:00:00 UTC-05:00`, `Wed, 06 Jan 2027 09:00:00 GMT+0100` |
 
@@ -106,35 +106,35 @@ A timestamp or an HTTP date is read whatever punctuation follows it. Other text 
 ## What's proved
 The numbers are those of the rules in NOTES.md. A proof says nothing of a run that panics or never ends, and it believes what the system answers.
 
-**The class (1, 10).** A failure's class is the first that matches how the command ended and all that was read from its error output, however that was split into reads. After a failed command has ended, its pipe is read until it's empty or closed, or has given another megabyte. An explanation only quotes a phrase that was read.
+**The class (1, 9).** A failure's class is the first that matches how the command ended and all that was read from its error output, however that was split into reads. After a failed command has ended, its pipe is read until it's empty or closed, or has given another megabyte. An explanation only quotes a phrase that was read.
 - Only tested: how long retry waits for late output from leftovers, and that output is passed on.
 
-**Limits (13, 14).** retry sets about cutting an attempt off exactly when its measurements show that one of your limits is reached, and the command is still running. By then the attempt has run for at least that limit's length. Of two limits, the one that was reached first counts, or the timeout in a tie. A cut-off attempt is never a success, and is classed by its limit and not by how the command then ended.
+**Limits (11, 12).** retry sets about cutting an attempt off exactly when its measurements show that one of your limits is reached, and the command is still running. By then the attempt has run for at least that limit's length. Of two limits, the one that was reached first counts, or the timeout in a tie. A cut-off attempt is never a success, and is classed by its limit and not by how the command then ended.
 - Only tested: that retry notices a limit when it's due, measuring the silence, the signals that stop the attempt, and passing standard output on.
 
-**Allowances (2, 3, 16).** A permanent or unmatched failure is never retried, and no class is retried more often than its allowance. Any other failure is granted a retry, unless its wait would reach the deadline, it asks for longer than `--max-wait`, or a pipe was found in the command's arguments. A command in which one was found is never run twice. Every attempt but the first was granted for the failure before it.
+**Allowances (2, 3, 14).** A permanent or unmatched failure is never retried, and no class is retried more often than its allowance. Any other failure is granted a retry, unless its wait would reach the deadline, it asks for longer than `--max-wait`, or a pipe was found in the command's arguments. A command in which one was found is never run twice. Every attempt but the first was granted for the failure before it.
 - Only tested: finding such a pipe, and that a run goes on to decide and to retry, unless a signal, a leftover or the deadline stops it.
 
 **One attempt at a time, and the deadline (4, 5).** These are checked at run time, and it's proved that the checks are made and obeyed. Each retry follows the system's word that the last command has ended, and a list of retry's children that has only those that it began with. Each attempt follows a reading of the clock, made after its wait, that was before the command line's deadline.
 - Only tested: that whatever an attempt leaves running turns up in that list, stopping it, and that nothing waits between that reading and the start. Starting a process takes a moment, in which the deadline can still pass.
 
-**Delays (6, 15, 18).** A class's first delay is the policy's. Each next one is the last times its growth, rounded up to a microsecond, as far as its ceiling. So a delay never shrinks, and other classes and requested waits don't change it. A delay that's longer than `--max-wait` is shortened to it. The wait that retry chooses is that delay or the requested wait, whichever is longer, and is never longer than `--max-wait`. No retry comes before that whole wait has passed since it was decided.
+**Delays (6, 13).** A class's first delay is the policy's. Each next one is the last times its growth, rounded up to a microsecond, as far as its ceiling. So a delay never shrinks, and other classes and requested waits don't change it. A delay that's longer than `--max-wait` is shortened to it. The wait that retry chooses is that delay or the requested wait, whichever is longer, and is never longer than `--max-wait`. No retry comes before that whole wait has passed since it was decided.
 - Only tested: that retry waits no longer than it chose to or than a stalled reader takes, the reason that an explanation gives in brackets, and that `--max-wait` leaves the grace and the wait for late error output whole.
 
 **Warnings (7).** There's one warning for each class that has no failure left to decide, even if it takes several earlier classes to hide it, and none for any other. Every exit code from 1 to 255, every signal that a policy may list and both limits count as possible failures, whatever options are given. Each class that a warning blames is earlier and decides some of the hidden class's failures, and between them they match them all. `check` exits with 1 exactly when a policy that it could read has such a class, and `run` warns before its first attempt.
 - Only tested: that those are the signals that can kill, putting the blamed classes' names into the sentence, and writing it out.
 
-**Requested waits (8, 9, 12).** Where the output is split never changes the wait that's found. It's the longest of the requests that could be read. Of reading one request, these are proved:
+**Requested waits (8).** Where the output is split never changes the wait that's found. It's the longest of the requests that could be read. Of reading one request, these are proved:
 - If it begins with a number that's joined by `-`, `:` or `/` to more digits, a month's English name or an ISO week, it's never taken for a length.
 - A valid timestamp that ends in `Z` or an offset such as `+01:00` is read as written, whatever punctuation follows it.
 - A whole number is in the unit that the letters after it name, as in `2 minutes`, or else is seconds. It's seconds too if those letters follow a space and go on with `_`, `=` or another alphabet's letter, as in `12 day_limit=5`. That's if no digit, space, `,`, `-`, `:`, `/` or decimal point comes next.
 
 The rest is only tested, on drawn times of every form: the length of each unit, which characters are letters, turning seconds into a wait, fractions, lengths in several parts or with more text after them, other zones, offsets after a space, `UTC` or `GMT`, HTTP dates, which characters may come before a time, and the limit of 128 bytes.
 
-**Input after a success (11).** After a success there's a warning, unless the step that hands the input over has reported that all is well.
+**Input after a success (10).** After a success there's a warning, unless the step that hands the input over has reported that all is well.
 - Only tested: that the rest of the input is handed over, and arrives once and in order.
 
 **The exit code.** Once its options and its policy are accepted, a run only exits with 0 if its last attempt did, and wasn't cut off.
 - Only tested: every other exit code, including 125 for a bad option or policy.
 
-Reading the options and the policy, the wording of messages, signals (17), standard input and the rest of what touches the system are only tested. src/main.tests runs the program on a simulated machine, and compares it with a model on drawn policies, failures, signals, hangs and deadlines. The scripts in test/ use real processes, signals, pipes and a terminal.
+Reading the options and the policy, the wording of messages, signals (15), standard input and the rest of what touches the system are only tested. src/main.tests runs the program on a simulated machine, and compares it with a model on drawn policies, failures, signals, hangs and deadlines. The scripts in test/ use real processes, signals, pipes and a terminal.

@@ -7,13 +7,12 @@ import ./error_stream { ErrorStream }
 import ./feeder
 import ./input { Input, InputLost }
 import ./leftovers { Leftovers }
-import ./limits { Limit, Limits }
 import ./output { Output }
 import ./phrases { Phrase, mentions }
 import ./pipes { all_read }
-import ./policy { Policy }
 import ./relay { Relay }
 import ./requests { all_markers, honors }
+import ./run_settings { RunSettings }
 import ./supervisor { Supervisor }
 import ./watch
 
@@ -34,14 +33,14 @@ pub type Trouble = not_runnable | not_started(system.FsError)
 
 // Returns none if the command succeeded. If it failed, what it left running is stopped.
 pub fn run(
-  command: Command,
-  policy: Policy,
-  limits: Limits,
+  settings: RunSettings,
   edit input: Input,
   edit output: Output,
   edit supervisor: Supervisor,
   edit errors: ErrorStream,
 ) -> Failure? {
+  spec policy = settings.policy
+
   // The only other processes are the cat and the feeder that may outlive this program.
   claim start.calls.size <= 1
   claim never uses exec.start except [start, Relay.hand_over, feeder.start]
@@ -56,8 +55,8 @@ pub fn run(
   }
 
   // It's cut off exactly when it has reached one of the limits.
-  claim before watch.run(_, used, _, _, _) { used == limits }
-  claim before cut_off(_, _, _, _) { last watch.run returned :reached(_) }
+  claim before watch.run(_, used, _, _, _) { used == settings.limits }
+  claim before cut_off { last watch.run returned :reached(_) }
   claim after watch.run(_, _, _, _, _) returned :reached(_) { cut_off called }
 
   // It has succeeded exactly when it exited with 0 and wasn't cut off. Any other failure has the
@@ -109,11 +108,14 @@ pub fn run(
       }
   }
 
-  (child, feed) = input.connect(stream => start(command, stream, edit output))
+  (child, feed) = input.connect(stream => start(settings.command, stream, edit output))
   pipe = Exec.stream(child, :error) else panic("the error output is a pipe")
-  var relay = Relay.new(pipe, policy)
+  var relay = Relay.new(pipe, settings.policy)
   event = supervisor.attend(child.id(), () => {
-    input.feed_during(feed, () => watch.run(child, limits, edit relay, edit output, edit errors))
+    input.feed_during(
+      feed,
+      () => watch.run(child, settings.limits, edit relay, edit output, edit errors),
+    )
   })
 
   if event is :ended(:exited(0)) {
@@ -129,10 +131,12 @@ pub fn run(
   }
 
   if event is :reached(limit) {
-    errors.say("the attempt {limits.describe(limit)}: cutting it off")
+    errors.say("the attempt {settings.limits.describe(limit)}: cutting it off")
   }
 
-  output.pass_on_during(() => wind_up(event, child, edit relay, edit supervisor, edit errors))
+  output.pass_on_during(
+    () => wind_up(event, child, settings.grace, edit relay, edit supervisor, edit errors)
+  )
   output.drain()
   output.close()
   relay.finish(edit errors)
@@ -151,7 +155,7 @@ pub fn run(
   prove relay.classifier.output() == all_read()
   class_index = relay.classifier.classify(ending)
   phrase = if class_index is some(index) {
-    relay.classifier.found_phrase(policy.classes[index])
+    relay.classifier.found_phrase(settings.policy.classes[index])
   } else {
     none
   }
@@ -183,6 +187,7 @@ fn start(command: Command, input: exec.Stdio, edit output: Output) -> exec.Child
 fn wind_up(
   event: watch.Event,
   child: exec.Child,
+  grace: Delay,
   edit relay: Relay,
   edit supervisor: Supervisor,
   edit errors: ErrorStream,
@@ -192,16 +197,16 @@ fn wind_up(
   failed_at = Clock.monotonic()
   match event {
     :ended(_) => {
-      await_late_output(failed_at, edit relay, edit supervisor, edit errors)
-      clean_up(edit relay, edit supervisor.leftovers, edit errors)
+      await_late_output(failed_at, grace, edit relay, edit supervisor, edit errors)
+      clean_up(grace, edit relay, edit supervisor.leftovers, edit errors)
     }
     :reached(_) => {
-      cut_off(child.id(), edit relay, edit supervisor, edit errors)
-      await_late_output(failed_at, edit relay, edit supervisor, edit errors)
+      cut_off(child.id(), grace, edit relay, edit supervisor, edit errors)
+      await_late_output(failed_at, grace, edit relay, edit supervisor, edit errors)
     }
     :canceled => {
-      _ = exec.stop(child, :term, supervisor.leftovers.grace)
-      clean_up(edit relay, edit supervisor.leftovers, edit errors)
+      _ = exec.stop(child, :term, grace)
+      clean_up(grace, edit relay, edit supervisor.leftovers, edit errors)
     }
   }
 }
@@ -210,6 +215,7 @@ fn wind_up(
 // request to stop cuts that to the time to settle.
 fn await_late_output(
   failed_at: MonotonicTime,
+  grace: Delay,
   edit relay: Relay,
   edit supervisor: Supervisor,
   edit errors: ErrorStream,
@@ -217,7 +223,7 @@ fn await_late_output(
   claim relay.continues(old relay)
 
   relay.settle(failed_at + settle_time - Clock.monotonic(), edit errors)
-  extra_time = failed_at + supervisor.leftovers.grace - Clock.monotonic()
+  extra_time = failed_at + grace - Clock.monotonic()
   if extra_time > 0s {
     supervisor.until_stopped(() => relay.settle(extra_time, edit errors))
   }
@@ -226,6 +232,7 @@ fn await_late_output(
 // It reads ahead meanwhile, so that a stalled reader can't block the command's last words.
 fn cut_off(
   child: exec.ChildId,
+  grace: Delay,
   edit relay: Relay,
   edit supervisor: Supervisor,
   edit errors: ErrorStream,
@@ -238,11 +245,11 @@ fn cut_off(
       relay.settle(forever, edit errors)
       relay.run_until_canceled(edit errors)
     },
-    (edit stopping) => stopping.cut_off(child),
+    (edit stopping) => stopping.cut_off(child, grace),
   )
 }
 
-fn clean_up(edit relay: Relay, edit leftovers: Leftovers, edit errors: ErrorStream) {
+fn clean_up(grace: Delay, edit relay: Relay, edit leftovers: Leftovers, edit errors: ErrorStream) {
   claim relay.continues(old relay)
 
   if not leftovers.are_gone() {
@@ -252,7 +259,7 @@ fn clean_up(edit relay: Relay, edit leftovers: Leftovers, edit errors: ErrorStre
     tasks.cancel_when_with(
       edit leftovers,
       () => relay.run_until_canceled(edit errors),
-      (edit left) => left.stop() catch _ {},
+      (edit left) => left.stop(grace) catch _ {},
     )
   }
 }

@@ -16,7 +16,6 @@ const kill_time = 5s
 const request_to_end: List<SignalKind> = [:term, :cont]
 
 pub type Leftovers {
-  pub readonly grace: Duration,  // between SIGTERM and SIGKILL
   // The children that this process had before it was this program, such as the tee in
   // `retry … 2> >(tee log)`. They're no part of any attempt.
   strangers: Set<Int>,
@@ -26,13 +25,13 @@ pub type Leftovers {
     every pid in @strangers { (old @strangers).has(pid) }
   }
 
-pub fn Leftovers.track(grace: Duration) -> Leftovers {
+pub fn Leftovers.track() -> Leftovers {
   claim if succeeds {
     last Exec.adopted returned :ok(pids) and every pid in result.strangers { pids.has(pid) }
   }
 
   if Exec.adopt_orphans() is :failed(reason) { fail reason }
-  Leftovers { grace, strangers: Set.of(adopted()) }
+  Leftovers { strangers: Set.of(adopted()) }
 }
 
 // Collects those that have exited. Until then, they look alive to a script that polls with kill -0.
@@ -69,11 +68,12 @@ pub fn Leftovers.are_gone(edit self) -> Bool {
   }
 }
 
-// Returns when they're all gone, or when some can't be killed. A signal that's refused leaves its
-// process in the list, where `are_gone` sees it. A `command` is stopped along with them.
-pub fn Leftovers.stop(edit self, command: exec.ChildId? = none) {
+// Sends them SIGTERM, and SIGKILL after the `grace`. Returns when they're all gone, or when some
+// can't be killed. A signal that's refused leaves its process in the list, where `are_gone` sees
+// it. A `command` is stopped along with them.
+pub fn Leftovers.stop(edit self, grace: Duration, command: exec.ChildId? = none) {
   var asked = @signal_all(command, request_to_end)
-  grace_end = Clock.monotonic() + @grace
+  grace_end = Clock.monotonic() + grace
 
   // Each one's own children turn up once it has ended, so this has to keep looking.
   while @any_remain(command) and Clock.monotonic() < grace_end {

@@ -18,6 +18,7 @@ import ./limits { Limits, TimeLimit }
 import ./output { Output }
 import ./policy { Policy }
 import ./retries
+import ./run_settings { RunSettings }
 import ./supervisor { Supervisor, handled_signals, survive_command_signals }
 
 // Retries a command according to the kind of failure that it had.
@@ -102,18 +103,19 @@ fn perform(action: Action, edit errors: ErrorStream) -> u8 {
   claim if succeeds and action is :run(_, _, _) { last run returned code and result == code }
 
   // The command is run under the policy that was loaded, and only after the warnings about it.
-  claim before retries.run(_, used, _, _, _, _, _, _) {
-    last load returned rules and used == rules and warn_about_hiding(rules: used) called
+  claim before retries.run(settings: used) {
+    last load returned rules and used.policy == rules and warn_about_hiding(rules: rules) called
   }
 
-  // Its deadline, its limits and its longest wait are the ones on the command line.
-  claim before retries.run(_, _, used, limited, max_wait, _, _, _) {
+  // Its deadline, its limits, its longest wait and its grace are the ones on the command line.
+  claim before retries.run(settings: used) {
     action is :run(_, _, options)
       and last Deadline.after(options.deadline) returned deadline
-      and identical(used, deadline)
-      and limited.timeout == options.timeout
-      and limited.silence == options.silence
-      and max_wait == options.max_wait
+      and identical(used.deadline, deadline)
+      and used.limits.timeout == options.timeout
+      and used.limits.silence == options.silence
+      and used.max_wait == options.max_wait
+      and used.grace == options.grace
   }
 
   match action {
@@ -125,15 +127,16 @@ fn perform(action: Action, edit errors: ErrorStream) -> u8 {
       deadline = Deadline.after(options.deadline)
       rules = load(options.policy.path())
       _ = warn_about_hiding(rules, edit errors)
-      run(
-        exec.any_program(program.setting(), arguments.texts()),
-        rules,
+      settings = RunSettings {
+        command: exec.any_program(program.setting(), arguments.texts()),
+        policy: rules,
         deadline,
-        Limits { timeout: options.timeout, silence: options.silence },
-        options.max_wait,
-        options.grace,
-        edit errors,
-      )
+        limits: Limits { timeout: options.timeout, silence: options.silence },
+        max_wait: options.max_wait,
+        grace: options.grace,
+      }
+
+      run(settings, edit errors)
     }
   }
 }
@@ -162,39 +165,22 @@ fn warn_about_hiding(rules: Policy, edit errors: ErrorStream) -> Bool {
   not warnings.is_empty()
 }
 
-fn run(
-  command: Command,
-  rules: Policy,
-  deadline: Deadline,
-  limits: Limits,
-  max_wait: Delay?,
-  grace: Delay,
-  edit errors: ErrorStream,
-) -> u8 {
+fn run(settings: RunSettings, edit errors: ErrorStream) -> u8 {
   // However the attempts end, it looks once more for a request to stop.
-  claim after retries.run(_, _, _, _, _, _, _, _) returned _ { Supervisor.is_stopping called }
-  claim after retries.run(_, _, _, _, _, _, _, _) failed _ { Supervisor.is_stopping called }
+  claim after retries.run returned _ { Supervisor.is_stopping called }
+  claim after retries.run failed _ { Supervisor.is_stopping called }
 
   // The exit code is 0 exactly when the command has succeeded, and its output wasn't lost here.
   claim (result == 0) == (retries.run returned :succeeded and Output.loss returned none)
 
   (exit_code, stop_signal) = sockets.receive_signals(handled_signals, signals => {
-    var supervisor = Supervisor.new(signals, Leftovers.track(grace))
-    var output = if limits.silence is none { Output.untouched() } else { Output.relayed() }
+    var supervisor = Supervisor.new(signals, Leftovers.track())
+    var output = if settings.limits.silence is none { Output.untouched() } else { Output.relayed() }
     var code = exit_code_of(
-      retries.run(
-        command,
-        rules,
-        deadline,
-        limits,
-        max_wait,
-        edit output,
-        edit supervisor,
-        edit errors,
-      )
+      retries.run(settings, edit output, edit supervisor, edit errors)
     ) catch e {
       (failure_code, message) = match e {
-        Trouble(trouble) => describe(trouble, command)
+        Trouble(trouble) => describe(trouble, settings.command)
         InputLost(_) => (own_failure, "stopping, because standard input can't be read")
         io.Error(error) => (own_failure, "can't tell whether an argument is a pipe: {error}")
         system.FsError(reason) => (own_failure, lost_track(reason))

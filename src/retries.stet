@@ -8,10 +8,9 @@ import ./explain
 import ./input { Input }
 import ./ledger { Ledger, delay_after }
 import ./leftovers { Leftovers }
-import ./limits { Limits }
 import ./output { Output }
 import ./piped_arguments { first_pipe }
-import ./policy { Policy }
+import ./run_settings { RunSettings }
 import ./supervisor { Supervisor }
 
 pub type Outcome = succeeded | gave_up(Ending) | never_ran
@@ -28,23 +27,21 @@ spec fn held_to(max_wait: Delay?, micros: Int) -> Int {
 }
 
 pub fn run(
-  command: Command,
-  policy: Policy,
-  deadline: Deadline,
-  limits: Limits,
-  max_wait: Delay?,
+  settings: RunSettings,
   edit output: Output,
   edit supervisor: Supervisor,
   edit errors: ErrorStream,
 ) -> Outcome {
   claim never uses exec.start except [attempt.run]
 
+  // Every attempt runs under the user's own settings.
+  claim before attempt.run(settings: used) { identical(used, settings) }
+
   // Each failure is put to the ledger as it was classified, under the user's own policy.
-  claim before attempt.run(_, used, limited, _, _, _, _) { used == policy and limited == limits }
   claim before Ledger.decide(ledger, class_index, requested, _) {
-    ledger.classes == policy.classes
-      and ledger.max_wait == max_wait
-      and last first_pipe(command) returned pipe
+    ledger.classes == settings.policy.classes
+      and ledger.max_wait == settings.max_wait
+      and last first_pipe(settings.command) returned pipe
       and ledger.pipe == pipe
       and last attempt.run returned some(failure)
       and class_index == failure.class_index
@@ -52,7 +49,7 @@ pub fn run(
   }
 
   // Every attempt but the first was granted by a decision of its own, and follows the whole wait.
-  claim before attempt.run(_, _, _, _, _, _, _) {
+  claim before attempt.run {
     Ledger.decide.calls.size == attempt.run.calls.size
       and Supervisor.sleep.calls.size == attempt.run.calls.size
       and (attempt.run.calls.size == 0
@@ -78,17 +75,17 @@ pub fn run(
   claim before Supervisor.sleep(_, wait, _) {
     last attempt.run returned some(failure)
       and failure.class_index is some(index)
-      and policy.classes.get(index)?.treatment is some(:retry(allowance))
+      and settings.policy.classes.get(index)?.treatment is some(:retry(allowance))
       and failures_in(index) <= allowance.retries
       and wait.micros() == max(
         failure.requested_wait.micros(),
-        held_to(max_wait, delay_after(allowance, failures_in(index) - 1)),
+        held_to(settings.max_wait, delay_after(allowance, failures_in(index) - 1)),
       )
   }
 
   // No wait is longer than the user allowed, or shorter than the command asked.
   claim before Supervisor.sleep(_, wait, _) {
-    if max_wait is some(ceiling) { wait <= ceiling }
+    if settings.max_wait is some(ceiling) { wait <= ceiling }
   }
 
   claim before Supervisor.sleep(_, wait, _) {
@@ -96,20 +93,20 @@ pub fn run(
   }
 
   // A command is only run again if no pipe was found in its arguments.
-  claim before attempt.run(used, _, _, _, _, _, _) {
-    attempt.run.calls.size == 0 or last first_pipe(used) returned none
+  claim before attempt.run(settings: used) {
+    attempt.run.calls.size == 0 or last first_pipe(used.command) returned none
   }
 
   // Nothing of the previous attempt is left.
   claim never uses Leftovers.track
-  claim before attempt.run(_, _, _, _, _, _, _) {
+  claim before attempt.run {
     attempt.run.calls.size == 0
       or (last Exec.has_ended returned true and last Leftovers.are_gone returned true)
   }
 
   // The deadline is checked for each attempt, after its wait.
-  claim before attempt.run(_, _, _, _, _, _, _) {
-    last Deadline.has_passed(deadline) returned false
+  claim before attempt.run {
+    last Deadline.has_passed(settings.deadline) returned false
       and Deadline.has_passed.calls.size == attempt.run.calls.size + 1
   }
 
@@ -119,14 +116,14 @@ pub fn run(
 
   // It only gives up for lack of time by what's really left.
   claim before Ledger.decide(_, _, _, time_left) {
-    last Deadline.time_left(deadline) returned left and left == time_left
+    last Deadline.time_left(settings.deadline) returned left and left == time_left
   }
 
   // A failure is never reported as a success.
   claim if succeeds { (result is :succeeded) == last attempt.run returned none }
 
   var input = Input.open()
-  var ledger = Ledger.new(policy.classes, max_wait, first_pipe(command))
+  var ledger = Ledger.new(settings.policy.classes, settings.max_wait, first_pipe(settings.command))
   var number = 1, outcome = Outcome.never_ran
   while not supervisor.is_stopping() {
     invariant every index, account in ledger.accounts { account.retries_used == failures_in(index) }
@@ -142,34 +139,27 @@ pub fn run(
         and last Supervisor.sleep(_, wait, _) returned true)
 
     // A wait can last longer than was planned, as when this program is suspended.
-    if deadline.has_passed() {
+    if settings.deadline.has_passed() {
       errors.say("stopping, because the deadline passed before attempt {number} could start")
       break
     }
 
-    failure = attempt.run(
-      command,
-      policy,
-      limits,
-      edit input,
-      edit output,
-      edit supervisor,
-      edit errors,
-    ) else {
+    failure = attempt.run(settings, edit input, edit output, edit supervisor, edit errors) else {
       if number > 1 { errors.say("attempt {number} succeeded") }
       return :succeeded
     }
 
     outcome = :gave_up(failure.ending)
     if failure.has_survivor {
-      errors.say(explain.survivor(number, failure, limits))
+      errors.say(explain.survivor(number, failure, settings.limits))
       break
     }
 
     if supervisor.is_stopping() { break }
-    decision = ledger.decide(failure.class_index, failure.requested_wait, deadline.time_left())
+    time_left = settings.deadline.time_left()
+    decision = ledger.decide(failure.class_index, failure.requested_wait, time_left)
     decided_at = Clock.monotonic()
-    errors.say(explain.decision(number, failure, decision, ledger, limits))
+    errors.say(explain.decision(number, failure, decision, ledger, settings.limits))
     :retry(wait, _) = decision else break
     if not supervisor.until_stopped(() => output.flush_with(edit errors)) { break }
     if not supervisor.sleep(wait, began: decided_at) { break }

@@ -49,10 +49,10 @@ pub fn Supervisor.attend<R: Owned>(edit self, child: exec.ChildId, work: fn() ->
 
 // Stops the child and all that it started, and meanwhile passes signals on to it.
 // Whatever this fails to stop is found by the check after the attempt.
-pub fn Supervisor.cut_off(edit self, child: exec.ChildId) {
+pub fn Supervisor.cut_off(edit self, child: exec.ChildId, grace: Duration) {
   signals = @signals
   (_, first_request) = tasks.race(
-    () => @leftovers.stop(child) catch _ {},
+    () => @leftovers.stop(grace, child) catch _ {},
     () => {
       var first: SignalKind? = none
       while signals.next() is some(signal) {

@@ -4,6 +4,7 @@ import system
 import tasks
 import ./classes { Delay, Ending, FailureCode, FatalSignal, decides, matches }
 import ./error_stream { ErrorStream }
+import ./explain
 import ./feeder
 import ./input { Input, InputLost }
 import ./leftovers { Leftovers }
@@ -130,9 +131,7 @@ pub fn run(
     return none
   }
 
-  if event is :reached(limit) {
-    errors.say("the attempt {settings.limits.describe(limit)}: cutting it off")
-  }
+  if event is :reached(limit) { errors.say(explain.cutting_off(limit, settings.limits)) }
 
   output.pass_on_during(
     () => wind_up(event, child, settings.grace, edit relay, edit supervisor, edit errors)
@@ -253,7 +252,7 @@ fn clean_up(grace: Delay, edit relay: Relay, edit leftovers: Leftovers, edit err
   claim relay.continues(old relay)
 
   if not leftovers.are_gone() {
-    errors.say("stopping what the failed attempt left running")
+    errors.say(explain.stopping_leftovers)
 
     // If this fails, the check before the next attempt finds that they aren't gone.
     tasks.cancel_when_with(

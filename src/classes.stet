@@ -1,6 +1,6 @@
 // Failure classes, and the rule that says which of them a failure belongs to.
 import unix
-import ./limits { Limit, Limits }
+import ./limits { Limit }
 import ./phrases { Phrase, Search, mentions }
 
 pub type FailureCode = Int where 1 <= it <= 255
@@ -90,17 +90,6 @@ pub fn Classifier.found_phrase(self, class: Class) -> Phrase? {
   }
 
   class.phrases.first_where(phrase => @search.has_found(phrase))
-}
-
-pub fn Ending.describe(self, limits: Limits) -> Text {
-  match self {
-    :exited(code) => "exited with {code}"
-    :killed(number) if unix.SignalKind.of_number(number) is some(kind) => {
-      "was killed by SIG{kind.name.upper_ascii()}"
-    }
-    :killed(number) => "was killed by signal {number}"
-    :cut_off(limit) => limits.describe(limit)
-  }
 }
 
 // The code that a shell would report, or timeout if it was cut off.

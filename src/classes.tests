@@ -39,7 +39,5 @@ test "a limit is an ending of its own" {
   expect classify(:cut_off(:timeout), []) is none
 }
 
-expect Ending.killed(11).describe(Limits {}) == "was killed by SIGSEGV"
-expect Ending.killed(32).describe(Limits {}) == "was killed by signal 32"
 expect Ending.killed(9).exit_code() == 137
 expect Ending.cut_off(:silence).exit_code() == 124

@@ -1,12 +1,8 @@
 // The limits at which an attempt is cut off.
-import time
 
 pub type TimeLimit = Duration where it > 0s, "has to be above zero"
 
-pub table Limit | wording: Str {
-  timeout       | "timed out after"
-  silence       | "was silent for"
-}
+pub type Limit = timeout | silence
 
 pub data Limits { timeout: TimeLimit? = none, silence: TimeLimit? = none }
 
@@ -34,13 +30,4 @@ pub fn Limits.reached(self, running_for: Duration, quiet_for: Duration) -> Limit
 
   due = try @next(running_for, quiet_for)
   if due.time_left <= 0s { due.limit } else { none }
-}
-
-pub fn Limits.describe(self, reached: Limit) -> Text {
-  length = match reached {
-    :timeout => @timeout
-    :silence => @silence
-  }
-
-  "{reached.wording} {time.format_duration(length else panic("only a limit that's set is reached"))}"
 }

@@ -10,6 +10,7 @@ import ./attempt { Trouble }
 import ./classes { Delay }
 import ./deadline { Deadline }
 import ./error_stream { ErrorStream }
+import ./explain
 import ./feeder
 import ./hiding
 import ./input { InputLost }
@@ -180,10 +181,12 @@ fn run(settings: RunSettings, edit errors: ErrorStream) -> u8 {
       retries.run(settings, edit output, edit supervisor, edit errors)
     ) catch e {
       (failure_code, message) = match e {
-        Trouble(trouble) => describe(trouble, settings.command)
-        InputLost(_) => (own_failure, "stopping, because standard input can't be read")
-        io.Error(error) => (own_failure, "can't tell whether an argument is a pipe: {error}")
-        system.FsError(reason) => (own_failure, lost_track(reason))
+        Trouble(trouble) => {
+          (trouble_code(trouble, settings.command), explain.not_started(trouble, settings.command))
+        }
+        InputLost(_) => (own_failure, explain.input_lost)
+        io.Error(error) => (own_failure, explain.argument_unknown(error))
+        system.FsError(reason) => (own_failure, explain.lost_track(reason))
       }
 
       errors.say(message)
@@ -195,14 +198,14 @@ fn run(settings: RunSettings, edit errors: ErrorStream) -> u8 {
 
     // The command couldn't know, so it may have succeeded.
     if output.loss() is some(reason) {
-      errors.say("can't write standard output: {reason}")
+      errors.say(explain.output_lost(reason))
       if code == 0 { code = own_failure }
     }
 
     _ = supervisor.until_stopped(() => errors.flush())
     (code, if supervisor.is_stopping() { supervisor.stop_signal } else { none })
   }) catch reason {
-    errors.say(lost_track(reason))
+    errors.say(explain.lost_track(reason))
     return own_failure
   }
 
@@ -212,7 +215,7 @@ fn run(settings: RunSettings, edit errors: ErrorStream) -> u8 {
     return 0
   }
 
-  errors.say("stopping, because of SIG{signal.name.upper_ascii()}")
+  errors.say(explain.request_to_stop(signal))
 
   // A shell only gives up on its script if the program ends by the signal. This also limits the
   // last flush to a few seconds.
@@ -228,19 +231,7 @@ fn exit_code_of(outcome: retries.Outcome) -> u8 {
   }
 }
 
-fn lost_track(reason: system.FsError) -> Text {
-  "can't keep track of the command's processes: {reason}"
-}
-
-fn describe(trouble: Trouble, command: Command) -> (u8, Text) {
-  // std rejects such a command, and it then has no words.
-  program =
-    command.words().first() else return (not_found, "can't run a command whose name is empty")
-
-  match trouble {
-    :not_runnable => (cannot_run, "can't run {program}: it isn't a program, and has no #! line")
-    :not_started(reason) => {
-      (if reason is :missing { not_found } else { cannot_run }, "can't run {program}: {reason}")
-    }
-  }
+fn trouble_code(trouble: Trouble, command: Command) -> u8 {
+  has_empty_name = command.words().is_empty()
+  if has_empty_name or trouble is :not_started(:missing) { not_found } else { cannot_run }
 }

@@ -140,12 +140,12 @@ pub fn run(
 
     // A wait can last longer than was planned, as when this program is suspended.
     if settings.deadline.has_passed() {
-      errors.say("stopping, because the deadline passed before attempt {number} could start")
+      errors.say(explain.deadline_passed(number))
       break
     }
 
     failure = attempt.run(settings, edit input, edit output, edit supervisor, edit errors) else {
-      if number > 1 { errors.say("attempt {number} succeeded") }
+      if number > 1 { errors.say(explain.success(number)) }
       return :succeeded
     }
 

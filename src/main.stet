@@ -6,6 +6,7 @@ import exec
 import io
 import sockets
 import system
+import unix { SignalKind }
 import ./attempt { Trouble }
 import ./classes { Delay }
 import ./deadline { Deadline }
@@ -176,33 +177,7 @@ fn run(settings: RunSettings, edit errors: ErrorStream) -> u8 {
 
   (exit_code, stop_signal) = sockets.receive_signals(handled_signals, signals => {
     var supervisor = Supervisor.new(signals, Leftovers.track())
-    var output = if settings.limits.silence is none { Output.untouched() } else { Output.relayed() }
-    var code = exit_code_of(
-      retries.run(settings, edit output, edit supervisor, edit errors)
-    ) catch e {
-      (failure_code, message) = match e {
-        Trouble(trouble) => {
-          (trouble_code(trouble, settings.command), explain.not_started(trouble, settings.command))
-        }
-        InputLost(_) => (own_failure, explain.input_lost)
-        io.Error(error) => (own_failure, explain.argument_unknown(error))
-        system.FsError(reason) => (own_failure, explain.lost_track(reason))
-      }
-
-      errors.say(message)
-      failure_code
-    }
-
-    _ = supervisor.until_stopped(() => output.flush_with(edit errors))
-    output.hand_over(edit errors)
-
-    // The command couldn't know, so it may have succeeded.
-    if output.loss() is some(reason) {
-      errors.say(explain.output_lost(reason))
-      if code == 0 { code = own_failure }
-    }
-
-    _ = supervisor.until_stopped(() => errors.flush())
+    code = run_supervised(settings, edit supervisor, edit errors)
     (code, if supervisor.is_stopping() { supervisor.stop_signal } else { none })
   }) catch reason {
     errors.say(explain.lost_track(reason))
@@ -210,6 +185,72 @@ fn run(settings: RunSettings, edit errors: ErrorStream) -> u8 {
   }
 
   signal = stop_signal else return exit_code
+  end_on_request(signal, exit_code, edit errors)
+}
+
+fn run_supervised(
+  settings: RunSettings,
+  edit supervisor: Supervisor,
+  edit errors: ErrorStream,
+) -> u8 {
+  var output = if settings.limits.silence is none { Output.untouched() } else { Output.relayed() }
+  code = make_attempts(settings, edit output, edit supervisor, edit errors)
+  is_written = flush_streams(edit output, edit supervisor, edit errors)
+
+  // The command couldn't know that its output was lost, so it may have succeeded.
+  if code == 0 and not is_written { own_failure } else { code }
+}
+
+// Returns the exit code that the attempts call for. If they couldn't go on, it says why.
+fn make_attempts(
+  settings: RunSettings,
+  edit output: Output,
+  edit supervisor: Supervisor,
+  edit errors: ErrorStream,
+) -> u8 {
+  outcome = retries.run(settings, edit output, edit supervisor, edit errors) catch e {
+    command = settings.command
+    (code, message) = match e {
+      Trouble(trouble) => (trouble_code(trouble, command), explain.not_started(trouble, command))
+      InputLost(_) => (own_failure, explain.input_lost)
+      io.Error(error) => (own_failure, explain.argument_unknown(error))
+      system.FsError(reason) => (own_failure, explain.lost_track(reason))
+    }
+
+    errors.say(message)
+    return code
+  }
+
+  match outcome {
+    :succeeded => 0
+    :gave_up(ending) => ending.exit_code()
+    :never_ran => own_failure
+  }
+}
+
+fn trouble_code(trouble: Trouble, command: Command) -> u8 {
+  has_empty_name = command.words().is_empty()
+  if has_empty_name or trouble is :not_started(:missing) { not_found } else { cannot_run }
+}
+
+// Waits for the readers of both streams, until a request to stop. Returns false if some standard
+// output couldn't be written.
+fn flush_streams(
+  edit output: Output,
+  edit supervisor: Supervisor,
+  edit errors: ErrorStream,
+) -> Bool {
+  _ = supervisor.until_stopped(() => output.flush_with(edit errors))
+  output.hand_over(edit errors)
+
+  loss = output.loss()
+  if loss is some(reason) { errors.say(explain.output_lost(reason)) }
+  _ = supervisor.until_stopped(() => errors.flush())
+  loss is none
+}
+
+// After a request to stop, a success is still a success, and any other run ends by the signal.
+fn end_on_request(signal: SignalKind, exit_code: u8, edit errors: ErrorStream) -> u8 {
   if exit_code == 0 {
     errors.flush_or_drop(last_flush_time)
     return 0
@@ -221,17 +262,4 @@ fn run(settings: RunSettings, edit errors: ErrorStream) -> u8 {
   // last flush to a few seconds.
   Signals.exit_with_signal(signal)
   signal.exit_code()
-}
-
-fn exit_code_of(outcome: retries.Outcome) -> u8 {
-  match outcome {
-    :succeeded => 0
-    :gave_up(ending) => ending.exit_code()
-    :never_ran => own_failure
-  }
-}
-
-fn trouble_code(trouble: Trouble, command: Command) -> u8 {
-  has_empty_name = command.words().is_empty()
-  if has_empty_name or trouble is :not_started(:missing) { not_found } else { cannot_run }
 }

@@ -1,13 +1,14 @@
 // Runs the command once.
 import exec
+import net
 import system
-import tasks
 import ./classes { Delay, Ending, FailureCode, FatalSignal, decides, matches }
 import ./error_stream { ErrorStream }
 import ./explain
 import ./feeder
 import ./input { Input, InputLost }
 import ./leftovers { Leftovers }
+import ./limits { Limits }
 import ./output { Output }
 import ./phrases { Phrase, mentions }
 import ./pipes { all_read }
@@ -15,10 +16,8 @@ import ./relay { Relay }
 import ./requests { all_markers, honors }
 import ./run_settings { RunSettings }
 import ./supervisor { Supervisor }
-import ./watch
-
-// How long output may go on arriving after the command has exited, as it does through a tee.
-const settle_time = 1s
+import ./watch { Event }
+import ./wind_up { settle_time }
 
 // `phrase` is the one that put the failure in its class, if the class has phrases.
 pub data Failure {
@@ -32,6 +31,13 @@ pub data Failure {
 // Something that no retry would mend.
 pub type Trouble = not_runnable | not_started(system.FsError)
 
+// A command that has been started.
+type Attempt {
+  child: exec.Child,
+  feed: net.Conn?,  // the pipe to its input, if that's played from a recording
+  relay: Relay,
+}
+
 // Returns none if the command succeeded. If it failed, what it left running is stopped.
 pub fn run(
   settings: RunSettings,
@@ -43,8 +49,8 @@ pub fn run(
   spec policy = settings.policy
 
   // The only other processes are the cat and the feeder that may outlive this program.
-  claim start.calls.size <= 1
-  claim never uses exec.start except [start, Relay.hand_over, feeder.start]
+  claim start_command.calls.size <= 1
+  claim never uses exec.start except [start_command, Relay.hand_over, feeder.start]
 
   // The latest look for leftovers is never one from before this attempt.
   claim if succeeds and result is not none { Leftovers.are_gone called }
@@ -57,12 +63,14 @@ pub fn run(
 
   // It's cut off exactly when it has reached one of the limits.
   claim before watch.run(_, used, _, _, _) { used == settings.limits }
-  claim before cut_off { last watch.run returned :reached(_) }
-  claim after watch.run(_, _, _, _, _) returned :reached(_) { cut_off called }
+  claim before wind_up.cut_off { last watch.run returned :reached(_) }
+  claim after watch.run(_, _, _, _, _) returned :reached(_) { wind_up.cut_off called }
 
   // It has succeeded exactly when it exited with 0 and wasn't cut off. Any other failure has the
   // command's own ending.
-  claim if succeeds { (result?.ending is some(:cut_off(_))) == cut_off called }
+  claim if succeeds {
+    (result?.ending is some(:cut_off(_))) == wind_up.cut_off called
+  }
 
   claim if succeeds {
     match result?.ending {
@@ -109,60 +117,32 @@ pub fn run(
       }
   }
 
-  (child, feed) = input.connect(stream => start(settings.command, stream, edit output))
-  pipe = Exec.stream(child, :error) else panic("the error output is a pipe")
-  var relay = Relay.new(pipe, settings.policy)
-  event = supervisor.attend(child.id(), () => {
-    input.feed_during(
-      feed,
-      () => watch.run(child, settings.limits, edit relay, edit output, edit errors),
-    )
-  })
-
+  var attempt = Attempt.start(settings, input, edit output)
+  event = attempt.watch(settings.limits, edit input, edit output, edit supervisor, edit errors)
   if event is :ended(:exited(0)) {
-    output.pass_on_during(() => {
-      if not input.hand_over(feed) { errors.say(feeder.warning) }
-      relay.settle(settle_time, edit errors)
-      _ = supervisor.until_stopped(() => errors.flush())
-    })
-
-    output.drain()
-    relay.hand_over(edit errors)
+    attempt.finish_success(edit input, edit output, edit supervisor, edit errors)
     return none
   }
 
-  if event is :reached(limit) { errors.say(explain.cutting_off(limit, settings.limits)) }
-
-  output.pass_on_during(
-    () => wind_up(event, child, settings.grace, edit relay, edit supervisor, edit errors)
-  )
-  output.drain()
-  output.close()
-  relay.finish(edit errors)
-
-  ending: Ending = match event {
-    :ended(end) => ending_of(end)
-    :reached(limit) => :cut_off(limit)
-    :canceled => fail InputLost {}  // Only an input that can't be read cuts the watch short.
-  }
+  attempt.finish_failure(event, settings.grace, edit output, edit supervisor, edit errors)
+  ending = ending_of(event)
 
   // A survivor would see its input end when this program does. No retry will need the recording.
-  has_survivor = supervisor.leftovers.any_remain(child.id())
-  if has_survivor and not input.hand_over(feed) { errors.say(feeder.warning) }
+  has_survivor = supervisor.leftovers.any_remain(attempt.child.id())
+  if has_survivor { hand_over_input(attempt.feed, edit input, edit errors) }
 
   // The classifier has had what was read while the command ran, and all that came after.
-  prove relay.classifier.output() == all_read()
-  class_index = relay.classifier.classify(ending)
-  phrase = if class_index is some(index) {
-    relay.classifier.found_phrase(settings.policy.classes[index])
-  } else {
-    none
-  }
-
-  Failure { ending, class_index, phrase, requested_wait: relay.requested_wait(), has_survivor }
+  prove attempt.relay.classifier.output() == all_read()
+  classify(attempt.relay, ending, has_survivor)
 }
 
-fn start(command: Command, input: exec.Stdio, edit output: Output) -> exec.Child {
+fn Attempt.start(settings: RunSettings, input: Input, edit output: Output) -> Attempt {
+  (child, feed) = input.connect(stream => start_command(settings.command, stream, edit output))
+  pipe = Exec.stream(child, :error) else panic("the error output is a pipe")
+  Attempt { child, feed, relay: Relay.new(pipe, settings.policy) }
+}
+
+fn start_command(command: Command, input: exec.Stdio, edit output: Output) -> exec.Child {
   pipe = output.connect() catch reason { fail Trouble.not_started(reason) }
 
   // The command stays in this program's process group, so it can ask for a password on the
@@ -182,91 +162,85 @@ fn start(command: Command, input: exec.Stdio, edit output: Output) -> exec.Child
   }
 }
 
-// Stops all that's left of a failed attempt, and reads its last error output.
-fn wind_up(
-  event: watch.Event,
-  child: exec.Child,
-  grace: Delay,
-  edit relay: Relay,
+// Passes input, output and signals on until the command ends or reaches a limit.
+fn Attempt.watch(
+  edit self,
+  limits: Limits,
+  edit input: Input,
+  edit output: Output,
+  edit supervisor: Supervisor,
+  edit errors: ErrorStream,
+) -> Event {
+  event = supervisor.attend(@child.id(), () => {
+    input.feed_during(@feed, () => watch.run(@child, limits, edit @relay, edit output, edit errors))
+  })
+
+  if event is :reached(limit) { errors.say(explain.cutting_off(limit, limits)) }
+  event
+}
+
+// What the command left running is left alone, and keeps its input and its error output.
+fn Attempt.finish_success(
+  edit self,
+  edit input: Input,
+  edit output: Output,
   edit supervisor: Supervisor,
   edit errors: ErrorStream,
 ) {
-  claim relay.continues(old relay)
+  output.pass_on_during(() => {
+    hand_over_input(@feed, edit input, edit errors)
+    @relay.settle(settle_time, edit errors)
+    _ = supervisor.until_stopped(() => errors.flush())
+  })
 
-  failed_at = Clock.monotonic()
+  output.drain()
+  @relay.hand_over(edit errors)
+}
+
+// Stops what's left of the attempt, and then reads the last of both its outputs and closes them.
+fn Attempt.finish_failure(
+  edit self,
+  event: Event,
+  grace: Delay,
+  edit output: Output,
+  edit supervisor: Supervisor,
+  edit errors: ErrorStream,
+) {
+  output.pass_on_during(() => {
+    wind_up.run(event, @child, grace, edit @relay, edit supervisor, edit errors)
+  })
+
+  output.drain()
+  output.close()
+  @relay.finish(edit errors)
+}
+
+fn hand_over_input(feed: net.Conn?, edit input: Input, edit errors: ErrorStream) {
+  if not input.hand_over(feed) { errors.say(feeder.warning) }
+}
+
+fn ending_of(event: Event) -> Ending {
   match event {
-    :ended(_) => {
-      await_late_output(failed_at, grace, edit relay, edit supervisor, edit errors)
-      clean_up(grace, edit relay, edit supervisor.leftovers, edit errors)
+    :ended(:exited(code)) => {
+      :exited(FailureCode.of(code) else panic("a failure's code is from 1 to 255"))
     }
-    :reached(_) => {
-      cut_off(child.id(), grace, edit relay, edit supervisor, edit errors)
-      await_late_output(failed_at, grace, edit relay, edit supervisor, edit errors)
+    :ended(:killed(number)) => {
+      :killed(FatalSignal.of(number) else panic("only these signals can kill"))
     }
-    :canceled => {
-      _ = exec.stop(child, :term, grace)
-      clean_up(grace, edit relay, edit supervisor.leftovers, edit errors)
-    }
+    :ended(:gone | :timed_out) => panic("the command is waited for once, and until it ends")
+    :reached(limit) => :cut_off(limit)
+    :canceled => fail InputLost {}  // Only an input that can't be read cuts the watch short.
   }
 }
 
-// A slow filter may still hold the words that decide the class, so it gets the whole grace. A
-// request to stop cuts that to the time to settle.
-fn await_late_output(
-  failed_at: MonotonicTime,
-  grace: Delay,
-  edit relay: Relay,
-  edit supervisor: Supervisor,
-  edit errors: ErrorStream,
-) {
-  claim relay.continues(old relay)
-
-  relay.settle(failed_at + settle_time - Clock.monotonic(), edit errors)
-  extra_time = failed_at + grace - Clock.monotonic()
-  if extra_time > 0s {
-    supervisor.until_stopped(() => relay.settle(extra_time, edit errors))
+fn classify(relay: Relay, ending: Ending, has_survivor: Bool) -> Failure {
+  classifier = relay.classifier
+  class_index = classifier.classify(ending)
+  phrase = if class_index is some(index) {
+    classifier.found_phrase(classifier.classes[index])
+  } else {
+    none
   }
-}
 
-// It reads ahead meanwhile, so that a stalled reader can't block the command's last words.
-fn cut_off(
-  child: exec.ChildId,
-  grace: Delay,
-  edit relay: Relay,
-  edit supervisor: Supervisor,
-  edit errors: ErrorStream,
-) {
-  claim relay.continues(old relay)
-
-  tasks.cancel_when_with(
-    edit supervisor,
-    () => {
-      relay.settle(forever, edit errors)
-      relay.run_until_canceled(edit errors)
-    },
-    (edit stopping) => stopping.cut_off(child, grace),
-  )
-}
-
-fn clean_up(grace: Delay, edit relay: Relay, edit leftovers: Leftovers, edit errors: ErrorStream) {
-  claim relay.continues(old relay)
-
-  if not leftovers.are_gone() {
-    errors.say(explain.stopping_leftovers)
-
-    // If this fails, the check before the next attempt finds that they aren't gone.
-    tasks.cancel_when_with(
-      edit leftovers,
-      () => relay.run_until_canceled(edit errors),
-      (edit left) => left.stop(grace) catch _ {},
-    )
-  }
-}
-
-fn ending_of(end: exec.StopResult) -> Ending {
-  match end {
-    :exited(code) => :exited(FailureCode.of(code) else panic("a failure's code is from 1 to 255"))
-    :killed(number) => :killed(FatalSignal.of(number) else panic("only these signals can kill"))
-    :gone | :timed_out => panic("the command is waited for once, and until it ends")
-  }
+  Failure { ending, class_index, phrase, requested_wait: relay.requested_wait(), has_survivor }
 }

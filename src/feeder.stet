@@ -8,17 +8,15 @@
 // A feeder can carry the command's standard output in the same way, from its pipe to this
 // program's.
 import exec
-import io
 import net
 import sockets { Sockets }
 import tasks
+import ./descriptors { kind_of, read_size }
 
 // The feeder's only argument, which is no part of the user's command line.
 const argument = "--feed-leftovers"
 
 pub const warning = "warning: what the command left running has lost the rest of its input"
-
-const read_size = 64 << 10
 
 // Starts a feeder that writes `recorded` to the pipe, and then the rest of the input unless that
 // `has_ended`. Returns whether it has taken over.
@@ -28,7 +26,7 @@ pub fn start(pipe: net.ConnId, take recorded: List<List<u8>>, has_ended: Bool) -
 
   // Whoever reads this program's errors would have to wait for a feeder that held them open. So it
   // only does if it may have to warn, and reading a pipe can't fail.
-  is_pipe = (io.stat("/dev/stdin")?.kind catch _ { none }) is some(:pipe)
+  is_pipe = kind_of(:input) is some(:pipe)
   streams = exec.Start {
     input: if has_ended { :discard } else { :inherit },
     output: :conn(pipe),
@@ -77,7 +75,7 @@ pub fn run(socket: net.Conn) -> u8 {
   }
 
   // A socket would also seem closed if its reader had only stopped sending.
-  if (io.stat("/dev/stdout")?.kind catch _ { none }) is some(:socket) { return copy_input(pipe) }
+  if kind_of(:output) is some(:socket) { return copy_input(pipe) }
   tasks.cancel_when(() => copy_input(pipe), () => { _ = Net.wait_for_close(pipe) })
 }
 

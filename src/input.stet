@@ -4,9 +4,8 @@ import exec
 import io
 import net
 import tasks
+import ./descriptors { kind_of, read_size }
 import ./feeder
-
-const read_size = 64 << 10
 
 pub type Input =
   | device  // a terminal or /dev/null, which attempts just share
@@ -27,7 +26,7 @@ type Source = open | ended | broken
 
 // Whatever can't be examined or opened again can still be recorded.
 pub fn Input.open() -> Input {
-  kind = io.stat("/dev/stdin")?.kind catch _ { none }
+  kind = kind_of(:input)
   if Terminal.is_terminal(:input) or kind is some(:char_device | :folder) { return :device }
   if kind is some(:file) and (reopen_file() catch _ { none }) is some(file) { return file }
   :stream(Recording {})
@@ -35,9 +34,8 @@ pub fn Input.open() -> Input {
 
 // The file is opened again to leave the caller's position alone, as `while read … < file` needs.
 fn reopen_file() -> Input? {
-  details = io.read_text("/proc/self/fdinfo/0")
-  position = try details.lines().filter_map(line => line.strip_prefix("pos:")).first()
-  :file(io.open("/dev/stdin"), try position.trim().to_int())
+  position = try descriptors.detail(0, "pos")
+  :file(io.open("/dev/stdin"), try position.to_int())
 }
 
 // Calls `start` with what the next attempt's input should be. Returns its result, and the pipe to

@@ -1,13 +1,12 @@
 // The command's standard output. It only comes through this program if silence has to be noticed.
 import exec
-import io
 import net
 import system
 import tasks
+import ./descriptors { kind_of, pipe_capacity, read_size }
 import ./error_stream { ErrorStream }
 import ./feeder
 import ./outlet { Outlet }
-import ./pipes { pipe_capacity, read_size }
 
 pub type Output {
   pub readonly outlet: Outlet?,  // none if the command writes to this program's own output
@@ -18,8 +17,7 @@ pub type Output {
 pub fn Output.untouched() -> Output { Output { outlet: none } }
 
 pub fn Output.relayed() -> Output {
-  kind = io.stat("/dev/stdout")?.kind catch _ { none }
-  Output { outlet: Outlet.new(:output), is_to_pipe: kind is some(:pipe) }
+  Output { outlet: Outlet.new(:output), is_to_pipe: kind_of(:output) is some(:pipe) }
 }
 
 // Returns the pipe that the next attempt should write to, unless its output is untouched.

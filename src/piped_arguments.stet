@@ -1,6 +1,7 @@
 // Finds a pipe that the command's arguments name, as `<(…)` does. A retry would get only what the
 // failed attempt left unread, and could succeed on nothing.
 import io
+import ./descriptors
 
 const folders = ["/dev/fd/", "/proc/self/fd/"]
 const digits = ascii_set("0123456789")
@@ -47,10 +48,9 @@ fn is_inherited_pipe(number: Int) -> Bool {
 
 // Returns none if the descriptor isn't open.
 fn flags_of(number: Int) -> Int? {
-  details = io.read_text("/proc/self/fdinfo/{number}") catch io.Error { reason: :missing, .. } {
+  flags = descriptors.detail(number, "flags") catch io.Error { reason: :missing, .. } {
     return none
   }
 
-  flags = details.lines().filter_map(line => line.strip_prefix("flags:")).first()
-  flags?.trim().parse_digits(8) else panic("Linux gives each descriptor's flags, in octal")
+  flags?.parse_digits(8) else panic("Linux gives each descriptor's flags, in octal")
 }

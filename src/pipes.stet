@@ -1,10 +1,6 @@
 // Reads the pipe that carries the command's error output.
 import net
-
-pub const read_size = 64 << 10
-
-// The most that Linux lets an ordinary process make a pipe hold.
-pub const pipe_capacity = 1 << 20
+import ./descriptors { read_size }
 
 pub type Reading = piece(List<u8>) | nothing_yet | ended
 

@@ -3,8 +3,9 @@ import exec
 import net
 import tasks
 import ./classes { Classifier, Delay }
+import ./descriptors { pipe_capacity }
 import ./error_stream { ErrorStream }
-import ./pipes { all_read, pipe_capacity }
+import ./pipes { all_read }
 import ./policy { Policy }
 import ./requests { Requests, all_markers, honors }
 

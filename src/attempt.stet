@@ -3,6 +3,8 @@ import exec
 import net
 import system
 import ./classes { Delay, Ending, FailureCode, FatalSignal, decides, matches }
+import ./error_pipe { all_read }
+import ./error_relay { ErrorRelay }
 import ./error_stream { ErrorStream }
 import ./explain
 import ./feeder
@@ -11,8 +13,6 @@ import ./leftovers { Leftovers }
 import ./limits { Limits }
 import ./output { Output }
 import ./phrases { Phrase, mentions }
-import ./pipes { all_read }
-import ./relay { Relay }
 import ./requests { all_markers, honors }
 import ./run_settings { RunSettings }
 import ./supervisor { Supervisor }
@@ -35,7 +35,7 @@ pub type Trouble = not_runnable | not_started(system.FsError)
 type Attempt {
   child: exec.Child,
   feed: net.Conn?,  // the pipe to its input, if that's played from a recording
-  relay: Relay,
+  relay: ErrorRelay,
 }
 
 // Returns none if the command succeeded. If it failed, what it left running is stopped.
@@ -50,7 +50,7 @@ pub fn run(
 
   // The only other processes are the cat and the feeder that may outlive this program.
   claim start_command.calls.size <= 1
-  claim never uses exec.start except [start_command, Relay.hand_over, feeder.start]
+  claim never uses exec.start except [start_command, ErrorRelay.hand_over, feeder.start_for_input]
 
   // The latest look for leftovers is never one from before this attempt.
   claim if succeeds and result is not none { Leftovers.are_gone called }
@@ -82,17 +82,19 @@ pub fn run(
   }
 
   // What's read is the command's error output, and the pipe is drained once the command has ended.
-  claim never uses Net.read except [pipes.next, feeder.start, Output.read]
-  claim before pipes.next(from, _) {
+  claim never uses Net.read except [error_pipe.next, feeder.start_for_input, Output.read]
+  claim before error_pipe.next(from, _) {
     any Exec.stream(_, which) returned conn { which is :error and conn == from }
   }
 
-  claim before Relay.finish(_, _) { exec.wait_for_end returned _ }
-  claim if succeeds and result is not none { Relay.finish called and not Relay.hand_over called }
+  claim before ErrorRelay.finish(_, _) { exec.wait_for_end returned _ }
+  claim if succeeds and result is not none {
+    ErrorRelay.finish called and not ErrorRelay.hand_over called
+  }
 
   // After a success, the rest of the input is handed over, or else there's a warning.
   claim if succeeds and result is none {
-    last Input.hand_over returned true or ErrorStream.say(message: feeder.warning) called
+    last Input.hand_over returned true or ErrorStream.say(message: feeder.input_warning) called
   }
 
   // A failure's class is the first that matches its ending and all that was read.
@@ -139,7 +141,7 @@ pub fn run(
 fn Attempt.start(settings: RunSettings, input: Input, edit output: Output) -> Attempt {
   (child, feed) = input.connect(stream => start_command(settings.command, stream, edit output))
   pipe = Exec.stream(child, :error) else panic("the error output is a pipe")
-  Attempt { child, feed, relay: Relay.new(pipe, settings.policy) }
+  Attempt { child, feed, relay: ErrorRelay.new(pipe, settings.policy) }
 }
 
 fn start_command(command: Command, input: exec.Stdio, edit output: Output) -> exec.Child {
@@ -216,7 +218,7 @@ fn Attempt.finish_failure(
 }
 
 fn hand_over_input(feed: net.Conn?, edit input: Input, edit errors: ErrorStream) {
-  if not input.hand_over(feed) { errors.say(feeder.warning) }
+  if not input.hand_over(feed) { errors.say(feeder.input_warning) }
 }
 
 fn ending_of(event: Event) -> Ending {
@@ -233,7 +235,7 @@ fn ending_of(event: Event) -> Ending {
   }
 }
 
-fn classify(relay: Relay, ending: Ending, has_survivor: Bool) -> Failure {
+fn classify(relay: ErrorRelay, ending: Ending, has_survivor: Bool) -> Failure {
   classifier = relay.classifier
   class_index = classifier.classify(ending)
   phrase = if class_index is some(index) {

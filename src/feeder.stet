@@ -1,12 +1,15 @@
-// After a success, a second copy of this program stays behind to feed the rest of a piped input to
-// what the command left running. A cat wouldn't do: it couldn't take the recorded part until that
-// was read, and while the input was silent it wouldn't notice that its reader had gone.
+// A feeder is a second copy of this program, which stays behind to carry one stream after this one
+// has ended. It carries either of these:
+// - the rest of a piped input, to what a success left running, or to what a failure left that can't
+//   be killed
+// - the rest of the command's standard output under --silence, to this program's reader
 //
-// The feeder's standard input is this program's, and its output is the attempt's pipe. The recorded
-// part comes over a socket, on which the feeder then answers that it has taken over.
+// It first writes the backlog, which is what this program had read and not yet passed on, and then
+// copies its own standard input to its standard output. The backlog comes over a socket, on which
+// the feeder answers that it has taken over.
 //
-// A feeder can carry the command's standard output in the same way, from its pipe to this
-// program's.
+// A cat wouldn't do: it couldn't take the backlog until that was read, and while its input was
+// silent it wouldn't notice that its reader had gone.
 import exec
 import net
 import sockets { Sockets }
@@ -16,11 +19,11 @@ import ./descriptors { kind_of, read_size }
 // The feeder's only argument, which is no part of the user's command line.
 const argument = "--feed-leftovers"
 
-pub const warning = "warning: what the command left running has lost the rest of its input"
+pub const input_warning = "warning: what the command left running has lost the rest of its input"
 
 // Starts a feeder that writes `recorded` to the pipe, and then the rest of the input unless that
 // `has_ended`. Returns whether it has taken over.
-pub fn start(pipe: net.ConnId, take recorded: List<List<u8>>, has_ended: Bool) -> Bool {
+pub fn start_for_input(pipe: net.ConnId, take recorded: List<List<u8>>, has_ended: Bool) -> Bool {
   // It only reads the feeder's answer, and so it takes nothing from the command's error output.
   claim before Net.read(from, _, _) { last Sockets.pair returned :ok(own, _) and from == own.id() }
 
@@ -42,12 +45,12 @@ pub fn start_for_output(source: net.ConnId?, take unwritten: List<u8>) -> Bool {
   launch(exec.Start { input, output: :inherit }, [unwritten])
 }
 
-fn launch(streams: exec.Start, take recorded: List<List<u8>>) -> Bool {
+fn launch(streams: exec.Start, take backlog: List<List<u8>>) -> Bool {
   :ok(socket, other_end) = Sockets.pair() else return false
   options = exec.Start { ..streams, extra_fds: [other_end.id()], group: :new_session }
   command = exec.any_program("/proc/self/exe", [argument])
   if exec.start_detached(command, options) is not :started(_) { return false }
-  for piece in take recorded {
+  for piece in take backlog {
     if Net.write(socket, piece) is not :sent { return false }
   }
 
@@ -56,7 +59,7 @@ fn launch(streams: exec.Start, take recorded: List<List<u8>>) -> Bool {
   Net.read(socket, edit answer, 1) is :ok(_)
 }
 
-// Returns the other end of `start`'s socket, if this process is a feeder.
+// Returns the other end of `launch`'s socket, if this process is a feeder.
 pub fn inherited_socket() -> net.Conn? {
   [only] = Env.args() else return none
   if only == argument and Exec.inherited("3") is :ok(socket) { socket } else { none }
@@ -64,28 +67,29 @@ pub fn inherited_socket() -> net.Conn? {
 
 // The feeder's main.
 pub fn run(socket: net.Conn) -> u8 {
-  :ok(pipe) = Exec.standard_stream(:output) else return 1
-  var recorded = Deque<List<u8>>()
-  while (socket.next() catch _ { return 1 }) is some(piece) { recorded.push_back(piece) }
+  :ok(sink) = Exec.standard_stream(:output) else return 1
+  var backlog = Deque<List<u8>>()
+  while (socket.next() catch _ { return 1 }) is some(piece) { backlog.push_back(piece) }
 
-  // If nobody is there to be answered, the recorded part may have been cut short.
+  // If nobody is there to be answered, the backlog may have been cut short.
   if Net.write(socket, "\n") is not :sent { return 1 }
-  while recorded.pop_front() is some(piece) {
-    if Net.write(pipe, piece) is not :sent { return 0 }
+  while backlog.pop_front() is some(piece) {
+    if Net.write(sink, piece) is not :sent { return 0 }
   }
 
   // A socket would also seem closed if its reader had only stopped sending.
-  if kind_of(:output) is some(:socket) { return copy_input(pipe) }
-  tasks.cancel_when(() => copy_input(pipe), () => { _ = Net.wait_for_close(pipe) })
+  if kind_of(:output) is some(:socket) { return copy_rest(sink) }
+  tasks.cancel_when(() => copy_rest(sink), () => { _ = Net.wait_for_close(sink) })
 }
 
-fn copy_input(pipe: net.ConnId) -> u8 {
+// The warning is about input because reading a pipe can't fail, and output always comes from one.
+fn copy_rest(sink: net.ConnId) -> u8 {
   loop {
     match Stdin.read(read_size) {
-      :ok(piece) => if Net.write(pipe, piece) is not :sent { return 0 }
+      :ok(piece) => if Net.write(sink, piece) is not :sent { return 0 }
       :closed | :timed_out | :canceled => return 0
       :failed(_) | :malformed => {
-        _ = Stderr.write("retry: {warning}\n")
+        _ = Stderr.write("retry: {input_warning}\n")
         return 1
       }
     }

@@ -3,7 +3,7 @@ import server/scenarios { run_command }
 // Exits with 0 if a feeder has taken over.
 fn hand_over() -> u8 {
   :ok(_read_end, write_end) = Exec.pipe() else panic("the simulated machine has pipes")
-  if start(write_end.id(), [copy "recorded".bytes], has_ended: false) { 0 } else { 1 }
+  if start_for_input(write_end.id(), [copy "recorded".bytes], has_ended: false) { 0 } else { 1 }
 }
 
 test "a feeder has only taken over if it answers" with scenarios {

@@ -77,7 +77,10 @@ pub fn Input.hand_over(edit self, feed: net.Conn?) -> Bool {
   pipe = feed?.id() else panic("a recording is played into a pipe")
   if is_finished_with(pipe) { return true }
   if recording.source is :broken { return false }
-  if not feeder.start(pipe, recording.take_unplayed(), recording.source is :ended) { return false }
+  if not feeder.start_for_input(pipe, recording.take_unplayed(), recording.source is :ended) {
+    return false
+  }
+
   Net.close(pipe)
   true
 }

@@ -193,7 +193,12 @@ fn run_supervised(
   edit supervisor: Supervisor,
   edit errors: ErrorStream,
 ) -> u8 {
-  var output = if settings.limits.silence is none { Output.untouched() } else { Output.relayed() }
+  var output = if settings.limits.silence is none {
+    Output.untouched()
+  } else {
+    Output.through_pipe()
+  }
+
   code = make_attempts(settings, edit output, edit supervisor, edit errors)
   is_written = flush_streams(edit output, edit supervisor, edit errors)
 

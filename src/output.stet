@@ -16,7 +16,7 @@ pub type Output {
 
 pub fn Output.untouched() -> Output { Output { outlet: none } }
 
-pub fn Output.relayed() -> Output {
+pub fn Output.through_pipe() -> Output {
   Output { outlet: Outlet.new(:output), is_to_pipe: kind_of(:output) is some(:pipe) }
 }
 
@@ -104,8 +104,8 @@ fn Output.run_until_canceled(edit self) {
   _ = tasks.sleep(forever)
 }
 
-// Passes one piece on, and returns its size. It doesn't use `pipes.next`, since all that's read by
-// that counts toward the class.
+// Passes one piece on, and returns its size. It doesn't use `error_pipe.next`, since all that's
+// read by that counts toward the class.
 fn Output.read(edit self, should_wait: Bool) -> Int? {
   pipe = (try @pipe).id()
   var piece = List<u8>()
@@ -118,7 +118,7 @@ fn Output.read(edit self, should_wait: Bool) -> Int? {
 
   if has_ended { @close() }
   if piece.is_empty() { return none }
-  edit outlet = @outlet else panic("only an output that's relayed has a pipe")
+  edit outlet = @outlet else panic("an untouched output has no pipe")
   outlet.add(piece)
   if outlet.is_refusing { @close() }
   piece.size

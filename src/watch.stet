@@ -1,23 +1,23 @@
 // Waits until the command ends or reaches a limit, and passes its output on meanwhile.
 import exec
 import tasks
+import ./error_pipe
+import ./error_relay { ErrorRelay }
 import ./error_stream { ErrorStream }
 import ./limits { Limit, Limits }
 import ./output { Output }
-import ./pipes
-import ./relay { Relay }
 
 pub type Event = ended(exec.StopResult) | reached(Limit) | canceled
 
 pub fn run(
   child: exec.Child,
   limits: Limits,
-  edit relay: Relay,
+  edit relay: ErrorRelay,
   edit output: Output,
   edit errors: ErrorStream,
 ) -> Event {
   claim relay.continues(old relay)
-  claim before pipes.next(from, _) { (old relay).pipe == from }
+  claim before error_pipe.next(from, _) { (old relay).pipe == from }
   claim exec.wait_for_end returned _
   claim if result is :ended(end) { last exec.wait_for_end returned real and real == end }
 

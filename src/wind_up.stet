@@ -2,10 +2,10 @@
 import exec
 import tasks
 import ./classes { Delay }
+import ./error_relay { ErrorRelay }
 import ./error_stream { ErrorStream }
 import ./explain
 import ./leftovers { Leftovers }
-import ./relay { Relay }
 import ./supervisor { Supervisor }
 import ./watch
 
@@ -16,7 +16,7 @@ pub fn run(
   event: watch.Event,
   child: exec.Child,
   grace: Delay,
-  edit relay: Relay,
+  edit relay: ErrorRelay,
   edit supervisor: Supervisor,
   edit errors: ErrorStream,
 ) {
@@ -44,7 +44,7 @@ pub fn run(
 fn await_late_output(
   failed_at: MonotonicTime,
   grace: Delay,
-  edit relay: Relay,
+  edit relay: ErrorRelay,
   edit supervisor: Supervisor,
   edit errors: ErrorStream,
 ) {
@@ -61,7 +61,7 @@ fn await_late_output(
 fn cut_off(
   child: exec.ChildId,
   grace: Delay,
-  edit relay: Relay,
+  edit relay: ErrorRelay,
   edit supervisor: Supervisor,
   edit errors: ErrorStream,
 ) {
@@ -77,7 +77,12 @@ fn cut_off(
   )
 }
 
-fn clean_up(grace: Delay, edit relay: Relay, edit leftovers: Leftovers, edit errors: ErrorStream) {
+fn clean_up(
+  grace: Delay,
+  edit relay: ErrorRelay,
+  edit leftovers: Leftovers,
+  edit errors: ErrorStream,
+) {
   claim relay.continues(old relay)
 
   if not leftovers.are_gone() {

@@ -4,12 +4,12 @@ import net
 import tasks
 import ./classes { Classifier, Delay }
 import ./descriptors { pipe_capacity }
+import ./error_pipe { all_read }
 import ./error_stream { ErrorStream }
-import ./pipes { all_read }
 import ./policy { Policy }
 import ./requests { Requests, all_markers, honors }
 
-pub type Relay {
+pub type ErrorRelay {
   pub readonly pipe: net.ConnId?,  // none once it has ended
   pub readonly classifier: Classifier,
   pub readonly requests: Requests,
@@ -28,11 +28,11 @@ pub type Relay {
 
   // Until it's drained or handed over, the pipe is only closed when it has ended.
   claim every pub method except [finish, hand_over] {
-    @pipe == old @pipe or pipes.next returned :ended
+    @pipe == old @pipe or error_pipe.next returned :ended
   }
 
 // Whether it's the `earlier` relay, with all that has been read since.
-pub spec fn Relay.continues(self, earlier: Relay) -> Bool {
+pub spec fn ErrorRelay.continues(self, earlier: ErrorRelay) -> Bool {
   @classifier.output() == earlier.classifier.output() + all_read()
     and (@pipe is none or @pipe == earlier.pipe)
     and @classifier.classes == earlier.classifier.classes
@@ -40,20 +40,20 @@ pub spec fn Relay.continues(self, earlier: Relay) -> Bool {
     and @requests.waits.began == earlier.requests.waits.began
 }
 
-pub fn Relay.new(pipe: net.ConnId, policy: Policy) -> Relay {
+pub fn ErrorRelay.new(pipe: net.ConnId, policy: Policy) -> ErrorRelay {
   claim result.classifier.classes == policy.classes and result.classifier.output().size == 0
   claim result.requests.markers == all_markers(policy.wait_markers)
   claim last Clock.now returned now and result.requests.waits.began == now
   claim result.pipe == pipe
 
-  Relay {
+  ErrorRelay {
     pipe,
     classifier: Classifier.new(policy.classes),
     requests: Requests.new(policy.wait_markers, Clock.now()),
   }
 }
 
-pub fn Relay.run_until_canceled(edit self, edit errors: ErrorStream) {
+pub fn ErrorRelay.run_until_canceled(edit self, edit errors: ErrorStream) {
   @run(edit errors, max_backlog: 0)
   _ = tasks.sleep(forever)
 }
@@ -61,30 +61,30 @@ pub fn Relay.run_until_canceled(edit self, edit errors: ErrorStream) {
 // Call this when the command has exited or is being stopped. Other processes may keep the pipe
 // open. It reads ahead of a slow reader, so that the last words aren't stuck in a tee when time is
 // up.
-pub fn Relay.settle(edit self, time: Duration, edit errors: ErrorStream) {
+pub fn ErrorRelay.settle(edit self, time: Duration, edit errors: ErrorStream) {
   tasks.limit_waits(time, () => @run(edit errors, max_backlog: 4 * pipe_capacity))
 }
 
 // Passes on a piece that's in the pipe already, unless the reader is behind.
-pub fn Relay.catch_up(edit self, edit errors: ErrorStream) {
+pub fn ErrorRelay.catch_up(edit self, edit errors: ErrorStream) {
   if @pipe is some(pipe)
       and not errors.outlet.is_behind()
-      and pipes.next(pipe, should_wait: false) is :piece(piece) {
+      and error_pipe.next(pipe, should_wait: false) is :piece(piece) {
     @pass_on(piece, edit errors)
   }
 }
 
 // Reads what's in the pipe already, and closes it.
-pub fn Relay.finish(edit self, edit errors: ErrorStream) {
+pub fn ErrorRelay.finish(edit self, edit errors: ErrorStream) {
   claim old @pipe is none
-    or (last pipes.next returned reading and reading is not :piece(_))
+    or (last error_pipe.next returned reading and reading is not :piece(_))
     or all_read().size >= pipe_capacity
 
   var total = 0
   while @pipe is some(pipe) and total < pipe_capacity {
     invariant total == all_read().size
 
-    :piece(piece) = pipes.next(pipe, should_wait: false) else break
+    :piece(piece) = error_pipe.next(pipe, should_wait: false) else break
     @pass_on(piece, edit errors)
     total += piece.size
   }
@@ -94,7 +94,7 @@ pub fn Relay.finish(edit self, edit errors: ErrorStream) {
 
 // If the pipe is still open, leaves a cat to copy it after this program ends. Otherwise a server
 // that the command started would die of SIGPIPE at its next message.
-pub fn Relay.hand_over(edit self, edit errors: ErrorStream) {
+pub fn ErrorRelay.hand_over(edit self, edit errors: ErrorStream) {
   pipe = @pipe.take() else return
 
   // PATH is the command's, and may lack the system's folders.
@@ -106,16 +106,16 @@ pub fn Relay.hand_over(edit self, edit errors: ErrorStream) {
 }
 
 // Runs until the output ends or the task is canceled, and can be called again to go on.
-fn Relay.run(edit self, edit errors: ErrorStream, max_backlog: Size) {
-  claim @pipe == old @pipe or (@pipe is none and last pipes.next returned :ended)
-  claim before pipes.next(from, _) { old @pipe == from }
+fn ErrorRelay.run(edit self, edit errors: ErrorStream, max_backlog: Size) {
+  claim @pipe == old @pipe or (@pipe is none and last error_pipe.next returned :ended)
+  claim before error_pipe.next(from, _) { old @pipe == from }
   claim @classifier.output() == (old @classifier).output() + all_read()
 
   while errors.flush(max_backlog) and @pipe is some(pipe) {
     invariant @pipe is none or @pipe == old @pipe
     invariant @classifier.output() == (old @classifier).output() + all_read()
 
-    match pipes.next(pipe, should_wait: true) {
+    match error_pipe.next(pipe, should_wait: true) {
       :piece(piece) => @pass_on(piece, edit errors)
       :ended => @close()
       :nothing_yet => return
@@ -123,7 +123,7 @@ fn Relay.run(edit self, edit errors: ErrorStream, max_backlog: Size) {
   }
 }
 
-pub fn Relay.requested_wait(self) -> Delay {
+pub fn ErrorRelay.requested_wait(self) -> Delay {
   claim last Clock.now returned now and every wait: Delay {
     (wait >= result)
       == honors(wait, @requests.output, @requests.markers, @requests.waits.began, now)
@@ -132,12 +132,12 @@ pub fn Relay.requested_wait(self) -> Delay {
   @requests.finish(Clock.now())
 }
 
-fn Relay.pass_on(edit self, piece: [u8], edit errors: ErrorStream) {
+fn ErrorRelay.pass_on(edit self, piece: [u8], edit errors: ErrorStream) {
   @classifier.add(piece)
   @requests.add(piece)
   errors.add(piece)
 }
 
-fn Relay.close(edit self) {
+fn ErrorRelay.close(edit self) {
   if @pipe.take() is some(pipe) { Net.close(pipe) }
 }

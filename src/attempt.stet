@@ -13,7 +13,7 @@ import ./leftovers { Leftovers }
 import ./limits { Limits }
 import ./output { Output }
 import ./phrases { Phrase, mentions }
-import ./requests { all_markers, honors }
+import ./requests { all_wordings, honors }
 import ./run_settings { RunSettings }
 import ./supervisor { Supervisor }
 import ./watch { Event }
@@ -114,7 +114,7 @@ pub fn run(
       and any Clock.now returned began {
         every wait: Delay {
           (wait >= failure.requested_wait)
-            == honors(wait, all_read().lower_ascii(), all_markers(policy.wait_markers), began, now)
+            == honors(wait, all_read().lower_ascii(), all_wordings(policy.wordings), began, now)
         }
       }
   }

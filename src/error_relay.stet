@@ -7,7 +7,7 @@ import ./descriptors { pipe_capacity }
 import ./error_pipe { all_read }
 import ./error_stream { ErrorStream }
 import ./policy { Policy }
-import ./requests { Requests, all_markers, honors }
+import ./requests { Requests, all_wordings, honors }
 
 pub type ErrorRelay {
   pub readonly pipe: net.ConnId?,  // none once it has ended
@@ -22,7 +22,7 @@ pub type ErrorRelay {
     @classifier.output() == (old @classifier).output() + all_read()
       and (@pipe is none or @pipe == old @pipe)
       and @classifier.classes == old @classifier.classes
-      and @requests.markers == old @requests.markers
+      and @requests.wordings == old @requests.wordings
       and @requests.waits.began == old @requests.waits.began
   }
 
@@ -36,20 +36,20 @@ pub spec fn ErrorRelay.continues(self, earlier: ErrorRelay) -> Bool {
   @classifier.output() == earlier.classifier.output() + all_read()
     and (@pipe is none or @pipe == earlier.pipe)
     and @classifier.classes == earlier.classifier.classes
-    and @requests.markers == earlier.requests.markers
+    and @requests.wordings == earlier.requests.wordings
     and @requests.waits.began == earlier.requests.waits.began
 }
 
 pub fn ErrorRelay.new(pipe: net.ConnId, policy: Policy) -> ErrorRelay {
   claim result.classifier.classes == policy.classes and result.classifier.output().size == 0
-  claim result.requests.markers == all_markers(policy.wait_markers)
+  claim result.requests.wordings == all_wordings(policy.wordings)
   claim last Clock.now returned now and result.requests.waits.began == now
   claim result.pipe == pipe
 
   ErrorRelay {
     pipe,
     classifier: Classifier.new(policy.classes),
-    requests: Requests.new(policy.wait_markers, Clock.now()),
+    requests: Requests.new(policy.wordings, Clock.now()),
   }
 }
 
@@ -126,7 +126,7 @@ fn ErrorRelay.run(edit self, edit errors: ErrorStream, max_backlog: Size) {
 pub fn ErrorRelay.requested_wait(self) -> Delay {
   claim last Clock.now returned now and every wait: Delay {
     (wait >= result)
-      == honors(wait, @requests.output, @requests.markers, @requests.waits.began, now)
+      == honors(wait, @requests.output, @requests.wordings, @requests.waits.began, now)
   }
 
   @requests.finish(Clock.now())

@@ -8,8 +8,9 @@ import ./classes {
 import ./limits { Limit }
 import ./phrases { Phrase }
 
-// `wait_markers` are the phrases, besides the standard one, after which a command names a wait.
-pub data Policy { classes: List<Class>, wait_markers: List<Phrase> }
+// `wordings` are the policy's own phrases after which a command names a wait. The standard ones,
+// which are the spellings of "Retry-After:", are in requests.stet.
+pub data Policy { classes: List<Class>, wordings: List<Phrase> }
 
 pub data Mistake { line: Int, message: Text }
 
@@ -29,7 +30,7 @@ type Draft {
 type Line { number: Int, keyword: Text, values: List<Text> }
 
 pub fn parse(text: Str) -> Policy {
-  var drafts = List<Draft>(), wait_markers = List<Phrase>()
+  var drafts = List<Draft>(), wordings = List<Phrase>()
   for index, source in text.lines() {
     line = split_line(index + 1, source) else continue
     if line.keyword == "class" {
@@ -45,7 +46,7 @@ pub fn parse(text: Str) -> Policy {
         fail line.mistake("`wait-after` is for every class, so it goes before the first")
       }
 
-      wait_markers.push(line.phrase())
+      wordings.push(line.phrase())
     } else {
       edit draft = drafts.last() else fail line.mistake("expected `class NAME` first")
       draft.apply(line)
@@ -56,7 +57,7 @@ pub fn parse(text: Str) -> Policy {
     fail Mistake { line: 1, message: "the policy has no classes" }
   }
 
-  Policy { classes: drafts.map(draft => draft.finish()), wait_markers }
+  Policy { classes: drafts.map(draft => draft.finish()), wordings }
 }
 
 // Returns none for a blank line or a comment.

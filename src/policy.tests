@@ -20,7 +20,7 @@ test "every keyword is read" {
       max-delay 1m30s
     """
 
-  expect parse(text).wait_markers == ["try again in"]
+  expect parse(text).wordings == ["try again in"]
   expect parse(text).classes == [
     Class {
       name: "usage",

@@ -15,9 +15,9 @@ type PieceSize = Int where 1 <= it <= 400
 // Where a request is in the output, and how that output arrives.
 data Delivery { bytes_before: Filler, padding: Filler, bytes_after: Filler, piece_size: PieceSize }
 
-// Returns the wait that's found when `written` follows one of the markers.
+// Returns the wait that's found when `written` follows one of the wordings.
 fn requested_by(written: Str, delivery: Delivery) -> Duration {
-  marker = sim.one_of([
+  wording = sim.one_of([
     "Retry-After:",
     `"Retry-After":`,
     "'retry-after':",
@@ -27,7 +27,7 @@ fn requested_by(written: Str, delivery: Delivery) -> Duration {
   before = ".".repeat(delivery.bytes_before)
   after = "\n".repeat(delivery.bytes_after)
   padding = sim.one_of([" ", "\t", "="]).repeat(delivery.padding)
-  output = "{before}{marker}{padding}{written}{after}"
+  output = "{before}{wording}{padding}{written}{after}"
   requested(output.bytes.chunks(delivery.piece_size).list())
 }
 
@@ -457,7 +457,7 @@ test "each of several padded requests is read" (
   expect requested(output.bytes.chunks(piece_size).list()) == longest * 1s
 }
 
-test "any bytes may follow a marker, and cutting them changes nothing" (
+test "any bytes may follow a wording, and cutting them changes nothing" (
   first: List<u8>,
   second: List<u8>,
 ) {

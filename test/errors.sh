@@ -9,7 +9,7 @@ printf 'class busy\n phrase "service unavailable"\n permanent\n' > once
   2>&1 | tail -n 1 > err
 expect_text err 'which is class busy'
 
-# A gigabyte of spaces between a request's marker and its time.
+# A gigabyte of spaces between a request's wording and its time.
 "$PROGRAM" run -p policy -d 1h sh -c \
   '{ printf Retry-After:; head -c 1G /dev/zero | tr "\0" " "; echo 2 hours; } >&2; exit 1' \
   2>&1 | tail -c 200 > err

@@ -1,34 +1,34 @@
 // Why reading the output in pieces finds the same requests as reading it whole.
 part of requests
 
-// `unread` is the end of the output. It's long enough that any marker which began before it is
-// whole, and `resume_at` is where the time after such a marker starts, if that time isn't whole.
-spec fn keeps_enough(output: [u8], markers: [List<u8>], unread: [u8], resume_at: Size?) -> Bool {
+// `unread` is the end of the output. It's long enough that any wording which began before it is
+// whole, and `resume_at` is where the time after such a wording starts, if that time isn't whole.
+spec fn keeps_enough(output: [u8], wordings: [List<u8>], unread: [u8], resume_at: Size?) -> Bool {
   dropped = output.size - unread.size
   dropped >= 0
     and unread == output[dropped..]
-    and is_settled(output, markers, dropped)
+    and is_settled(output, wordings, dropped)
     and (if resume_at is some(at) {
       unread.size - value_size < at <= unread.size
-        and follows_marker(output, markers, dropped, dropped + at)
+        and follows_wording(output, wordings, dropped, dropped + at)
     })
     and every start in 0..=output.size {
-      if start > output.size - value_size and follows_marker(output, markers, dropped, start) {
+      if start > output.size - value_size and follows_wording(output, wordings, dropped, start) {
         resume_at is some(at) and start == dropped + at
       }
     }
 }
 
-// Whether any marker that begins before `end` has room for a whole time after it.
-spec fn is_settled(output: [u8], markers: [List<u8>], end: Int) -> Bool {
-  end == 0 or every marker in markers { end + marker.size + value_size <= output.size }
+// Whether any wording that begins before `end` has room for a whole time after it.
+spec fn is_settled(output: [u8], wordings: [List<u8>], end: Int) -> Bool {
+  end == 0 or every wording in wordings { end + wording.size + value_size <= output.size }
 }
 
-// Whether `waits` has just the whole times after the markers that begin before `end`.
-spec fn has_read(output: [u8], markers: [List<u8>], end: Int, waits: Waits) -> Bool {
+// Whether `waits` has just the whole times after the wordings that begin before `end`.
+spec fn has_read(output: [u8], wordings: [List<u8>], end: Int, waits: Waits) -> Bool {
   every wait: Delay {
     every now: Moment {
-      (wait >= waits.needed(now)) == honors_whole(wait, output, markers, end, waits.began, now)
+      (wait >= waits.needed(now)) == honors_whole(wait, output, wordings, end, waits.began, now)
     }
   }
 }
@@ -36,29 +36,29 @@ spec fn has_read(output: [u8], markers: [List<u8>], end: Int, waits: Waits) -> B
 spec fn honors_whole(
   wait: Duration,
   output: [u8],
-  markers: [List<u8>],
+  wordings: [List<u8>],
   end: Int,
   began: Moment,
   now: Moment,
 ) -> Bool {
   every start in 0..=output.size - value_size {
-    if follows_marker(output, markers, end, start) {
+    if follows_wording(output, wordings, end, start) {
       is_enough(wait, value_at(output, start), began, now)
     }
   }
 }
 
-// Whether `starts` has just the places that `resume_at` and the markers before `end` lead to.
+// Whether `starts` has just the places that `resume_at` and the wordings before `end` lead to.
 spec fn are_time_starts(
   starts: [Size],
   text: [u8],
-  markers: [List<u8>],
+  wordings: [List<u8>],
   end: Int,
   resume_at: Size?,
 ) -> Bool {
   (every start in starts { start <= text.size }) and every start: Size {
     starts.has(start)
-      == (follows_marker(text, markers, end, start) or resumes(text, resume_at, start))
+      == (follows_wording(text, wordings, end, start) or resumes(text, resume_at, start))
   }
 }
 
@@ -90,30 +90,30 @@ spec fn honors_listed(
   }
 }
 
-// A marker begins either in what has been dropped, or in the rest.
-proof fn markers_split(output: [u8], markers: [List<u8>], dropped: Int, end: Int, start: Int) {
+// A wording begins either in what has been dropped, or in the rest.
+proof fn wordings_split(output: [u8], wordings: [List<u8>], dropped: Int, end: Int, start: Int) {
   require 0 <= dropped <= output.size and end >= 0
-  claim follows_marker(output, markers, dropped + end, start)
-    == (follows_marker(output, markers, dropped, start)
-      or follows_marker(output[dropped..], markers, end, start - dropped))
+  claim follows_wording(output, wordings, dropped + end, start)
+    == (follows_wording(output, wordings, dropped, start)
+      or follows_wording(output[dropped..], wordings, end, start - dropped))
 }
 
-// The time after a marker that has been dropped was either whole, or is found from `resume_at`.
-proof fn dropped_markers(
+// The time after a wording that has been dropped was either whole, or is found from `resume_at`.
+proof fn dropped_wordings(
   output: [u8],
   piece: [u8],
-  markers: [List<u8>],
+  wordings: [List<u8>],
   unread: [u8],
   resume_at: Size?,
   start: Int,
 ) {
-  require keeps_enough(output, markers, unread, resume_at)
+  require keeps_enough(output, wordings, unread, resume_at)
 
   spec dropped = output.size - unread.size
   spec was_whole =
-    start <= output.size - value_size and follows_marker(output, markers, dropped, start)
+    start <= output.size - value_size and follows_wording(output, wordings, dropped, start)
   spec is_resumed = resumes(unread + piece, resume_at, start - dropped)
-  claim follows_marker(output + piece, markers, dropped, start) == (was_whole or is_resumed)
+  claim follows_wording(output + piece, wordings, dropped, start) == (was_whole or is_resumed)
 }
 
 // The times that were read before, and those found in what's unread, are all of the output's.
@@ -122,16 +122,16 @@ proof fn starts_are_found(before: Requests, piece: [u8], end: Int, starts: [Size
   spec dropped = before.output.size - before.unread.size
 
   require 0 <= end and text.size <= 1 << 56
-  require are_time_starts(starts, text, before.markers, end, before.resume_at)
+  require are_time_starts(starts, text, before.wordings, end, before.resume_at)
 
   claim every start in starts {
-    follows_marker(before.output + piece, before.markers, dropped + end, dropped + start)
+    follows_wording(before.output + piece, before.wordings, dropped + end, dropped + start)
   } by {
-    markers_split(before.output + piece, before.markers, dropped, end, dropped + start)
-    dropped_markers(
+    wordings_split(before.output + piece, before.wordings, dropped, end, dropped + start)
+    dropped_wordings(
       before.output,
       piece,
-      before.markers,
+      before.wordings,
       before.unread,
       before.resume_at,
       dropped + start,
@@ -139,13 +139,13 @@ proof fn starts_are_found(before: Requests, piece: [u8], end: Int, starts: [Size
   }
 
   claim every start in 0..=dropped + text.size {
-    follows_marker(before.output + piece, before.markers, dropped + end, start)
+    follows_wording(before.output + piece, before.wordings, dropped + end, start)
       == ((start <= before.output.size - value_size
-          and follows_marker(before.output, before.markers, dropped, start))
+          and follows_wording(before.output, before.wordings, dropped, start))
         or (start >= dropped and starts.has(start - dropped)))
   } by {
-    markers_split(before.output + piece, before.markers, dropped, end, start)
-    dropped_markers(before.output, piece, before.markers, before.unread, before.resume_at, start)
+    wordings_split(before.output + piece, before.wordings, dropped, end, start)
+    dropped_wordings(before.output, piece, before.wordings, before.unread, before.resume_at, start)
   }
 }
 
@@ -163,8 +163,8 @@ proof fn piece_is_followed(
   spec dropped = before.output.size - before.unread.size
   spec last = text.size - value_size
 
-  require 0 <= end <= text.size <= 1 << 56 and is_settled(output, before.markers, dropped + end)
-  require are_time_starts(starts, text, before.markers, end, before.resume_at)
+  require 0 <= end <= text.size <= 1 << 56 and is_settled(output, before.wordings, dropped + end)
+  require are_time_starts(starts, text, before.wordings, end, before.resume_at)
   require adds_times(before.waits, waits, text, starts, last)
   require if resume_at is some(at) {
     any start in starts { start == at + end and start > last }
@@ -172,8 +172,8 @@ proof fn piece_is_followed(
     every start in starts { start <= last }
   }
 
-  claim keeps_enough(output, before.markers, text[end..], resume_at)
-  claim has_read(output, before.markers, dropped + end, waits)
+  claim keeps_enough(output, before.wordings, text[end..], resume_at)
+  claim has_read(output, before.wordings, dropped + end, waits)
 
   starts_are_found(before, piece, end, starts)
 }
@@ -182,9 +182,9 @@ proof fn piece_is_followed(
 proof fn end_is_read(before: Requests, starts: [Size], waits: Waits, wait: Delay, now: Moment) {
   spec text = before.unread
   spec began = before.waits.began
-  spec honors_all = honors(wait, before.output, before.markers, began, now)
+  spec honors_all = honors(wait, before.output, before.wordings, began, now)
 
-  require are_time_starts(starts, text, before.markers, text.size, before.resume_at)
+  require are_time_starts(starts, text, before.wordings, text.size, before.resume_at)
   require adds_times(before.waits, waits, text, starts, text.size)
 
   claim (wait >= waits.needed(now)) == honors_all

@@ -2,8 +2,8 @@
 // is a wording, a lead-in such as a space or a quote, and then a time.
 import ./classes { Delay }
 import ./phrases { Phrase }
+import ./time_text { window_size }
 import ./waits { Waits, is_enough }
-import ./written_time { value_size }
 
 part proofs/requests
 
@@ -36,15 +36,15 @@ pub spec fn honors(
 ) -> Bool {
   every start in 0..=output.size {
     if follows_wording(output, wordings, output.size, start) {
-      is_enough(wait, value_at(output, start), began, now)
+      is_enough(wait, window_at(output, start), began, now)
     }
   }
 }
 
-spec fn value_at(output: [u8], start: Int) -> [u8] {
+spec fn window_at(output: [u8], start: Int) -> [u8] {
   require 0 <= start <= output.size
 
-  output[start..min(start + value_size, output.size)]
+  output[start..min(start + window_size, output.size)]
 }
 
 pub type Requests {
@@ -78,12 +78,12 @@ pub fn Requests.add(edit self, piece: [u8]) {
   @output = proof_only(@output + piece.lower_ascii())
   longest_wording =
     @wordings.map(wording => wording.size).max() else panic("some wordings are standard")
-  end = max(@unread.size - longest_wording - value_size, 0)
+  end = max(@unread.size - longest_wording - window_size, 0)
   starts = time_starts(@unread, @wordings, end, @resume_at)
-  last_whole = @unread.size - value_size
+  last_whole = @unread.size - window_size
   read_times(edit @waits, @unread, starts, last_whole)
 
-  // Only a lead-in that runs into the last `value_size` bytes ends there, so there's just one.
+  // Only a lead-in that runs into the last `window_size` bytes ends there, so there's just one.
   @resume_at = starts.first_where(start => start > last_whole).map(start => start - end)
   proof piece_is_followed(before, piece.lower_ascii(), end, starts, @resume_at, @waits)
   @unread.remove_range(0, end)
@@ -153,6 +153,6 @@ fn read_times(edit waits: Waits, text: [u8], starts: [Size], last: Int) {
   claim adds_times(old waits, waits, text, starts, last)
 
   for start in starts {
-    if start <= last { waits.add(text[start..].first_items(value_size)) }
+    if start <= last { waits.add(text[start..].first_items(window_size)) }
   }
 }

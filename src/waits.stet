@@ -2,11 +2,11 @@
 import ./classes { Delay }
 import ./written_time { parse_request }
 
-// Whether a `wait` that starts `now` is enough for the time that `value` begins with, if any.
-pub spec fn is_enough(wait: Duration, value: [u8], began: Moment, now: Moment) -> Bool {
+// Whether a `wait` that starts `now` is enough for the time that `window` begins with, if any.
+pub spec fn is_enough(wait: Duration, window: [u8], began: Moment, now: Moment) -> Bool {
   opaque
 
-  match parse_request(value, began) {
+  match parse_request(window, began) {
     some(:length(length)) => wait >= length
     some(:until(moment)) => wait >= moment - now
     none => true
@@ -26,16 +26,16 @@ pub fn Waits.new(began: Moment) -> Waits {
   Waits { began, longest: 0s, latest: none }
 }
 
-pub fn Waits.add(edit self, value: [u8]) {
+pub fn Waits.add(edit self, window: [u8]) {
   claim @began == old @began
   claim every wait: Delay {
     every now: Moment {
       (wait >= @needed(now))
-        == (wait >= (old self).needed(now) and is_enough(wait, value, @began, now))
+        == (wait >= (old self).needed(now) and is_enough(wait, window, @began, now))
     }
   }
 
-  match parse_request(value, @began) {
+  match parse_request(window, @began) {
     some(:length(length)) => @longest = max(@longest, length)
     some(:until(moment)) => @latest = max(@latest else moment, moment)
     none => {}

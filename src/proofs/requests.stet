@@ -9,11 +9,11 @@ spec fn keeps_enough(output: [u8], wordings: [List<u8>], unread: [u8], resume_at
     and unread == output[dropped..]
     and is_settled(output, wordings, dropped)
     and (if resume_at is some(at) {
-      unread.size - value_size < at <= unread.size
+      unread.size - window_size < at <= unread.size
         and follows_wording(output, wordings, dropped, dropped + at)
     })
     and every start in 0..=output.size {
-      if start > output.size - value_size and follows_wording(output, wordings, dropped, start) {
+      if start > output.size - window_size and follows_wording(output, wordings, dropped, start) {
         resume_at is some(at) and start == dropped + at
       }
     }
@@ -21,7 +21,7 @@ spec fn keeps_enough(output: [u8], wordings: [List<u8>], unread: [u8], resume_at
 
 // Whether any wording that begins before `end` has room for a whole time after it.
 spec fn is_settled(output: [u8], wordings: [List<u8>], end: Int) -> Bool {
-  end == 0 or every wording in wordings { end + wording.size + value_size <= output.size }
+  end == 0 or every wording in wordings { end + wording.size + window_size <= output.size }
 }
 
 // Whether `waits` has just the whole times after the wordings that begin before `end`.
@@ -41,9 +41,9 @@ spec fn honors_whole(
   began: Moment,
   now: Moment,
 ) -> Bool {
-  every start in 0..=output.size - value_size {
+  every start in 0..=output.size - window_size {
     if follows_wording(output, wordings, end, start) {
-      is_enough(wait, value_at(output, start), began, now)
+      is_enough(wait, window_at(output, start), began, now)
     }
   }
 }
@@ -86,7 +86,7 @@ spec fn honors_listed(
   now: Moment,
 ) -> Bool {
   every start in starts {
-    if start <= min(last, text.size) { is_enough(wait, value_at(text, start), began, now) }
+    if start <= min(last, text.size) { is_enough(wait, window_at(text, start), began, now) }
   }
 }
 
@@ -111,7 +111,7 @@ proof fn dropped_wordings(
 
   spec dropped = output.size - unread.size
   spec was_whole =
-    start <= output.size - value_size and follows_wording(output, wordings, dropped, start)
+    start <= output.size - window_size and follows_wording(output, wordings, dropped, start)
   spec is_resumed = resumes(unread + piece, resume_at, start - dropped)
   claim follows_wording(output + piece, wordings, dropped, start) == (was_whole or is_resumed)
 }
@@ -140,7 +140,7 @@ proof fn starts_are_found(before: Requests, piece: [u8], end: Int, starts: [Size
 
   claim every start in 0..=dropped + text.size {
     follows_wording(before.output + piece, before.wordings, dropped + end, start)
-      == ((start <= before.output.size - value_size
+      == ((start <= before.output.size - window_size
           and follows_wording(before.output, before.wordings, dropped, start))
         or (start >= dropped and starts.has(start - dropped)))
   } by {
@@ -161,7 +161,7 @@ proof fn piece_is_followed(
   spec text = before.unread + piece
   spec output = before.output + piece
   spec dropped = before.output.size - before.unread.size
-  spec last = text.size - value_size
+  spec last = text.size - window_size
 
   require 0 <= end <= text.size <= 1 << 56 and is_settled(output, before.wordings, dropped + end)
   require are_time_starts(starts, text, before.wordings, end, before.resume_at)

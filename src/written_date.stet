@@ -45,10 +45,10 @@ pub fn parse_date(window: [u8], now: Moment) -> Moment? {
 fn parse_http_date(text: [u8], now: Moment) -> Moment? {
   claim if has_digit_at(text, 0) { result is none }
 
-  word_start = min(text.find_bytes("utc") else text.size, text.find_bytes("gmt") else text.size)
-  word_end = word_start + "gmt".size
-  if has_offset_at(text, word_end) and parse_before_zone(text[..word_start], now) is some(local) {
-    return local - try time_ahead_of_utc(try offset_at(text, word_end))
+  name_start = min(text.find_bytes("utc") else text.size, text.find_bytes("gmt") else text.size)
+  if offset_after_name(text, name_start) is some(sign)
+      and parse_before_zone(text[..name_start], now) is some(local) {
+    return local - try time_ahead_of_utc(try offset_at(text, sign))
   }
 
   zoneless = text.first_items(zoneless_http_date_size)
@@ -81,6 +81,7 @@ fn time_ahead_of_utc(offset: [u8]) -> Duration? {
 
 // A timestamp's end is found by its shape, since the punctuation in it may also follow it.
 fn parse_timestamp(text: [u8]) -> Moment? {
+  claim if not has_digit_at(text, 0) { result is none }
   claim if simple_length(text) is not none { result is none }
   claim every size in 0..=text.size {
     if has_timestamp(text, size) { result == time.parse(text[..size]) }
@@ -93,15 +94,21 @@ fn parse_timestamp(text: [u8]) -> Moment? {
 
 // Returns the zone that begins at `at`, as RFC 3339 writes it.
 fn zone_at(text: [u8], at: Size) -> [u8]? {
-  rest = text[at..]
-  word_end = at + " utc".size
-  if (rest.starts_with(" utc") or rest.starts_with(" gmt")) and has_offset_at(text, word_end) {
-    return offset_at(text, word_end)
+  match text[at..] {
+    ['z', ..] => "z".bytes
+    ['+' | '-', ..] => leading_offset(text[at..])
+    [' ', ..] if has_offset_at(text, at + 1) => offset_at(text, at + 1)
+    [' ', ..] if offset_after_name(text, at + 1) is some(sign) => offset_at(text, sign)
+    [' ', ..] if text[at + 1..].starts_with("utc") => "z".bytes
+    else => none
   }
+}
 
-  if rest.starts_with(" ") and has_offset_at(text, at + 1) { return offset_at(text, at + 1) }
-  if rest.starts_with("z") or rest.starts_with(" utc") { return "z".bytes }
-  if rest.first() is some('+' | '-') { leading_offset(rest) } else { none }
+// If UTC or GMT is at `at`, and an offset comes straight after it, returns where its sign is.
+fn offset_after_name(text: [u8], at: Size) -> Size? {
+  if not (text[at..].starts_with("utc") or text[at..].starts_with("gmt")) { return none }
+  sign = at + "utc".size
+  if has_offset_at(text, sign) { sign } else { none }
 }
 
 // Returns the sign that `text` begins with, its digits, and any minutes after a colon.

@@ -8,6 +8,16 @@ part proofs/written_length
 
 const between_parts = ascii_set(" ,")
 
+// A number and the letters after it, such as the "30s" of "1m30s". `unit` is in seconds, and is
+// none if the letters name no unit.
+data Part { count: F64, count_end: Size, unit: F64?, end: Size }
+
+// What letters that spell a unit really are, to judge by what's around them.
+type Letters =
+  | unit
+  | start_of_word         // as in "30 détails"
+  | unit_if_part_follows  // The m is one in "1h, 2m30s", but not in "30 m5.large".
+
 // Whether `text` begins with a number that's joined to the rest of a date or of a time of day.
 pub spec fn begins_with_part_of_date(text: [u8]) -> Bool {
   joint = text.skip(0, digits)
@@ -77,44 +87,60 @@ pub fn parse_length(window: [u8]) -> Duration? {
 
   proof if simple_length(within_limit(window)) is not none { length_is_kept(window, text) }
 
-  var at: Size = 0
-  first = try eat_number(text, edit at)
-  prove if begins_with_part_of_date(text) { at == text.skip(0, digits) }
-  prove if simple_length(text) is some((number, _, _)) {
-    number == text[..at] and number.to_float() is some(count) and identical(count, first)
+  var part = try part_at(text, 0)
+  prove if simple_length(text) is some((number, word, end)) {
+    part.count_end == number.size and part.end == end and identical(part.unit, unit_seconds(word))
   }
 
-  if is_joined_to_more(text, at) { return none }
+  if is_joined_to_more(text, part.count_end) { return none }
 
-  // `sum` also has the parts that only count if another follows, as the 2m of "1h, 2m30s" does.
-  var total = from_seconds(first), sum = 0s, count = first
-  spec first_end = at
-  loop {
+  // `length` only takes up the `sum` at a part whose letters are surely a unit.
+  var length = from_seconds(part.count), sum = 0s
+  spec first = part
+  while part.unit is some(seconds) {
     invariant if simple_length(text) is not none {
-      at == first_end and total == from_seconds(first) and sum == 0s and identical(count, first)
+      identical(part, first) and length == from_seconds(first.count) and sum == 0s
     }
 
-    sum += from_seconds(count * (eat_unit(text, edit at) else return total))
-    may_be_next_word = text[..at].has(' ') or text[..at].has(',')
-    prove if simple_length(text) is some((number, word, end)) {
-      at == end and may_be_next_word == (end > number.size + word.size)
+    decreases text.size - part.end
+
+    sum += from_seconds(part.count * seconds)
+    match judge_letters(window, part.end) {
+      :unit => length = sum
+      :start_of_word => break
+      :unit_if_part_follows => {}
     }
 
-    if may_be_next_word and word_goes_on(window, at) { return total }
-    if not (may_be_next_word and has_digit_at(text, at)) { total = sum }
-
-    at = text.skip(at, between_parts)
-    if text[at..].starts_with("and") { at = text.skip(at + "and".size, between_parts) }
-    count = eat_number(text, edit at) else return total
+    part = part_at(text, skip_separator(text, part.end)) else break
   }
+
+  length
+}
+
+fn part_at(text: [u8], start: Size) -> Part? {
+  claim if result is some(part) { start < part.end <= text.size }
+
+  if not has_digit_at(text, start) { return none }
+  count_end = skip_number(text, start)
+  unit_start = text.skip(count_end, " ")
+  end = skip_unit(text, unit_start)
+  count = try text[start..count_end].to_float()
+  Part { count, count_end, unit: unit_seconds(text[unit_start..end]), end }
+}
+
+// Judges the letters before `end`. Until a length's first space or comma, no other word can begin.
+fn judge_letters(window: [u8], end: Size) -> Letters {
+  if not (window[..end].has(' ') or window[..end].has(',')) { return :unit }
+  if word_goes_on(window, end) { return :start_of_word }
+  if has_digit_at(window, end) { :unit_if_part_follows } else { :unit }
 }
 
 // Whether the letters before `at` are only the start of a word, as in "détails" or "us-east-1".
-fn word_goes_on(text: [u8], at: Size) -> Bool {
-  match text.get(at) {
+fn word_goes_on(window: [u8], at: Size) -> Bool {
+  match window.get(at) {
     some('_' | '=') => true
-    some('-') => has_letter_at(text, at + 1)
-    else => has_letter_at(text, at)
+    some('-') => has_letter_at(window, at + 1)
+    else => has_letter_at(window, at)
   }
 }
 
@@ -160,20 +186,24 @@ fn is_month(word: [u8]) -> Bool {
 }
 
 // A point with no digit after it ends the sentence, and isn't part of the number.
-fn eat_number(text: [u8], edit at: Size) -> F64? {
-  if not has_digit_at(text, at) { return none }
-  start = at
-  at = text.skip(at, digits)
-  if text.get(at) == '.' and has_digit_at(text, at + 1) { at = text.skip(at + 1, digits) }
-  text[start..at].to_float()
+fn skip_number(text: [u8], start: Size) -> Size {
+  end = text.skip(start, digits)
+  if text.get(end) == '.' and has_digit_at(text, end + 1) {
+    text.skip(end + 1, digits)
+  } else {
+    end
+  }
 }
 
 // Its letters may begin with the micro sign, or with the Greek letter that looks the same.
-fn eat_unit(text: [u8], edit at: Size) -> F64? {
-  start = text.skip(at, " ")
+fn skip_unit(text: [u8], start: Size) -> Size {
   has_micro_sign = text[start..].starts_with("\u{b5}") or text[start..].starts_with("\u{3bc}")
-  at = text.skip(if has_micro_sign { start + 2 } else { start }, letters)
-  unit_seconds(text[start..at])
+  text.skip(if has_micro_sign { start + 2 } else { start }, letters)
+}
+
+fn skip_separator(text: [u8], start: Size) -> Size {
+  end = text.skip(start, between_parts)
+  if text[end..].starts_with("and") { text.skip(end + "and".size, between_parts) } else { end }
 }
 
 // Returns the unit's length in seconds, since a Duration can't hold a nanosecond.

@@ -27,6 +27,13 @@ fn with_tool(scene: fn()) {
   scenarios.run(main, autostart: false, files: [("policy", usual_policy)], scene)
 }
 
+// Also returns how long it took, on the simulated clock.
+fn time_command(arguments: Str) -> (CommandResult, Duration) {
+  began = Clock.monotonic()
+  result = run_command(arguments)
+  (result, Clock.monotonic() - began)
+}
+
 test "a policy is checked" {
   with_tool(() => {
     expect run_command("check -p policy") == CommandResult {}
@@ -150,8 +157,7 @@ test "each failure is treated by its class, and each decision is explained" {
   with_tool(() => {
     split = Script { code: 1, steps: [:stderr("Service Un"), :sleep(1s), :stderr("available")] }
     deploy_does([split, fails_with(1, "oops\n"), split])
-    began = Clock.monotonic()
-    result = run_command("run -p policy deploy")
+    (result, took) = time_command("run -p policy deploy")
     expect result.exit_code == 0
       and result.stderr.lines() == [
         "Service Unavailable",
@@ -162,7 +168,7 @@ test "each failure is treated by its class, and each decision is explained" {
         `retry: attempt 3 exited with 1 and said "service unavailable", which is class busy: retry 2 of 3 in 20s`,
         "retry: attempt 4 succeeded",
       ]
-    expect (Clock.monotonic() - began).seconds() == 33
+    expect took.seconds() == 33
   })
 }
 
@@ -211,9 +217,8 @@ test "a requested wait is honored once, and doesn't make a permanent failure ret
       fails_with(1),
       fails_with(2, "Retry-After: 9"),
     ])
-    began = Clock.monotonic()
-    result = run_command("run -p policy deploy")
-    expect result.exit_code == 2 and (Clock.monotonic() - began).seconds() == 302
+    (result, took) = time_command("run -p policy deploy")
+    expect result.exit_code == 2 and took.seconds() == 302
     expect result.stderr.contains("retry 1 of 2 in 5m0s (as the command asked)\n")
     expect result.stderr.contains("retry 2 of 2 in 2s\n")
   })
@@ -277,11 +282,10 @@ test "it stops at once if the next retry would miss the deadline" {
 
   with_tool(() => {
     Exec.register("deploy", fails_with(1, errors))
-    began = Clock.monotonic()
-    result = run_command("run -p policy --deadline 30s deploy")
+    (result, took) = time_command("run -p policy --deadline 30s deploy")
     expect result.exit_code == 1 and Exec.calls.size == attempts
     expect result.stderr.ends_with("because a retry in {wait_text} would miss the deadline\n")
-    expect (Clock.monotonic() - began).seconds() == seconds
+    expect took.seconds() == seconds
   })
 }
 
@@ -419,9 +423,8 @@ test "an attempt that times out is cut off and explained, and each has the whole
   with_tool(() => {
     write_file("policy", hangs_policy)
     Exec.register("deploy", hangs())
-    began = Clock.monotonic()
-    result = run_command("run -p policy --timeout 30s deploy")
-    expect result.exit_code == 124 and (Clock.monotonic() - began).seconds() == 60
+    (result, took) = time_command("run -p policy --timeout 30s deploy")
+    expect result.exit_code == 124 and took.seconds() == 60
     expect result.stderr.lines() == [
       "retry: the attempt timed out after 30s: cutting it off",
       "retry: attempt 1 timed out after 30s, which is class slow: retry 1 of 1 in 10ms",
@@ -436,9 +439,8 @@ test "an attempt that was cut off has failed by its limit, however it goes on to
   with_tool(() => {
     write_file("policy", "class ended\n exit 1-255\n signal TERM KILL\n retries 2")
     deploy_does([Script { code, steps: [:sleep(last_step)], ignores_signals: true }])
-    began = Clock.monotonic()
-    result = run_command("run -p policy --timeout 30s deploy")
-    expect result.exit_code == 124 and (Clock.monotonic() - began).seconds() == seconds
+    (result, took) = time_command("run -p policy --timeout 30s deploy")
+    expect result.exit_code == 124 and took.seconds() == seconds
     expect result.stderr.ends_with("timed out after 30s, which matches no class: stopping\n")
   })
 }
@@ -557,9 +559,8 @@ test "the limit that's reached first decides, or the timeout in a tie" {
   with_tool(() => {
     write_file("policy", hangs_policy)
     Exec.register("deploy", hangs())
-    began = Clock.monotonic()
-    result = run_command("run -p policy {options} deploy")
-    expect result.exit_code == 124 and (Clock.monotonic() - began).seconds() == seconds
+    (result, took) = time_command("run -p policy {options} deploy")
+    expect result.exit_code == 124 and took.seconds() == seconds
     expect result.stderr.contains("attempt 2 {verdict}")
   })
 }
@@ -569,9 +570,8 @@ test "a byte of error output starts the silence afresh" {
     deploy_does([
       Script { steps: [:sleep(9s), :stderr("."), :sleep(9s), :stderr("."), :sleep(1h)] },
     ])
-    began = Clock.monotonic()
-    expect run_command("run -p policy --silence 10s deploy").exit_code == 124
-    expect (Clock.monotonic() - began).seconds() == 28
+    (result, took) = time_command("run -p policy --silence 10s deploy")
+    expect result.exit_code == 124 and took.seconds() == 28
   })
 }
 
@@ -655,9 +655,8 @@ test "it's the shortened delay that's set against the deadline" {
   with_tool(() => {
     write_file("policy", patient_policy)
     deploy_does([fails_with(75)])
-    began = Clock.monotonic()
-    result = run_command("run -p policy --max-wait 30s --deadline {deadline} deploy")
-    expect result.exit_code == code and (Clock.monotonic() - began).seconds() == seconds
+    (result, took) = time_command("run -p policy --max-wait 30s --deadline {deadline} deploy")
+    expect result.exit_code == code and took.seconds() == seconds
     expect result.stderr.contains("{verdict}\n")
   })
 }
@@ -667,10 +666,9 @@ test "--max-wait 0s retries at once, after a cut too, and leaves the grace whole
     write_file("policy", patient_policy)
     busy = fails_with(75)
     deploy_does([busy, Script { ..hangs(), ignores_signals: true }, busy, busy])
-    began = Clock.monotonic()
-    result = run_command("run -p policy --max-wait 0s --timeout 1s deploy")
+    (result, took) = time_command("run -p policy --max-wait 0s --timeout 1s deploy")
     expect result.exit_code == 75 and Exec.calls.size == 4
-    expect (Clock.monotonic() - began).seconds() == 6
+    expect took.seconds() == 6
     expect result.stderr.contains("class hung: retry 1 of 1 in 0s (held to --max-wait)\n")
   })
 }
@@ -690,9 +688,8 @@ test "under --max-wait, a requested wait is honored whole or there's no retry" {
   with_tool(() => {
     write_file("policy", patient_policy)
     deploy_does([fails_with(75, "Retry-After: {requested}\n")])
-    began = Clock.monotonic()
-    result = run_command("run -p policy --max-wait {max_wait} --deadline 1h deploy")
-    expect Exec.calls.size == attempts and (Clock.monotonic() - began).seconds() == seconds
+    (result, took) = time_command("run -p policy --max-wait {max_wait} --deadline 1h deploy")
+    expect Exec.calls.size == attempts and took.seconds() == seconds
     expect result.exit_code == if attempts == 1 { 75 } else { 0 }
     expect result.stderr.contains("{verdict}\n")
   })
@@ -753,10 +750,8 @@ test "a whole run matches a simple model" (
       }
     }))
 
-    began = Clock.monotonic()
-    result = run_command("run -p policy -d {deadline}s deploy")
-    expect (Exec.calls.size, result.exit_code, (Clock.monotonic() - began).seconds())
-      == expected_run(trials, deadline)
+    (result, took) = time_command("run -p policy -d {deadline}s deploy")
+    expect (Exec.calls.size, result.exit_code, took.seconds()) == expected_run(trials, deadline)
   })
 }
 

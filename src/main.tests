@@ -707,54 +707,6 @@ test "a retry gets all of the input, including what arrives late" {
   })
 }
 
-table Trial            | code: Int | errors: Str                            | requested_seconds: Int = 0 {
-  busy                 | 1         | "Service unavailable"
-  busy_with_other_code | 7         | "so: service unavailable\n"
-  busy_for_a_while     | 1         | "service unavailable. Retry-After: 15" | 15
-  flaky                | 1         | "service is unavailable"
-  usage                | 2         | "service unavailable"
-  unknown              | 7         | ""
-}
-
-// Works out the number of attempts, the exit code and the seconds spent under `usual_policy`.
-fn expected_run(trials: [Trial], deadline: Int) -> (Int, Int, Int) {
-  var busy_delays: List<Int> = [30, 20, 10], flaky_delays: List<Int> = [2, 1], seconds = 0
-  for index, trial in trials {
-    delay = match trial {
-      :busy | :busy_with_other_code | :busy_for_a_while => busy_delays.pop()
-      :flaky => flaky_delays.pop()
-      :usage | :unknown => none
-    }
-
-    next_start = delay.map(length => seconds + max(length, trial.requested_seconds)) else deadline
-    if next_start >= deadline { return (index + 1, trial.code, seconds) }
-    seconds = next_start
-  }
-
-  (trials.size + 1, 0, seconds)
-}
-
-type DeadlineSeconds = Int where 1 <= it <= 80
-
-test "a whole run matches a simple model" (
-  trials: List<Trial>,
-  deadline: DeadlineSeconds,
-  cut: u8,
-) {
-  with_tool(() => {
-    deploy_does(trials.map(trial => {
-      at = Int(cut) % (trial.errors.size + 1)
-      Script {
-        code: trial.code,
-        steps: [:stderr(trial.errors[..at]), :sleep(1ms), :stderr(trial.errors[at..])],
-      }
-    }))
-
-    (result, took) = time_command("run -p policy -d {deadline}s deploy")
-    expect (Exec.calls.size, result.exit_code, took.seconds()) == expected_run(trials, deadline)
-  })
-}
-
 // The simulated machine takes a little less than this to start a process.
 const process_start_time = 10ms
 
@@ -772,7 +724,7 @@ test "a run under a drawn policy matches the model, attempt by attempt" (_round:
       story.act(Exec.calls.size - 1)
     },
     () => {
-      result = run_command("run -p policy {story.options()} deploy")
+      (result, took) = time_command("run -p policy {story.options()} deploy")
       expected = story.expected_run()
       expect result.exit_code == expected.exit_code
       expect result.stderr.lines().filter_map(line => named_class(line)) == expected.classes
@@ -785,6 +737,11 @@ test "a run under a drawn policy matches the model, attempt by attempt" (_round:
         slack = process_start_time + if story.hangs_at(at - 1) { cut_off_time } else { 0s }
         expect planned <= starts[at] - starts[at - 1] <= planned + slack
       }
+
+      // It ends with its last attempt, and doesn't wait for a retry that won't come. retry's own
+      // process has to start too.
+      overhead = (starts.size + 1) * process_start_time + story.hang_count() * cut_off_time
+      expect expected.end <= took <= expected.end + overhead
     },
   )
 }

@@ -46,8 +46,15 @@ pub type Story {
 }
 
 // `starts` has the time of each attempt, and `classes` the class of each failure that has one.
-// `held_delays` counts the explanations that say "held to --max-wait".
-pub data Run { starts: List<Duration>, classes: List<Text>, exit_code: Int, held_delays: Int = 0 }
+// `end` is when its last attempt ends. `held_delays` counts the explanations that say "held
+// to --max-wait".
+pub data Run {
+  starts: List<Duration>,
+  classes: List<Text>,
+  exit_code: Int,
+  end: Duration = 0s,
+  held_delays: Int = 0,
+}
 
 pub fn Story.draw() -> Story {
   var rules = List.filled_by(1 + Sim.below(4), _ => draw_rule())
@@ -65,12 +72,18 @@ pub fn Story.draw() -> Story {
 
   max_wait: Duration? = if Sim.below(2) == 0 { none } else { sim.one_of([0s, 250ms, 1.5s, 3s, 5s]) }
   unlimited = Story { rules, attempts, deadline: none, max_wait }
-  if Sim.below(2) == 0 { return unlimited }
+  if Sim.below(3) == 0 { return unlimited }
+  Story { ..unlimited, deadline: draw_deadline(unlimited.expected_run().starts) }
+}
 
-  // A deadline comes either as an attempt is due, or just late enough that starting all the
-  // processes before it can't make it miss.
-  due = sim.one_of(unlimited.expected_run().starts)
-  Story { ..unlimited, deadline: if due > 0s and Sim.below(2) == 0 { due } else { due + 200ms } }
+// It comes as an attempt is due, just after that, or at any whole second. One that's just after is
+// late enough that starting all the processes before it can't make the attempt miss.
+fn draw_deadline(starts: [Duration]) -> Duration {
+  room = 200ms
+  due = sim.one_of(starts)
+  drawn = sim.one_of([max(due, room), due + room, (1 + Sim.below(80)) * 1s])
+  near = starts.first_where(start => start < drawn < start + room) else return drawn
+  near + room
 }
 
 fn draw_rule() -> Rule {
@@ -136,6 +149,8 @@ pub fn Story.options(self) -> Text {
   }
 }
 
+pub fn Story.hang_count(self) -> Int { @attempts.count(attempt => attempt.end.is_hang()) }
+
 pub fn Story.hangs_at(self, index: Size) -> Bool { @attempts[index].end.is_hang() }
 
 // Plays the command, after `earlier` attempts.
@@ -160,6 +175,7 @@ pub fn Story.expected_run(self) -> Run {
   var run = Run { starts: [0s], classes: [], exit_code: 0 }, now = 0s
   for attempt in @attempts {
     run.exit_code = attempt.end.code
+    run.end = now + attempt.length()
     position = @rules.find_where(rule => rule.fits(attempt)) else return run
     earlier = run.classes.count(name => name == "{position}")
     run.classes.push("{position}")
@@ -170,12 +186,12 @@ pub fn Story.expected_run(self) -> Run {
     is_as_asked = attempt.requested > 0s and attempt.requested == ceiling
     if delay > ceiling and not is_as_asked { run.held_delays += 1 }
 
-    now += attempt.length() + max(min(delay, ceiling), attempt.requested)
+    now = run.end + max(min(delay, ceiling), attempt.requested)
     if now >= (@deadline else forever) { return run }
     run.starts.push(now)
   }
 
-  Run { ..run, exit_code: 0 }
+  Run { ..run, exit_code: 0, end: now }
 }
 
 fn Attempt.length(self) -> Duration {

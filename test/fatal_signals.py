@@ -1,13 +1,12 @@
 #!/usr/bin/env python3
 """Asks the system which signals can kill a process, and expects policies to agree with it."""
 import os
-import resource
 import signal
 import subprocess
 
-PROGRAM = os.environ["PROGRAM"]
-signal.alarm(60)
-resource.setrlimit(resource.RLIMIT_CORE, (0, 0))  # Some of them would leave core files.
+from helpers import PROGRAM, cases, run_tests, write_file
+
+NUMBERS = range(1, 65)
 
 
 def use_default_actions():
@@ -28,15 +27,17 @@ def can_kill(number):
     return victim.wait() == -number
 
 
-def check(*conditions):
-    with open("policy", "w") as policy:
-        for position, condition in enumerate(conditions):
-            policy.write(f"class {position}\n{condition}\npermanent\n")
+FATAL = [number for number in NUMBERS if can_kill(number)]
 
+
+def check(*conditions):
+    classes = [f"class {at}\n{condition}\npermanent\n" for at, condition in enumerate(conditions)]
+    write_file("policy", "".join(classes))
     run = subprocess.run([PROGRAM, "check", "-p", "policy"], capture_output=True, text=True)
     return run.returncode, run.stderr
 
 
+@cases(NUMBERS)
 def test_a_signal_is_accepted_exactly_if_it_can_kill(number):
     # Policies have no name for 16, and their own names for the real-time signals.
     names = [signal.Signals(number).name] if number < 32 and number != 16 else []
@@ -46,6 +47,7 @@ def test_a_signal_is_accepted_exactly_if_it_can_kill(number):
         assert check(f"signal {written}") == expected, written
 
 
+@cases(NUMBERS)
 def test_a_last_class_is_hidden_exactly_if_no_signal_that_kills_is_left(left_out):
     listed = " ".join(str(number) for number in FATAL if number != left_out)
     warning = (1, "retry: warning: class 2 can never decide: it's completely hidden by 0, 1\n")
@@ -53,7 +55,4 @@ def test_a_last_class_is_hidden_exactly_if_no_signal_that_kills_is_left(left_out
     assert check("exit 1-255", f"signal {listed}\nlimit timeout silence", "") == expected, left_out
 
 
-FATAL = [number for number in range(1, 65) if can_kill(number)]
-for number in range(1, 65):
-    test_a_signal_is_accepted_exactly_if_it_can_kill(number)
-    test_a_last_class_is_hidden_exactly_if_no_signal_that_kills_is_left(number)
+run_tests(seconds=60)

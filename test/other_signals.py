@@ -2,27 +2,23 @@
 """Sends the built program each signal that's no request to stop, from its start to its end."""
 import os
 import signal
-import subprocess
 import sys
 import time
 
-PROGRAM = os.environ["PROGRAM"]
-signal.alarm(120)
+from helpers import cases, run_tests, start, write_file
 
 NAMES = ["USR1", "USR2", "ALRM", "VTALRM", "PROF", "XCPU", "IO", "PWR"]
 SIGNALS = [signal.Signals["SIG" + name].value for name in NAMES]
 SIGNALS += range(signal.SIGRTMIN, signal.SIGRTMAX + 1)
 
-with open("policy", "w") as policy:
-    policy.write("class any\n retries 1\n delay 0s\n")
+write_file("policy", "class any\n retries 1\n delay 0s\n")
 
 DEAF = f"import signal, sys; signal.pthread_sigmask(signal.SIG_BLOCK, {SIGNALS})\n"
 
 
-def start(code, *options, policy="policy", stdin=subprocess.DEVNULL):
-    command = [PROGRAM, "run", "-p", policy, *options, sys.executable, "-uc", DEAF + code]
-    pipe = subprocess.PIPE
-    return subprocess.Popen(command, stdin=stdin, stdout=pipe, stderr=pipe, start_new_session=True)
+def start_deaf(code, **options):
+    """Runs Python code that has the signals blocked, in a session of its own."""
+    return start(sys.executable, "-uc", DEAF + code, start_new_session=True, **options)
 
 
 def send_all(pid):
@@ -38,8 +34,9 @@ def has_as_input(pid, pipe):
         return False
 
 
+@cases([os.kill, os.killpg])
 def test_each_one_reaches_the_command(send):
-    wrapper = start(f"""for number in {SIGNALS}:
+    wrapper = start_deaf(f"""for number in {SIGNALS}:
         print("ready")
         print(signal.sigwait([number]), file=sys.stderr)""")
     for number in SIGNALS:
@@ -51,7 +48,7 @@ def test_each_one_reaches_the_command(send):
 
 def test_they_do_nothing_before_the_first_attempt():
     os.mkfifo("slow")
-    wrapper = start("import time; time.sleep(0.3); print(signal.sigpending())", policy="slow")
+    wrapper = start_deaf("import time; time.sleep(0.3); print(signal.sigpending())", policy="slow")
     with open("slow", "w") as slow:
         send_all(wrapper.pid)
         slow.write("class any\n permanent\n")
@@ -59,7 +56,7 @@ def test_they_do_nothing_before_the_first_attempt():
 
 
 def test_they_lose_nothing_while_a_reader_stalls():
-    wrapper = start("sys.stderr.write('x' * 100000); print('done')")
+    wrapper = start_deaf("sys.stderr.write('x' * 100000); print('done')")
     assert wrapper.stdout.readline() == b"done\n"
     for _ in range(20):
         send_all(wrapper.pid)
@@ -67,8 +64,9 @@ def test_they_lose_nothing_while_a_reader_stalls():
     assert wrapper.communicate()[1] == b"x" * 100000 and wrapper.returncode == 0
 
 
-def test_a_stream_of_them_changes_nothing_up_to_the_very_end():
-    wrapper = start("print('done')")
+@cases(range(20))
+def test_a_stream_of_them_changes_nothing_up_to_the_very_end(_round):
+    wrapper = start_deaf("print('done')")
     assert wrapper.stdout.readline() == b"done\n"
     while wrapper.poll() is None:
         send_all(wrapper.pid)
@@ -77,7 +75,7 @@ def test_a_stream_of_them_changes_nothing_up_to_the_very_end():
 
 def test_the_process_that_stays_behind_loses_nothing():
     reader, writer = os.pipe()
-    wrapper = start("import subprocess; subprocess.Popen('cat')", stdin=reader)
+    wrapper = start_deaf("import subprocess; subprocess.Popen('cat')", stdin=reader)
     assert wrapper.wait() == 0
     [feeder] = [pid for pid in os.listdir("/proc") if has_as_input(pid, reader)]
     send_all(int(feeder))
@@ -86,10 +84,4 @@ def test_the_process_that_stays_behind_loses_nothing():
     assert wrapper.stdout.read() == b"late"
 
 
-test_each_one_reaches_the_command(os.kill)
-test_each_one_reaches_the_command(os.killpg)
-test_they_do_nothing_before_the_first_attempt()
-test_they_lose_nothing_while_a_reader_stalls()
-for _ in range(20):
-    test_a_stream_of_them_changes_nothing_up_to_the_very_end()
-test_the_process_that_stays_behind_loses_nothing()
+run_tests(seconds=120)

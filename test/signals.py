@@ -1,19 +1,15 @@
 #!/usr/bin/env python3
 """Sends the built program real signals, both directly and from a terminal."""
+import itertools
 import os
 import pty
-import resource
 import signal
-import subprocess
 import sys
 import time
 
-PROGRAM = os.environ["PROGRAM"]
-signal.alarm(60)
-resource.setrlimit(resource.RLIMIT_CORE, (0, 0))  # SIGQUIT would leave core files.
+from helpers import PROGRAM, STOP_SIGNALS, cases, command, run_tests, start, write_file
 
-with open("policy", "w") as policy:
-    policy.write("class any\n retries 3\n delay 0s\n")
+write_file("policy", "class any\n retries 3\n delay 0s\n")
 
 # Prints a line for each signal that it gets, and fails half a second after the first.
 LISTENER = """
@@ -27,7 +23,18 @@ while heard:
     heard = signal.sigtimedwait(stops, 0.5)
 sys.exit(1)
 """
-COMMAND = [PROGRAM, "run", "-p", "policy", sys.executable, "-c", LISTENER]
+
+
+def start_on_terminal(*arguments):
+    """Returns retry's ID and its terminal."""
+    pid, terminal = pty.fork()
+    if pid == 0:
+        os.execv(PROGRAM, command(*arguments))
+    return pid, terminal
+
+
+def exit_code_of(pid):
+    return os.waitstatus_to_exitcode(os.waitpid(pid, 0)[1])
 
 
 def read_until(terminal, text):
@@ -37,10 +44,9 @@ def read_until(terminal, text):
     return shown
 
 
+@cases(STOP_SIGNALS)
 def test_a_signal_is_passed_on(number):
-    wrapper = subprocess.Popen(
-        COMMAND, stdin=subprocess.DEVNULL, stdout=subprocess.PIPE, start_new_session=True
-    )
+    wrapper = start(sys.executable, "-c", LISTENER, start_new_session=True)
     assert wrapper.stdout.readline() == b"ready\n"
     wrapper.send_signal(number)
     assert wrapper.stdout.read() == b"got %d\n" % number
@@ -48,42 +54,28 @@ def test_a_signal_is_passed_on(number):
 
 
 def test_the_command_reads_the_terminal_and_gets_one_ctrl_c():
-    pid, terminal = pty.fork()
-    if pid == 0:
-        os.execv(PROGRAM, COMMAND)
-
+    pid, terminal = start_on_terminal(sys.executable, "-c", LISTENER)
     os.write(terminal, b"secret\n")
-    shown = b""
-    while b"ready secret" not in shown:
-        shown += os.read(terminal, 1000)
-
+    shown = read_until(terminal, b"ready secret")
     os.write(terminal, b"\x03")
-    while b"because of SIGINT" not in shown:
-        shown += os.read(terminal, 1000)
-
+    shown += read_until(terminal, b"because of SIGINT")
     assert shown.count(b"got") == 1 and shown.count(b"ready") == 1, shown
-    assert os.waitstatus_to_exitcode(os.waitpid(pid, 0)[1]) == -signal.SIGINT
+    assert exit_code_of(pid) == -signal.SIGINT
 
 
 def test_ctrl_c_stops_a_command_that_runs_under_timeout():
-    pid, terminal = pty.fork()
-    if pid == 0:
-        script = "echo ready; exec sleep 20"
-        os.execv(PROGRAM, [PROGRAM, "run", "-p", "policy", "timeout", "1h", "sh", "-c", script])
-
+    pid, terminal = start_on_terminal("timeout", "1h", "sh", "-c", "echo ready; exec sleep 20")
     read_until(terminal, b"ready")
     began = time.monotonic()
     os.write(terminal, b"\x03")
-    assert os.waitstatus_to_exitcode(os.waitpid(pid, 0)[1]) == -signal.SIGINT
+    assert exit_code_of(pid) == -signal.SIGINT
     assert time.monotonic() - began < 15, "the command ran to its end"
 
 
+@cases(itertools.product(["pass", "os.setpgid(0, 0)", "os.setsid()"], STOP_SIGNALS))
 def test_each_request_to_stop_arrives_once_wherever_the_command_is(move, number):
-    pid, terminal = pty.fork()
-    if pid == 0:
-        listener = f"import os; {move}; os.dup2(os.open(os.devnull, os.O_RDONLY), 0)" + LISTENER
-        os.execv(PROGRAM, COMMAND[:-1] + [listener])
-
+    listener = f"import os; {move}; os.dup2(os.open(os.devnull, os.O_RDONLY), 0)" + LISTENER
+    pid, terminal = start_on_terminal(sys.executable, "-c", listener)
     read_until(terminal, b"ready")
     if key := {signal.SIGINT: b"\x03", signal.SIGQUIT: b"\x1c"}.get(number):
         os.write(terminal, key)
@@ -91,18 +83,12 @@ def test_each_request_to_stop_arrives_once_wherever_the_command_is(move, number)
         os.kill(pid, number)
 
     shown = read_until(terminal, b"because of " + number.name.encode())
-    assert shown.count(b"got") == 1 and b"got %d" % number in shown, (move, number, shown)
-    assert os.waitstatus_to_exitcode(os.waitpid(pid, 0)[1]) == -number
+    assert shown.count(b"got") == 1 and b"got %d" % number in shown, shown
+    assert exit_code_of(pid) == -number
 
 
 def test_a_stalled_reader_of_errors_does_not_block_a_signal():
-    script = "echo ready; exec yes >&2"
-    wrapper = subprocess.Popen(
-        [PROGRAM, "run", "-p", "policy", "sh", "-c", script],
-        stdin=subprocess.DEVNULL,
-        stdout=subprocess.PIPE,
-        stderr=subprocess.PIPE,
-    )
+    wrapper = start("sh", "-c", "echo ready; exec yes >&2")
     assert wrapper.stdout.readline() == b"ready\n"
     time.sleep(0.3)  # The pipes fill up.
     wrapper.terminate()
@@ -110,32 +96,17 @@ def test_a_stalled_reader_of_errors_does_not_block_a_signal():
 
 
 def test_a_stalled_reader_does_not_block_a_signal_after_a_success():
-    script = "trap '' TERM; head -c 100000 /dev/zero >&2; echo ready"
-    wrapper = subprocess.Popen(
-        [PROGRAM, "run", "-p", "policy", "sh", "-c", script],
-        stdin=subprocess.DEVNULL,
-        stdout=subprocess.PIPE,
-        stderr=subprocess.PIPE,
-    )
+    wrapper = start("sh", "-c", "trap '' TERM; head -c 100000 /dev/zero >&2; echo ready")
     assert wrapper.stdout.readline() == b"ready\n"
     wrapper.terminate()
     assert wrapper.wait(timeout=20) == 0
 
 
 def test_the_command_dies_with_the_wrapper():
-    wrapper = subprocess.Popen(COMMAND, stdin=subprocess.DEVNULL, stdout=subprocess.PIPE)
+    wrapper = start(sys.executable, "-c", LISTENER)
     assert wrapper.stdout.readline() == b"ready\n"
     wrapper.kill()
     assert wrapper.communicate(timeout=10)[0] == b""
 
 
-for stop in [signal.SIGTERM, signal.SIGINT, signal.SIGHUP, signal.SIGQUIT]:
-    signal.signal(stop, signal.SIG_DFL)  # The test may have been started under nohup.
-    test_a_signal_is_passed_on(stop)
-    for move in ["pass", "os.setpgid(0, 0)", "os.setsid()"]:
-        test_each_request_to_stop_arrives_once_wherever_the_command_is(move, stop)
-test_the_command_reads_the_terminal_and_gets_one_ctrl_c()
-test_ctrl_c_stops_a_command_that_runs_under_timeout()
-test_a_stalled_reader_of_errors_does_not_block_a_signal()
-test_a_stalled_reader_does_not_block_a_signal_after_a_success()
-test_the_command_dies_with_the_wrapper()
+run_tests(seconds=60)

@@ -4,23 +4,17 @@ import ctypes
 import errno
 import os
 import platform
-import signal
 import struct
-import subprocess
-import sys
+from subprocess import PIPE
 
-PROGRAM = os.environ["PROGRAM"]
-signal.alarm(90)
+from helpers import cases, run_tests, skip_tests, start, write_file
 
-with open("policy", "w") as policy:
-    policy.write("class any\n retries 3\n delay 0s\n")
+write_file("policy", "class any\n retries 3\n delay 0s\n")
 
 KILL = {"x86_64": 62, "aarch64": 129}.get(platform.machine())
 PIDFD_SEND_SIGNAL = 424
 if KILL is None:
-    with open(os.environ["SKIP_FILE"], "w") as reason:
-        reason.write("this processor's system calls aren't known")
-    sys.exit(0)
+    skip_tests("this processor's system calls aren't known")
 
 
 def refuse_signals():
@@ -39,15 +33,11 @@ def refuse_signals():
     assert prctl(set_filter, 2, struct.pack("HP", len(steps), ctypes.addressof(code)), 0, 0) == 0
 
 
+@cases([("wait", 124), ("exit 1", 1)])
 def test_it_is_not_retried_and_its_input_does_not_end_early(ending, exit_code):
-    options = ["-p", "policy", "--timeout", "1s", "--grace", "100ms"]
-    wrapper = subprocess.Popen(
-        [PROGRAM, "run", *options, "bash", "-c", f"(cat; echo deployed) <&0 & {ending}"],
-        stdin=subprocess.PIPE,
-        stdout=subprocess.PIPE,
-        stderr=subprocess.PIPE,
-        preexec_fn=refuse_signals,
-    )
+    limits = ["--timeout", "1s", "--grace", "100ms"]
+    script = f"(cat; echo deployed) <&0 & {ending}"
+    wrapper = start(*limits, "bash", "-c", script, stdin=PIPE, preexec_fn=refuse_signals)
     os.write(wrapper.stdin.fileno(), b"half\n")
     assert wrapper.wait(30) == exit_code
     output, errors = wrapper.communicate(b"rest\n")
@@ -55,5 +45,4 @@ def test_it_is_not_retried_and_its_input_does_not_end_early(ending, exit_code):
     assert errors.endswith(b"it left a process that can't be killed\n"), errors
 
 
-test_it_is_not_retried_and_its_input_does_not_end_early("wait", 124)
-test_it_is_not_retried_and_its_input_does_not_end_early("exit 1", 1)
+run_tests(seconds=90)

@@ -4,29 +4,19 @@ import os
 import pty
 import signal
 import socket
-import subprocess
 import time
 import tty
 
-PROGRAM = os.environ["PROGRAM"]
-signal.alarm(120)
+from helpers import cases, numbers, run_tests, start, write_file
 
-with open("policy", "w") as policy:
-    policy.write("class any\n permanent\n")
+write_file("policy", "class any\n permanent\n")
 
 
-def start(script, output, *options):
+def start_writing(script, output, *options):
     """Closes `output`, so that its reader sees the end once retry's processes have gone."""
-    command = [PROGRAM, "run", "-p", "policy", "--silence", "1s", *options, "sh", "-c", script]
-    wrapper = subprocess.Popen(
-        command, stdin=subprocess.DEVNULL, stdout=output, stderr=subprocess.PIPE
-    )
+    wrapper = start("--silence", "1s", *options, "sh", "-c", script, stdout=output)
     os.close(output)
     return wrapper
-
-
-def numbers(count):
-    return b"".join(b"%d\n" % number for number in range(1, count + 1))
 
 
 def read_all(source):
@@ -51,28 +41,33 @@ def terminal():
     return reader, writer
 
 
+CONNECTIONS = [os.pipe, half_closed_socket, terminal]
+
+
+@cases([(os.pipe, 2_000_000)] + [(connect, 100_000) for connect in CONNECTIONS])
 def test_a_stalled_reader_gets_it_all_and_then_the_leftovers(connect, count):
     reader, writer = connect()
-    wrapper = start(f"seq {count}; (sleep 2; echo late) &", writer)
+    wrapper = start_writing(f"seq {count}; (sleep 2; echo late) &", writer)
     time.sleep(2)
     assert read_all(reader) == numbers(count) + b"late\n", connect
     assert wrapper.wait() == 0
 
 
+@cases(CONNECTIONS)
 def test_a_leftover_writes_after_retry_has_ended(connect):
     reader, writer = connect()
     gate = f"gate-{reader}"
     os.mkfifo(gate)
-    wrapper = start(f"echo early; timeout 30 cat {gate} 2> /dev/null &", writer)
+    wrapper = start_writing(f"echo early; timeout 30 cat {gate} 2> /dev/null &", writer)
     assert wrapper.communicate(timeout=20) == (None, b"") and wrapper.returncode == 0
-    with open(gate, "w") as opener:
-        opener.write("late\n")
+    write_file(gate, "late\n")
     assert read_all(reader) == b"early\nlate\n", connect
 
 
 def test_a_leftover_meets_a_broken_pipe():
     reader, writer = os.pipe()
-    wrapper = start("(timeout 30 yes; echo $? > code; mv code ended) 2> /dev/null &", writer)
+    script = "(timeout 30 yes; echo $? > code; mv code ended) 2> /dev/null &"
+    wrapper = start_writing(script, writer)
     while wrapper.poll() is None:
         os.read(reader, 1 << 20)
     os.close(reader)
@@ -81,20 +76,15 @@ def test_a_leftover_meets_a_broken_pipe():
     assert open("ended").read() == "141\n"
 
 
+@cases([("true", 0), ("false", -signal.SIGTERM), ("sleep 20", -signal.SIGTERM)])
 def test_a_request_to_stop_neither_waits_for_the_reader_nor_loses_output(ending, exit_code):
     reader, writer = os.pipe()
     script = f"trap '' TERM; seq 18000; echo ready >&2; {ending}"
-    wrapper = start(script, writer, "--timeout", "2s", "--grace", "0s")
+    wrapper = start_writing(script, writer, "--timeout", "2s", "--grace", "0s")
     assert wrapper.stderr.readline() == b"ready\n"
     wrapper.terminate()
     assert wrapper.wait(20) == exit_code
     assert read_all(reader) == numbers(18000), ending
 
 
-test_a_stalled_reader_gets_it_all_and_then_the_leftovers(os.pipe, 2_000_000)
-for kind in [os.pipe, half_closed_socket, terminal]:
-    test_a_stalled_reader_gets_it_all_and_then_the_leftovers(kind, 100_000)
-    test_a_leftover_writes_after_retry_has_ended(kind)
-test_a_leftover_meets_a_broken_pipe()
-for case in [("true", 0), ("false", -signal.SIGTERM), ("sleep 20", -signal.SIGTERM)]:
-    test_a_request_to_stop_neither_waits_for_the_reader_nor_loses_output(*case)
+run_tests(seconds=120)

@@ -3,19 +3,14 @@
 import fcntl
 import os
 import random
-import signal
 import socket
-import subprocess
 
-PROGRAM = os.environ["PROGRAM"]
-signal.alarm(120)
+from helpers import PROGRAM, cases, command, run_tests, shell, write_file
 
-with open("policy", "w") as policy:
-    policy.write("class busy\n exit 75\n retries 1\n delay 10ms\n")
+write_file("policy", "class busy\n exit 75\n retries 1\n delay 10ms\n")
 
 # Counts the bytes of its argument, and only fails the first time.
-with open("deploy", "w") as deploy:
-    deploy.write('wc -c < "${1#--file=}"\n[ -e tried ] && exit 0\ntouch tried\nexit 75\n')
+write_file("deploy", 'wc -c < "${1#--file=}"\n[ -e tried ] && exit 0\ntouch tried\nexit 75\n')
 
 BUSY = "retry: attempt 1 exited with 75, which is class busy: "
 RETRIED = [BUSY + "retry 1 of 1 in 10ms", "292", "retry: attempt 2 succeeded"]
@@ -25,28 +20,27 @@ def refusal(path):
     return f"{BUSY}stopping, because {path} is a pipe that can't be read again"
 
 
-def shell(line):
-    script = f'retry() {{ "$PROGRAM" run "$@" 2>&1; }}; rm -f tried; {line}'
-    run = subprocess.run(["bash", "-c", script], stdin=subprocess.DEVNULL, stdout=subprocess.PIPE)
-    return run.returncode, run.stdout.decode().splitlines()
+def afresh(line):
+    """Runs a line of shell before which nothing has been tried, with its errors in its output."""
+    return shell(f"exec 2>&1; rm -f tried; {line}")
 
 
 def test_a_retry_does_not_succeed_on_a_pipe_that_is_used_up():
-    result = shell("retry -p policy sh deploy <(seq 100)")
+    result = afresh("retry -p policy sh deploy <(seq 100)")
     assert result == (75, ["292", refusal("/dev/fd/63")]), result
-    result = shell("seq 100 | retry -p policy sh deploy --file=/proc/self/fd/3 3<&0 < /dev/null")
+    result = afresh("seq 100 | retry -p policy sh deploy --file=/proc/self/fd/3 3<&0 < /dev/null")
     assert result == (75, ["292", refusal("/proc/self/fd/3")]), result
 
 
 def test_a_first_attempt_may_succeed_or_stop_for_another_reason():
-    assert shell("touch tried; retry -p policy sh deploy <(seq 100)") == (0, ["292"])
+    assert afresh("touch tried; retry -p policy sh deploy <(seq 100)") == (0, ["292"])
     unmatched = "retry: attempt 1 exited with 2, which matches no class: stopping"
-    assert shell("retry -p policy sh -c 'exit 2' sh <(seq 100)") == (2, [unmatched])
+    assert afresh("retry -p policy sh -c 'exit 2' sh <(seq 100)") == (2, [unmatched])
 
 
 def test_a_file_an_output_pipe_and_a_piped_policy_allow_a_retry():
     line = "seq 100 > numbers; retry -p <(cat policy) sh deploy /dev/fd/3 >(cat) 3< numbers"
-    assert shell(line) == (0, ["292", *RETRIED])
+    assert afresh(line) == (0, ["292", *RETRIED])
 
 
 def open_one_of_each_kind():
@@ -71,7 +65,13 @@ def open_one_of_each_kind():
     return [(fcntl.fcntl(fd, fcntl.F_DUPFD_CLOEXEC, 700), is_spent) for fd, is_spent in kinds]
 
 
-def test_it_stops_exactly_if_an_argument_names_an_inherited_pipe_that_it_can_read(draw):
+KINDS = open_one_of_each_kind()
+
+
+@cases(range(400))
+def test_it_stops_exactly_if_an_argument_names_an_inherited_pipe_that_it_can_read(seed):
+    draw = random.Random(seed)
+
     # Some begin like others, and retry has descriptors of its own at the low ones that are free.
     numbers = [3, 4, 5, 6, 9, 10, 12, 30, 63, 630]
     inherited = {number: draw.choice(KINDS) for number in draw.sample(numbers, draw.randrange(9))}
@@ -88,12 +88,12 @@ def test_it_stops_exactly_if_an_argument_names_an_inherited_pipe_that_it_can_rea
                 spent.append(path)
         arguments.append(argument)
 
-    command = [PROGRAM, "run", "-p", "policy", "sh", "-c", "echo ran; exit 75", *arguments]
+    words = command("sh", "-c", "echo ran; exit 75", *arguments)
     reader, writer = os.pipe()
     actions = [(os.POSIX_SPAWN_DUP2, writer, number) for number in [1, 2]]
     actions += [(os.POSIX_SPAWN_CLOSE, number) for number in numbers]
     actions += [(os.POSIX_SPAWN_DUP2, fd, number) for number, (fd, _) in inherited.items()]
-    pid = os.posix_spawn(PROGRAM, command, os.environ, file_actions=actions)
+    pid = os.posix_spawn(PROGRAM, words, os.environ, file_actions=actions)
     os.close(writer)
     with open(reader) as output:
         lines = output.read().splitlines()
@@ -105,11 +105,4 @@ def test_it_stops_exactly_if_an_argument_names_an_inherited_pipe_that_it_can_rea
         assert lines[:3] == ["ran", RETRIED[0], "ran"], (arguments, lines)
 
 
-KINDS = open_one_of_each_kind()
-for seed in range(400):
-    test_it_stops_exactly_if_an_argument_names_an_inherited_pipe_that_it_can_read(
-        random.Random(seed)
-    )
-test_a_first_attempt_may_succeed_or_stop_for_another_reason()
-test_a_file_an_output_pipe_and_a_piped_policy_allow_a_retry()
-test_a_retry_does_not_succeed_on_a_pipe_that_is_used_up()
+run_tests(seconds=120)

@@ -2,47 +2,37 @@
 """Times a retry whose reader holds the failed attempt's output up."""
 import itertools
 import os
-import signal
-import subprocess
 import tempfile
 import time
-from concurrent.futures import ThreadPoolExecutor
 
-PROGRAM = os.environ["PROGRAM"]
-signal.alarm(120)
+from helpers import cases, numbers, run_tests, start, write_file
 
 # A stall is at least 3 s, so a wait that only began after one would overrun the slack.
 WAIT = 4
 SLACK = 2.5
 
+DEADLINE = ["--deadline", "6s"]
 
-def run(stall, stream=2, delay="10ms", request="", options=()):
+
+def stall_for(stall, stream=2, delay="10ms", request="", options=()):
     """The first attempt writes more than a pipe holds, and the reader then stalls.
 
     Returns the exit code, the explanations, and how long after that attempt the retry came, if it
     did, and the run ended.
     """
     folder = tempfile.mkdtemp(dir=".")
-    with open(f"{folder}/policy", "w") as policy:
-        policy.write(f"class busy\n exit 75\n retries 1\n delay {delay}\n")
-
+    write_file(f"{folder}/policy", f"class busy\n exit 75\n retries 1\n delay {delay}\n")
     script = f"""[ -e failed ] && exec date +%s.%N > retried
         seq 20000 >&{stream}; now=$(date +%s.%N); echo "{request}" >&2
         echo $now > new; mv new failed; exit 75"""
-    wrapper = subprocess.Popen(
-        [PROGRAM, "run", "-p", "policy", *options, "sh", "-c", script],
-        cwd=folder,
-        stdin=subprocess.DEVNULL,
-        stdout=subprocess.PIPE,
-        stderr=subprocess.PIPE,
-    )
+    wrapper = start(*options, "sh", "-c", script, cwd=folder)
     while (failed := time_in(f"{folder}/failed")) is None:
         time.sleep(0.05)
 
     time.sleep(max(failed + stall - time.time(), 0))
     outputs = wrapper.communicate()
     ended = time.time() - failed
-    assert outputs[stream - 1].startswith(b"".join(b"%d\n" % n for n in range(1, 20001)))
+    assert outputs[stream - 1].startswith(numbers(20000))
     said = [line for line in outputs[1].decode().splitlines() if line.startswith("retry: ")]
     retried = time_in(f"{folder}/retried")
     return wrapper.returncode, said, retried and retried - failed, ended
@@ -55,7 +45,7 @@ def time_in(path):
 
 
 def test_a_short_stall_does_not_make_the_retry_miss_the_deadline():
-    code, said, retried, _ = run(3, request="Retry-After: 4", options=["--deadline", "6s"])
+    code, said, retried, _ = stall_for(3, request="Retry-After: 4", options=DEADLINE)
     assert said == [
         "retry: attempt 1 exited with 75, which is class busy: "
         "retry 1 of 1 in 4s (as the command asked)",
@@ -65,7 +55,7 @@ def test_a_short_stall_does_not_make_the_retry_miss_the_deadline():
 
 
 def test_a_stall_past_the_deadline_ends_the_run_when_it_ends():
-    code, said, retried, ended = run(7, request="Retry-After: 4", options=["--deadline", "6s"])
+    code, said, retried, ended = stall_for(7, request="Retry-After: 4", options=DEADLINE)
     assert said[1:] == ["retry: stopping, because the deadline passed before attempt 2 could start"]
     assert code == 75 and retried is None and ended < 7 + SLACK, ended
 
@@ -79,20 +69,13 @@ WAITS = [
 ]
 
 
+@cases(itertools.product(WAITS, [1, 2], [0, 3, 6]))
 def test_the_retry_comes_when_the_wait_and_the_stall_are_over(wait, stream, stall):
     delay, request, options = wait
-    relayed = ["--silence", "1m"] if stream == 1 else []
-    code, _, retried, _ = run(stall, stream, delay, request, options + relayed)
+    silence = ["--silence", "1m"] if stream == 1 else []
+    code, _, retried, _ = stall_for(stall, stream, delay, request, options + silence)
     due = max(WAIT, stall)
     assert code == 0 and due <= retried < due + SLACK, (wait, stream, stall, retried)
 
 
-with ThreadPoolExecutor(100) as pool:
-    tests = [
-        pool.submit(test_a_short_stall_does_not_make_the_retry_miss_the_deadline),
-        pool.submit(test_a_stall_past_the_deadline_ends_the_run_when_it_ends),
-    ]
-    for case in itertools.product(WAITS, [1, 2], [0, 3, 6]):
-        tests.append(pool.submit(test_the_retry_comes_when_the_wait_and_the_stall_are_over, *case))
-for test in tests:
-    test.result()
+run_tests(seconds=120, threads=100)

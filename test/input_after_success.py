@@ -4,17 +4,13 @@ import os
 import random
 import select
 import shutil
-import signal
 import socket
-import struct
 import subprocess
 import sys
 
-PROGRAM = os.environ["PROGRAM"]
-signal.alarm(120)
+from helpers import PROGRAM, cases, connect, reset, run_tests, shell, start, write_file
 
-with open("policy", "w") as policy:
-    policy.write("class any\n retries 1\n delay 0s\n")
+write_file("policy", "class any\n retries 1\n delay 0s\n")
 
 WARNING = b"retry: warning: what the command left running has lost the rest of its input\n"
 
@@ -30,17 +26,11 @@ head -c $2
 """
 
 
-def start(source, dropped=0, copied=0, script=SCRIPT, program=PROGRAM):
+def start_gated(source, dropped=0, copied=0, script=SCRIPT, program=PROGRAM):
     """Returns retry's process, and a file whose first line lets the leftover go on."""
     gate, opener = os.pipe()
     arguments = ["bash", "-c", script, "-", str(dropped), str(copied), str(gate)]
-    wrapper = subprocess.Popen(
-        [program, "run", "-p", "policy", *arguments],
-        stdin=source,
-        stdout=subprocess.PIPE,
-        stderr=subprocess.PIPE,
-        pass_fds=[gate],
-    )
+    wrapper = start(*arguments, program=program, stdin=source, pass_fds=[gate])
     os.close(gate)
     os.close(source)
     return wrapper, open(opener, "wb", buffering=0)
@@ -48,6 +38,27 @@ def start(source, dropped=0, copied=0, script=SCRIPT, program=PROGRAM):
 
 def socket_pair():
     return [end.detach() for end in socket.socketpair()]
+
+
+def test_a_leftover_in_a_pipeline_gets_all_of_the_input():
+    line = "seq 200000 | retry -p policy sh -c 'exec 3<&0; wc -l <&3 &' 2> /dev/null | cat"
+    assert shell(line) == (0, ["200000"])
+
+
+def test_that_includes_what_an_earlier_attempt_has_read():
+    script = """
+        if [ ! -e earlier ]; then cat > earlier; exit 1; fi
+        exec 3<&0
+        (sleep 2; cmp -s - earlier && echo whole || echo cut) <&3 &
+    """
+    write_file("deploy", script)
+    assert shell("seq 200000 | retry -p policy sh deploy 2> /dev/null | cat") == (0, ["whole"])
+
+
+def test_a_server_that_never_reads_an_endless_input_is_not_waited_for():
+    write_file("serve", "exec 3<&0; sleep 20 <&3 & echo $! > server")
+    line = "retry -p policy --grace 30s sh serve < <(yes) &> /dev/null && kill $(cat server)"
+    assert shell(line) == (0, [])
 
 
 # Writes the file $1 in pieces of $2 bytes, but holds back all from byte $3 until its input ends.
@@ -63,6 +74,7 @@ for is_late, part in enumerate([data[:pause], data[pause:]]):
 """
 
 
+@cases(range(100))
 def test_the_rest_arrives_once_and_in_order(seed):
     draw = random.Random(seed)
     data = draw.randbytes(draw.choice([0, 10, 65536, 65537, 300_001, 3_000_001, 3_000_001]))
@@ -80,7 +92,7 @@ def test_the_rest_arrives_once_and_in_order(seed):
         stdout=sink,
     )
     os.close(sink)
-    wrapper, gate = start(source, dropped, copied)
+    wrapper, gate = start_gated(source, dropped, copied)
     assert wrapper.wait() == 0, seed
 
     producer.stdin.close()
@@ -97,15 +109,17 @@ def has_reader(sink, milliseconds):
     return not poll.poll(milliseconds)
 
 
+@cases(["true", "sleep 2 < /dev/null &> /dev/null &"])
 def test_nothing_stays_if_nothing_holds_the_input(script):
     source, sink = os.pipe()
-    wrapper, _gate = start(source, script=script)
+    wrapper, _gate = start_gated(source, script=script)
     assert wrapper.wait() == 0 and not has_reader(sink, 0), script
 
 
+@cases([0, 1_000_000])
 def test_nothing_stays_once_the_input_is_let_go(size):
     source, sink = os.pipe()
-    wrapper, gate = start(source, dropped=size)
+    wrapper, gate = start_gated(source, dropped=size)
     os.write(sink, bytes(size))
     assert wrapper.wait() == 0 and has_reader(sink, 200), size
     gate.close()
@@ -115,13 +129,13 @@ def test_nothing_stays_once_the_input_is_let_go(size):
 
 def test_a_reader_of_the_output_is_not_kept_waiting():
     source, _sink = os.pipe()
-    wrapper, _gate = start(source, script="(read -r -u $3 _) <&0 &> /dev/null &")
+    wrapper, _gate = start_gated(source, script="(read -r -u $3 _) <&0 &> /dev/null &")
     assert wrapper.communicate(timeout=20) == (b"", b"")
 
 
 def test_the_rest_arrives_after_a_request_to_stop():
     source, sink = os.pipe()
-    wrapper, gate = start(source, script=f"trap '' TERM; kill $PPID; sleep 0.2; {LEFTOVER}")
+    wrapper, gate = start_gated(source, script=f"trap '' TERM; kill $PPID; sleep 0.2; {LEFTOVER}")
     assert wrapper.wait() == 0
     os.write(sink, b"late")
     os.close(sink)
@@ -130,22 +144,25 @@ def test_the_rest_arrives_after_a_request_to_stop():
 
 
 def test_input_that_breaks_off_later_gets_a_warning():
-    listener = socket.create_server(("127.0.0.1", 0))
-    sender = socket.create_connection(listener.getsockname())
-    wrapper, gate = start(listener.accept()[0].detach())
+    sender, receiver = connect()
+    wrapper, gate = start_gated(receiver.detach())
     assert wrapper.wait() == 0
     gate.write(b"\n")
     sender.send(b"half\n")
     assert wrapper.stdout.readline() == b"half\n"
-    sender.setsockopt(socket.SOL_SOCKET, socket.SO_LINGER, struct.pack("ii", 1, 0))
-    sender.close()  # This resets the connection.
+    reset(sender)
     assert wrapper.communicate()[1].endswith(WARNING)
 
 
+NO_DESCRIPTORS = "import resource as r; r.prlimit($PPID, r.RLIMIT_NOFILE, (3, 3))"
+
+
+# The command leaves retry with no descriptors, or with no program to start.
+@cases([f'"{sys.executable}" -c "{NO_DESCRIPTORS}"', "chmod a-x retry"])
 def test_input_that_cannot_be_handed_on_gets_a_warning(sabotage):
     source, _sink = os.pipe()
     program = shutil.copy(PROGRAM, "./retry")
-    wrapper, gate = start(source, script=f"{LEFTOVER} {sabotage}", program=program)
+    wrapper, gate = start_gated(source, script=f"{LEFTOVER} {sabotage}", program=program)
     assert wrapper.wait() == 0, sabotage
     gate.write(b"\n")
     output, errors = wrapper.communicate()
@@ -154,17 +171,4 @@ def test_input_that_cannot_be_handed_on_gets_a_warning(sabotage):
     assert output == b"" and errors.endswith(WARNING), (sabotage, errors)
 
 
-for seed in range(100):
-    test_the_rest_arrives_once_and_in_order(seed)
-for script in ["true", "sleep 2 < /dev/null &> /dev/null &"]:
-    test_nothing_stays_if_nothing_holds_the_input(script)
-for size in [0, 1_000_000]:
-    test_nothing_stays_once_the_input_is_let_go(size)
-test_a_reader_of_the_output_is_not_kept_waiting()
-test_the_rest_arrives_after_a_request_to_stop()
-test_input_that_breaks_off_later_gets_a_warning()
-
-# The command leaves retry with no descriptors, or with no program to start.
-NO_DESCRIPTORS = "import resource as r; r.prlimit($PPID, r.RLIMIT_NOFILE, (3, 3))"
-for sabotage in [f'"{sys.executable}" -c "{NO_DESCRIPTORS}"', "chmod a-x retry"]:
-    test_input_that_cannot_be_handed_on_gets_a_warning(sabotage)
+run_tests(seconds=120)

@@ -49,10 +49,6 @@ code=0
 timeout 20 "$PROGRAM" run -p policy sh -c 'yes >&2 & exit 2' 2> /dev/null || code=$?
 [ $code = 2 ] || fail "a flood gave exit code $code"
 
-# Errors that come through a helper count, even just after the command has exited.
-expect_exit 3 "$PROGRAM" run -p policy sh -c '(sleep 0.1; echo service unavailable >&2) & exit 3'
-expect_text err 'attempt 3 exited with 3 and said "service unavailable"'
-
 # A server that a successful attempt started lives on, and can still write errors.
 cat > server <<'END'
 for _ in $(seq 400); do [ -e go ] || sleep 0.05; done

@@ -84,7 +84,6 @@ pub fn parse_length(window: [u8]) -> Duration? {
 
   text = text_of(window)
   proof if begins_with_part_of_date(within_limit(window)) { date_is_kept(window, text) }
-
   proof if simple_length(within_limit(window)) is not none { length_is_kept(window, text) }
 
   var part = try part_at(text, 0)
@@ -94,7 +93,7 @@ pub fn parse_length(window: [u8]) -> Duration? {
 
   if is_joined_to_more(text, part.count_end) { return none }
 
-  // `length` only takes up the `sum` at a part whose letters are surely a unit.
+  // `length` is the answer so far. `sum` also has the parts that only count if another follows.
   var length = from_seconds(part.count), sum = 0s
   spec first = part
   while part.unit is some(seconds) {

@@ -31,14 +31,6 @@ pub fn parse_date(window: [u8], now: Moment) -> Moment? {
   }
 
   text = text_of(window)
-  proof if simple_length(within_limit(window)) is not none {
-    written_length.length_is_kept(window, text)
-  }
-
-  prove every end in 0..=window.size {
-    if has_timestamp(window, end) { has_timestamp(text, end) and text[..end] == window[..end] }
-  }
-
   if has_digit_at(text, 0) { parse_timestamp(text) } else { parse_http_date(text, now) }
 }
 

@@ -15,7 +15,7 @@ proof fn date_is_kept(window: [u8], text: [u8]) {
   }
 }
 
-pub proof fn length_is_kept(window: [u8], text: [u8]) {
+proof fn length_is_kept(window: [u8], text: [u8]) {
   require simple_length(within_limit(window)) is not none and is_text_of(window, text)
   claim simple_length(text) == simple_length(within_limit(window))
 }

@@ -1,5 +1,4 @@
 // What the code for every stream needs to know about this process's open files.
-import exec
 import io
 import system
 
@@ -9,12 +8,13 @@ pub const read_size = 64 << 10
 // The most that Linux lets an ordinary process make a pipe hold.
 pub const pipe_capacity = 1 << 20
 
+pub type Stream = input | output
+
 // Returns what kind of file a standard stream is, or none if the system won't say.
-pub fn kind_of(stream: exec.Stream) -> system.FileKind? {
+pub fn kind_of(stream: Stream) -> system.FileKind? {
   path: Path = match stream {
     :input => "/dev/stdin"
     :output => "/dev/stdout"
-    :error => "/dev/stderr"
   }
 
   io.stat(path)?.kind catch _ { none }
